@@ -1,0 +1,3 @@
+// Everything about a square that can change.
+
+pub data Tile { has_brambles: Bool = false }
