@@ -1,0 +1,74 @@
+// The lodger's map: each square as she last saw it, and as the map had it on Sunday night.
+import ./grid { Spot }
+import ./sight
+import ./tile { Tile }
+import ./town { Town }
+
+// A square that she has never seen is none.
+type Sheet = List<Tile?> where it.size == grid.area
+
+pub type Chart { latest: Sheet, sunday: Sheet }
+
+pub fn Chart.new() -> Chart {
+  claim every spot: Spot {
+    result.last_seen(spot) is none and not result.is_marked(spot)
+  }
+
+  blank: List<Tile?> = List.filled(grid.area, none)
+  Chart { latest: blank, sunday: blank }
+}
+
+pub fn Chart.last_seen(self, spot: Spot) -> Tile? { @latest[spot.index()] }
+
+pub fn Chart.on_sunday(self, spot: Spot) -> Tile? { @sunday[spot.index()] }
+
+pub fn Chart.is_marked(self, spot: Spot) -> Bool {
+  index = spot.index()
+  @sunday[index] is not none and @sunday[index] != @latest[index]
+}
+
+pub fn Chart.marks(self) -> List<Spot> { grid.all_spots.filter(spot => @is_marked(spot)) }
+
+// Copies down what she can see from where she stands.
+pub fn Chart.survey(edit self, town: Town) {
+  claim every spot: Spot { @on_sunday(spot) == (old self).on_sunday(spot) }
+
+  // A square in sight is marked exactly if it differs from Sunday's map.
+  claim every spot: Spot {
+    if sight.can_see(town.body(:lodger).spot, spot) {
+      @last_seen(spot) == town.at(spot)
+        and @is_marked(spot) == (@on_sunday(spot) is some(before) and before != town.at(spot))
+    }
+  }
+
+  // The map gives nothing away about the others.
+  claim every spot: Spot {
+    if not sight.can_see(town.body(:lodger).spot, spot) {
+      @last_seen(spot) == (old self).last_seen(spot)
+        and @is_marked(spot) == (old self).is_marked(spot)
+    }
+  }
+
+  here = town.body(:lodger).spot
+  for index in 0..grid.area {
+    spot = grid.spot_at(index)
+    if sight.can_see(here, spot) { @latest[index] = town.at(spot) }
+  }
+}
+
+// On Sunday night, the map becomes the one that next week's is compared with.
+pub fn Chart.close_week(edit self) {
+  claim every spot: Spot { not @is_marked(spot) }
+  claim every spot: Spot {
+    @on_sunday(spot) == (old self).last_seen(spot) and @last_seen(spot) == @on_sunday(spot)
+  }
+
+  @sunday = @latest
+}
+
+test "the map starts blank, and a first look marks nothing" {
+  var chart = Chart.new()
+  chart.survey(Town.new())
+  expect chart.last_seen(Spot(2, 2)) is not none and chart.last_seen(Spot(20, 6)) is none
+  expect chart.marks().is_empty()
+}
