@@ -1,0 +1,103 @@
+// Draws the lodger's map. Each square is two columns wide, and reads without color too.
+import extra/tui { Frame, Style }
+import ./chart { Chart }
+import ./grid { Spot }
+import ./plan { Terrain }
+import ./sight
+import ./tile { Tile }
+
+pub const width = 2 * grid.columns
+
+// Colors are numbers in the terminal's palette of 256.
+data Glyph { text: Text, color: u8 }
+
+fn Glyph.new(text: Str, color: u8) -> Glyph { Glyph { text, color } }
+
+const unexplored: u8 = 16
+const out_of_sight: u8 = 233
+
+// The text, its color, and the color behind it while it's in sight.
+table ground(terrain: Terrain) -> (Str, u8, u8) {
+  :street  => ("  ", 244, 238)
+  :grass   => (" ,", 28, 22)
+  :yard    => ("  ", 101, 236)
+  :floor   => ("  ", 137, 236)
+  :stage   => ("──", 137, 236)
+  :stairs  => ("||", 180, 236)
+  :ladder  => ("├┤", 180, 236)
+  :bench   => ("╥╥", 180, 22)
+  :gate    => ("╬╬", 214, 236)
+  :wall    => ("██", 131, 236)
+  :hedge   => ("▓▓", 28, 22)
+  :tree    => ("♣♣", 77, 22)
+  :fence   => ("┼┼", 246, 236)
+  :window  => ("░░", 117, 236)
+  :water   => ("~~", 75, 24)
+  :flowers => ("**", 218, 22)
+  :heap    => ("▲▲", 101, 236)
+  :counter => ("▄▄", 137, 236)
+  :bed     => ("o▄", 153, 236)
+  :machine => ("Ω≈", 51, 236)
+}
+
+const signs: [(Spot, Str); 9] = [
+  (Spot(2, 0), "ATTIC "),
+  (Spot(4, 5), "No. 9 "),
+  (Spot(19, 0), "BANK"),
+  (Spot(23, 0), "VAULT "),
+  (Spot(36, 5), "DUMP"),
+  (Spot(2, 11), " DEPOT  "),
+  (Spot(1, 13), "CHAPEL"),
+  (Spot(9, 16), "BANDSTAND "),
+  (Spot(33, 13), "No. 6 "),
+]
+
+// The two letters of a sign that are on this square.
+fn lettering(spot: Spot) -> Str? {
+  for (start, text) in signs {
+    offset = 2 * (spot.x - start.x)
+    if spot.y == start.y and 0 <= offset < text.size { return text[offset..offset + 2] }
+  }
+
+  none
+}
+
+fn contents(tile: Tile) -> Glyph? {
+  if tile.has_brambles { return Glyph("&&", 168) }
+  none
+}
+
+fn square(spot: Spot, tile: Tile, figure: Glyph?, is_in_sight: Bool) -> (Text, Style) {
+  if lettering(spot) is some(letters) {
+    return (letters, Style { color: :numbered(230), background: :numbered(52), bold: true })
+  }
+
+  (text, color, behind) = ground(plan.terrain(spot))
+  background: tui.Color = :numbered(if is_in_sight { behind } else { out_of_sight })
+  if (figure else contents(tile)) is some(glyph) {
+    return (glyph.text, Style { color: :numbered(glyph.color), background, bold: true })
+  }
+
+  (text, Style { color: :numbered(color), background, dim: not is_in_sight })
+}
+
+// On a terminal that's too small for the town, the map scrolls to keep `focus` in view.
+fn scroll(focus: Int, visible: Int, total: Int) -> Int {
+  (focus - visible / 2).clamp(0, max(total - visible, 0))
+}
+
+// This isn't given the town, so it can't show anything that she hasn't seen.
+pub fn draw(edit frame: Frame, chart: Chart, here: Spot) {
+  left = scroll(here.x, frame.columns / 2, grid.columns)
+  top = scroll(here.y, frame.rows, grid.rows)
+  for spot in grid.all_spots {
+    figure: Glyph? = if spot == here { Glyph("@ ", 231) } else { none }
+    (text, style) = if chart.last_seen(spot) is some(tile) {
+      square(spot, tile, figure, sight.can_see(here, spot))
+    } else {
+      ("  ", Style { background: :numbered(unexplored) })
+    }
+
+    frame.put(2 * (spot.x - left), spot.y - top, text, style)
+  }
+}
