@@ -2,21 +2,66 @@
 import ./grid { Direction, Spot }
 import ./movement { Body, Obstacle }
 import ./people { Person }
-import ./plan { Gate }
+import ./plan { Address, Gate }
+import ./things { Kind, Thing }
 import ./tile { Tile }
 
 // Each of these takes a minute.
-pub type Action = wait | step(Direction)
+pub type Action =
+  | wait
+  | step(Direction)
+  | pick_up(Spot, Kind)
+  | put_down(Spot)
+  | relabel(Spot, Kind, Address)
 
-pub type Refusal = edge_of_town | blocked(Obstacle)
+pub type Refusal =
+  | edge_of_town
+  | blocked(Obstacle)
+  | out_of_reach
+  | not_there
+  | hands_full
+  | hands_empty
+  | too_heavy
+  | no_room
 
 type Tiles = List<Tile> where it.size == grid.area
 
 pub type Town { tiles: Tiles, bodies: [Body; people.head_count] }
+  // Nothing is ever lost or duplicated.
+  claim every kind: Kind { lying(@tiles, kind) + carried(@bodies, kind) == 1 }
+
+spec fn lying(tiles: [Tile], kind: Kind) -> Int {
+  tiles.sum(tile => tile.things.count(thing => thing.kind == kind))
+}
+
+spec fn carried(bodies: [Body], kind: Kind) -> Int {
+  bodies.count(body => body.load is some(thing) and thing.kind == kind)
+}
+
+table first_place(kind: Kind) -> (Spot, Address?) {
+  :crate  => (Spot(25, 2), :number_six)
+  :trunk  => (Spot(5, 6), :number_six)
+  :piano  => (Spot(2, 15), :depot)
+  :hatbox => (Spot(35, 2), :dump)
+  :brick  => (Spot(8, 7), none)
+  :boot   => (Spot(20, 15), none)
+  :gnome  => (Spot(13, 6), none)
+  :ticket => (Spot(33, 2), none)
+}
 
 pub fn Town.new() -> Town {
   var tiles = List.filled(grid.area, Tile {})
-  for spot in [plan.top_stair, plan.hedge_gap] { tiles[spot.index()].has_brambles = true }
+  tiles[plan.top_stair.index()].has_brambles = true
+  tiles[plan.hedge_gap.index()].has_brambles = true
+  for placed, kind in Kind.all {
+    invariant every other: Kind {
+      lying(tiles, other) == if Int(other) < placed { 1 } else { 0 }
+    }
+
+    (spot, label) = first_place(kind)
+    tiles[spot.index()].things.push(Thing { kind, label })
+  }
+
   Town {
     tiles,
     bodies: [
@@ -39,8 +84,11 @@ spec fn is_fair_step(town: Town, person: Person, to: Spot) -> Bool {
   from.distance(to) == 1
     and plan.terrain(to).is_walkable
     and not town.at(to).has_brambles
+    and not (plan.terrain(to) is :ladder and town.body(person).load?.kind.is_heavy == true)
     and every gate: Gate {
-      if gate.spot == to { gate.key_holder == person or gate.inside == from }
+      if gate.spot == to {
+        town.at(to).things.size > 0 or gate.key_holder == person or gate.inside == from
+      }
     }
 }
 
@@ -48,6 +96,11 @@ pub fn Town.act(edit self, person: Person, action: Action) {
   claim if fails { identical(self, old self) }
   claim every other: Person {
     if other != person { @body(other) == (old self).body(other) }
+  }
+
+  // Nobody changes what they can't reach.
+  claim every spot: Spot {
+    if not (old self).body(person).spot.reaches(spot) { @at(spot) == (old self).at(spot) }
   }
 
   // Every move is a fair step, and every fair step is allowed.
@@ -60,6 +113,9 @@ pub fn Town.act(edit self, person: Person, action: Action) {
   match action {
     :wait => {}
     :step(direction) => @step(person, direction)
+    :pick_up(spot, kind) => @pick_up(person, spot, kind)
+    :put_down(spot) => @put_down(person, spot)
+    :relabel(spot, kind, address) => @relabel(person, spot, kind, address)
   }
 }
 
@@ -68,4 +124,37 @@ fn Town.step(edit self, person: Person, direction: Direction) {
   to = body.spot.next(direction) else fail Refusal.edge_of_town
   if movement.obstacle(person, body, to, @at(to)) is some(found) { fail Refusal.blocked(found) }
   @bodies[person.index()].spot = to
+}
+
+// The index of `spot`, if `person` can reach it.
+fn Town.reach(self, person: Person, spot: Spot) -> grid.Index {
+  if not @body(person).spot.reaches(spot) { fail Refusal.out_of_reach }
+  spot.index()
+}
+
+fn Town.pick_up(edit self, person: Person, spot: Spot, kind: Kind) {
+  index = @reach(person, spot)
+  position =
+    @tiles[index].things.find_where(thing => thing.kind == kind) else fail Refusal.not_there
+  if @body(person).load is not none { fail Refusal.hands_full }
+
+  // Every worker has a cart, a barrow or a trolley.
+  if kind.is_heavy and person is :lodger { fail Refusal.too_heavy }
+  @bodies[person.index()].load = @tiles[index].things.remove(position)
+}
+
+fn Town.put_down(edit self, person: Person, spot: Spot) {
+  index = @reach(person, spot)
+  thing = @body(person).load else fail Refusal.hands_empty
+  if not movement.has_room(@body(person).spot, spot, @at(spot)) { fail Refusal.no_room }
+  @bodies[person.index()].load = none
+  @tiles[index].things.push(thing)
+}
+
+fn Town.relabel(edit self, person: Person, spot: Spot, kind: Kind, address: Address) {
+  index = @reach(person, spot)
+  position = @tiles[index].things.find_where(
+    thing => thing.kind == kind and thing.label is not none
+  ) else fail Refusal.not_there
+  @tiles[index].things[position].label = address
 }

@@ -39,3 +39,52 @@ test "anyone can walk out of the dump" {
   for _ in 0..2 { town.act(person, :step(:south)) }
   expect town.body(person).spot == Spot(34, 6)
 }
+
+// Moves a thing from wherever it lies, without anyone carrying it.
+fn Town.plant(edit self, kind: Kind, spot: Spot) {
+  from = @tiles.find_where(tile => tile.things.any(thing => thing.kind == kind))
+    else panic("it's being carried")
+  position = @tiles[from].things.find_where(thing => thing.kind == kind) else panic("it was there")
+  thing = @tiles[from].things.remove(position)
+  @tiles[spot.index()].things.push(thing)
+}
+
+test "a propped gate lets anyone in, until the prop is taken" {
+  mover = Person.worker(:movers)
+  var town = town_with(mover, Spot(11, 6))
+  town.plant(each(Kind.all), Gate.garden.spot)
+  town.act(mover, :step(:north))
+  town.act(mover, :step(:south))
+  town.act(mover, :pick_up(Gate.garden.spot, town.at(Gate.garden.spot).things[0].kind))
+  expect town.act(mover, :step(:north)) fails :blocked(:locked(:garden))
+}
+
+test "a locked gate can't be propped from the street" {
+  var town = town_with(:lodger, Spot(34, 6))
+  town.plant(:brick, Spot(34, 6))
+  town.act(:lodger, :pick_up(Spot(34, 6), :brick))
+  expect town.act(:lodger, :put_down(Gate.dump.spot)) fails :no_room
+}
+
+test "she can relabel the trunk, but not lift it" {
+  var town = town_with(:lodger, Spot(4, 7))
+  expect town.act(:lodger, :pick_up(Spot(5, 6), :trunk)) fails :too_heavy
+  town.act(:lodger, :relabel(Spot(5, 6), :trunk, :dump))
+  expect town.at(Spot(5, 6)).things == [Thing { kind: :trunk, label: :dump }]
+}
+
+test "hands hold one thing, and only a box takes a label" {
+  var town = town_with(:lodger, Spot(8, 7))
+  town.plant(:boot, Spot(8, 6))
+  expect town.act(:lodger, :relabel(Spot(8, 7), :brick, :attic)) fails :not_there
+  town.act(:lodger, :pick_up(Spot(8, 7), :brick))
+  expect town.act(:lodger, :pick_up(Spot(8, 6), :boot)) fails :hands_full
+}
+
+test "a heavy load won't go up the ladder" {
+  mover = Person.worker(:movers)
+  var town = town_with(mover, Spot(3, 4))
+  town.plant(:crate, Spot(3, 4))
+  town.act(mover, :pick_up(Spot(3, 4), :crate))
+  expect town.act(mover, :step(:north)) fails :blocked(:too_steep)
+}
