@@ -2,10 +2,11 @@
 import extra/tui { Key }
 import ./game { Game }
 import ./grid { Direction }
+import ./menu { Effect, Menu }
 import ./town { Action }
 import ./words
 
-pub type Mode = walking | leaving | gone
+pub type Mode = walking | choosing(Menu) | leaving | gone
 
 pub data App { game: Game, mode: Mode = :walking, message: Text = "" }
 
@@ -23,6 +24,7 @@ pub fn App.press(edit self, key: Key) {
   @message.clear()
   match @mode {
     :walking => @press_while_walking(key)
+    :choosing(offered) => @press_in_menu(offered, key)
     :leaving => @mode = if key is :char('y') { :gone } else { :walking }
     :gone => {}
   }
@@ -31,11 +33,42 @@ pub fn App.press(edit self, key: Key) {
 fn App.press_while_walking(edit self, key: Key) {
   if direction_of(key) is some(direction) { return @attempt(:step(direction)) }
   match key {
+    :char('e') => @use_hands()
+    :char('l') => @offer(menu.boxes_to_label(@game), "There's no box within reach.")
     :char('q') => @mode = :leaving
     else => {}
   }
 }
 
+fn App.press_in_menu(edit self, offered: Menu, key: Key) {
+  @mode = :walking
+  :char(typed) = key else return
+  number = typed.to_digit(10) else return
+  if offered.choices.get(Int(number) - 1) is some(choice) { @apply(choice.effect) }
+}
+
+fn App.use_hands(edit self) {
+  if @game.load() is not none { return @attempt(:put_down(@game.here())) }
+  @offer(menu.things_to_lift(@game), "There's nothing within reach to pick up.")
+}
+
+// Asks only if there's more than one choice.
+fn App.offer(edit self, take offered: Menu, if_empty: Str) {
+  match offered.choices {
+    [] => @message = if_empty
+    [only] => @apply(only.effect)
+    else => @mode = :choosing(offered)
+  }
+}
+
+fn App.apply(edit self, effect: Effect) {
+  match effect {
+    :act(action) => @attempt(action)
+    :choose_label(spot, kind) => @mode = :choosing(menu.labels(spot, kind))
+  }
+}
+
 fn App.attempt(edit self, action: Action) {
+  @message = words.deed(action)
   @game.play(action) catch reason { @message = words.refusal(reason) }
 }

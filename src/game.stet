@@ -2,6 +2,7 @@
 import ./calendar { Day, Minute }
 import ./chart { Chart }
 import ./grid { Spot }
+import ./things { Thing }
 import ./town { Action, Town }
 
 pub type Game {
@@ -18,6 +19,8 @@ pub fn Game.new() -> Game {
 }
 
 pub fn Game.here(self) -> Spot { @town.body(:lodger).spot }
+
+pub fn Game.load(self) -> Thing? { @town.body(:lodger).load }
 
 // An action that's refused takes no time.
 pub fn Game.play(edit self, action: Action) {

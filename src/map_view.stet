@@ -4,6 +4,7 @@ import ./chart { Chart }
 import ./grid { Spot }
 import ./plan { Terrain }
 import ./sight
+import ./things { Kind }
 import ./tile { Tile }
 
 pub const width = 2 * grid.columns
@@ -62,7 +63,19 @@ fn lettering(spot: Spot) -> Str? {
   none
 }
 
+table picture(kind: Kind) -> Glyph {
+  :crate  => Glyph("[]", 51)
+  :trunk  => Glyph("[]", 215)
+  :piano  => Glyph("♪♪", 255)
+  :hatbox => Glyph("()", 213)
+  :brick  => Glyph("▬ ", 203)
+  :boot   => Glyph("L ", 179)
+  :gnome  => Glyph("Å ", 196)
+  :ticket => Glyph("$ ", 51)
+}
+
 fn contents(tile: Tile) -> Glyph? {
+  if tile.things.last() is some(thing) { return picture(thing.kind) }
   if tile.has_brambles { return Glyph("&&", 168) }
   none
 }

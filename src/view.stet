@@ -1,12 +1,16 @@
 // The screen: the date, the map, a few lines about what's at hand, and the keys.
 import extra/term_ui as ui
-import extra/tui { Style }
+import extra/tui { Run, Style }
 import ./app { App, Mode }
 import ./calendar
+import ./game { Game }
 import ./grid
 import ./map_view
+import ./menu { Menu }
+import ./words
 
 const strong = Style { bold: true }
+const key_style = Style { color: :cyan, bold: true }
 const faint = Style { dim: true }
 
 // The rows that the map has to leave for the rest of the screen.
@@ -28,7 +32,7 @@ pub fn show(edit app: App) {
 
 fn town_screen(app: App, rows: Size) {
   game = app.game
-  ui.label("{game.day.title} {calendar.clock_face(game.minute)}", style: strong)
+  status_line(game)
   ui.canvas(height: :fixed((rows - text_rows).clamp(0, grid.rows)), (edit frame) => {
     map_view.draw(edit frame, game.chart, game.here())
   })
@@ -37,14 +41,48 @@ fn town_screen(app: App, rows: Size) {
   ui.label(keys(app.mode), style: faint)
 }
 
+fn status_line(game: Game) {
+  ui.row(gap: 2, () => {
+    ui.label("{game.day.title} {calendar.clock_face(game.minute)}", style: strong)
+    if game.load() is some(thing) { ui.label("Carrying {words.thing(thing)}") }
+  })
+}
+
 fn caption(app: App) {
   match app.mode {
-    :walking => ui.text(app.message, style: strong)
+    :walking => {
+      if not app.message.is_empty() { ui.text(app.message, style: strong) }
+      surroundings(app.game)
+    }
+    :choosing(offered) => choices(offered)
     :leaving | :gone => ui.text("Leave town? The game isn't saved.", style: strong)
   }
 }
 
+fn surroundings(game: Game) {
+  sights = game.here().within_reach().flat_map(spot => words.sights(spot, game.town.at(spot)))
+  if not sights.is_empty() { ui.text("Within reach: {sights.join(", ")}.") }
+}
+
+fn choices(offered: Menu) {
+  ui.label(offered.question, style: strong)
+  var number = 0
+  for line in offered.choices.chunks(3) {
+    ui.row(
+      () => for choice in line {
+        number += 1
+        ui.styled_text(
+          [Run { text: "{number} ", style: key_style }, Run { text: choice.text }],
+          wraps: false,
+          width: :percent(33),
+        )
+      }
+    )
+  }
+}
+
 table keys(mode: Mode) -> Str {
-  :walking          => "arrows walk  q quit"
+  :walking          => "arrows walk  e take/drop  l label  q quit"
+  :choosing(_)      => "a number chooses  any other key cancels"
   :leaving or :gone => "y quit  any other key stays"
 }

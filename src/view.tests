@@ -26,3 +26,20 @@ test "a refused step says why, and takes no time" {
 test "on a small terminal the map follows her" {
   expect screen_after(to_street + "d".repeat(35), (30, 12)).contains("@")
 }
+
+test "e picks up the brick, and props a gate with it" {
+  carrying = to_street + "dddde"
+  expect screen_after(carrying).contains("Carrying the brick")
+  propped = screen_after(carrying + "ddddwe")
+  expect propped.contains("the garden gate (propped open)") and not propped.contains("Carrying")
+}
+
+test "l relabels the box within reach" {
+  expect screen_after("l").contains("no box within reach")
+  expect screen_after(to_street + "dl").contains("4 BANDSTAND")
+  expect screen_after(to_street + "dl4").contains("the trunk (to BANDSTAND)")
+}
+
+test "a key that isn't on the menu cancels it" {
+  expect screen_after(to_street + "dl" + each("0", "7", "q")).contains("the trunk (to No. 6)")
+}

@@ -1,5 +1,9 @@
 // Puts what's in the town into words.
-import ./town { Refusal }
+import ./grid { Spot }
+import ./plan
+import ./things { Thing }
+import ./tile { Tile }
+import ./town { Action, Refusal }
 
 pub fn refusal(reason: Refusal) -> Text {
   match reason {
@@ -15,4 +19,33 @@ pub fn refusal(reason: Refusal) -> Text {
     :too_heavy => "It's far too heavy for you. That's what movers are for."
     :no_room => "You can't leave it here."
   }
+}
+
+// What to tell her once she's done something.
+pub fn deed(action: Action) -> Text {
+  match action {
+    :wait | :step(_) => ""
+    :pick_up(_, :ticket) => "\"One crate, held in our vault. Present this ticket to the clerk.\""
+    :pick_up(_, kind) => "You pick up {kind.title}."
+    :put_down(spot) => if plan.gate_at(spot) is some(gate) { "You prop {gate.title}." } else { "" }
+    :relabel(_, kind, _) => "You paste a new label on {kind.title}."
+  }
+}
+
+pub fn thing(item: Thing) -> Text {
+  address = item.label else return item.kind.title
+  "{item.kind.title} (to {address.title})"
+}
+
+// All that's worth mentioning on a square.
+pub fn sights(spot: Spot, tile: Tile) -> List<Text> {
+  var found = tile.things.map(item => thing(item))
+  if tile.has_brambles { found.push("brambles") }
+  if plan.gate_at(spot) is some(gate) {
+    found.push(
+      if tile.is_propped() { "{gate.title} (propped open)" } else { "{gate.title} (locked)" }
+    )
+  }
+
+  found
 }

@@ -1,0 +1,39 @@
+// The numbered choices that a key offers, given what's within the lodger's reach.
+import ./game { Game }
+import ./grid { Spot }
+import ./plan { Address }
+import ./things { Kind, Thing }
+import ./town { Action }
+
+pub type Effect = act(Action) | choose_label(Spot, Kind)
+pub data Choice { text: Text, effect: Effect }
+pub data Menu { question: Text, choices: List<Choice> }
+
+fn things_in_reach(game: Game) -> List<(Spot, Thing)> {
+  game.here().within_reach().flat_map(spot => game.town.at(spot).things.map(thing => (spot, thing)))
+}
+
+pub fn things_to_lift(game: Game) -> Menu {
+  choices = things_in_reach(game).map(((spot, thing)) => {
+    Choice { text: thing.kind.title, effect: :act(:pick_up(spot, thing.kind)) }
+  })
+
+  Menu { question: "Pick up what?", choices }
+}
+
+pub fn boxes_to_label(game: Game) -> Menu {
+  boxes = things_in_reach(game).filter(((_, thing)) => thing.label is not none)
+  choices = boxes.map(((spot, thing)) => {
+    Choice { text: thing.kind.title, effect: :choose_label(spot, thing.kind) }
+  })
+
+  Menu { question: "Relabel what?", choices }
+}
+
+pub fn labels(spot: Spot, kind: Kind) -> Menu {
+  choices = Address.all.map(address => {
+    Choice { text: address.title, effect: :act(:relabel(spot, kind, address)) }
+  })
+
+  Menu { question: "Where should {kind.title} go?", choices }
+}
