@@ -78,6 +78,19 @@ pub fn Town.at(self, spot: Spot) -> read Tile { @tiles[spot.index()] }
 
 pub fn Town.body(self, person: Person) -> Body { @bodies[person.index()] }
 
+// All that someone can tell about the town at close quarters.
+pub data Senses { body: Body, nearby: List<(Spot, Tile)> }
+
+pub fn Town.senses(self, person: Person) -> Senses {
+  body = @body(person)
+  Senses { body, nearby: body.spot.within_reach().map(spot => (spot, copy @at(spot))) }
+}
+
+// It rains every Sunday night, so the traces in town are always the latest Monday's.
+pub fn Town.wash_away_traces(edit self) {
+  for index in 0..grid.area { @tiles[index].footprints = [false; 4] }
+}
+
 // Whether the town lets `person` go to `to` in one minute. This is the rule in the player's words.
 spec fn is_fair_step(town: Town, person: Person, to: Spot) -> Bool {
   from = town.body(person).spot
@@ -124,6 +137,7 @@ fn Town.step(edit self, person: Person, direction: Direction) {
   to = body.spot.next(direction) else fail Refusal.edge_of_town
   if movement.obstacle(person, body, to, @at(to)) is some(found) { fail Refusal.blocked(found) }
   @bodies[person.index()].spot = to
+  if person is :worker(role) { @tiles[to.index()].footprints[Int(role)] = true }
 }
 
 // The index of `spot`, if `person` can reach it.
