@@ -3,14 +3,22 @@ import extra/tui { Key }
 import ./game { Game }
 import ./grid { Direction }
 import ./menu { Effect, Menu }
+import ./people { Role }
+import ./story { Page }
 import ./town { Action }
 import ./words
 
-pub type Mode = walking | choosing(Menu) | leaving | gone
+pub type Mode = walking | choosing(Menu) | reading(Page) | leaving | gone
 
-pub data App { game: Game, mode: Mode = :walking, message: Text = "" }
+pub data App {
+  game: Game,
+  mode: Mode = :walking,
+  message: Text = "",
+  // The worker whose footprints the map picks out.
+  following: Role? = none,
+}
 
-pub fn App.new() -> App { App { game: Game.new() } }
+pub fn App.new() -> App { App { game: Game.new(), mode: :reading(story.opening) } }
 
 table direction_of(key: Key) -> Direction? {
   :up or :char('w')    => :north
@@ -22,12 +30,16 @@ table direction_of(key: Key) -> Direction? {
 
 pub fn App.press(edit self, key: Key) {
   @message.clear()
+  mondays_missed = @game.mondays_missed
   match @mode {
     :walking => @press_while_walking(key)
     :choosing(offered) => @press_in_menu(offered, key)
+    :reading(_) => if key is :enter | :escape | :char(' ') { @mode = :walking }
     :leaving => @mode = if key is :char('y') { :gone } else { :walking }
     :gone => {}
   }
+
+  if @game.mondays_missed > mondays_missed { @mode = :reading(story.jump(@game.mondays_missed)) }
 }
 
 fn App.press_while_walking(edit self, key: Key) {
@@ -35,6 +47,8 @@ fn App.press_while_walking(edit self, key: Key) {
   match key {
     :char('e') => @use_hands()
     :char('l') => @offer(menu.boxes_to_label(@game), "There's no box within reach.")
+    :char('f') => @follow_next()
+    :char('z') => @mode = :choosing(menu.bedtime)
     :char('q') => @mode = :leaving
     else => {}
   }
@@ -52,6 +66,11 @@ fn App.use_hands(edit self) {
   @offer(menu.things_to_lift(@game), "There's nothing within reach to pick up.")
 }
 
+fn App.follow_next(edit self) {
+  @following = Role.all.get(if @following is some(role) { Int(role) + 1 } else { 0 })
+  @message = "The map shows the footprints of {@following?.title else "everyone"}."
+}
+
 // Asks only if there's more than one choice.
 fn App.offer(edit self, take offered: Menu, if_empty: Str) {
   match offered.choices {
@@ -64,6 +83,7 @@ fn App.offer(edit self, take offered: Menu, if_empty: Str) {
 fn App.apply(edit self, effect: Effect) {
   match effect {
     :act(action) => @attempt(action)
+    :sleep => @game.sleep()
     :choose_label(spot, kind) => @mode = :choosing(menu.labels(spot, kind))
   }
 }

@@ -27,6 +27,11 @@ pub fn Chart.is_marked(self, spot: Spot) -> Bool {
   @sunday[index] is not none and @sunday[index] != @latest[index]
 }
 
+pub fn Chart.differs_beyond_footprints(self, spot: Spot) -> Bool {
+  (some(before), some(now)) = (@on_sunday(spot), @last_seen(spot)) else return false
+  Tile { ..before, footprints: now.footprints } != now
+}
+
 pub fn Chart.marks(self) -> List<Spot> { grid.all_spots.filter(spot => @is_marked(spot)) }
 
 // Copies down what she can see from where she stands.

@@ -1,7 +1,9 @@
 // One playing of the game: the town, the time, and what the lodger knows.
 import ./calendar { Day, Minute }
 import ./chart { Chart }
+import ./crew { Crew }
 import ./grid { Spot }
+import ./sight
 import ./things { Thing }
 import ./town { Action, Town }
 
@@ -10,6 +12,8 @@ pub type Game {
   pub readonly chart: Chart,
   pub readonly day: Day = :sunday,
   pub readonly minute: Minute = 15 * 60,
+  pub readonly mondays_missed: Int = 0,
+  crew: Crew = Crew.new(),
 }
 
 pub fn Game.new() -> Game {
@@ -25,13 +29,52 @@ pub fn Game.load(self) -> Thing? { @town.body(:lodger).load }
 // An action that's refused takes no time.
 pub fn Game.play(edit self, action: Action) {
   @town.act(:lodger, action)
-  if Minute.of(@minute + 1) is some(next) { @minute = next } else { @end_day() }
+  @pass_minute()
+  @skip_monday()
   @look_around()
 }
 
-fn Game.end_day(edit self) {
-  @day = @day.next()
-  @minute = calendar.dawn
+// Lets the rest of the week go by.
+pub fn Game.sleep(edit self) {
+  claim @day is :tuesday
+
+  // She wakes with no marks but for what she can see from her bed.
+  claim every spot: Spot {
+    @chart.is_marked(spot)
+      == (sight.can_see(@here(), spot)
+        and (old @chart).last_seen(spot) is some(before)
+        and before != @town.at(spot))
+  }
+
+  @begin_monday()
+  @skip_monday()
+  @look_around()
+}
+
+fn Game.pass_minute(edit self) {
+  if @day is :monday { @crew.work(edit @town, @minute) }
+  if Minute.of(@minute + 1) is some(next) {
+    @minute = next
+  } else if @day is :sunday {
+    @begin_monday()
+  } else {
+    (@day, @minute) = (@day.next(), calendar.dawn)
+  }
+}
+
+fn Game.begin_monday(edit self) {
+  @chart.close_week()
+  @town.wash_away_traces()
+  @crew = Crew.new()
+  (@day, @minute) = (:monday, calendar.dawn)
+}
+
+// Monday goes by a minute at a time, like any other day. She just isn't there to look at it.
+fn Game.skip_monday(edit self) {
+  if @day is not :monday { return }
+  while @day is :monday { @pass_minute() }
+  @town.throw_lodger_home()
+  @mondays_missed += 1
 }
 
 fn Game.look_around(edit self) { @chart.survey(@town) }

@@ -2,6 +2,7 @@
 import extra/tui { Frame, Style }
 import ./chart { Chart }
 import ./grid { Spot }
+import ./people { Role }
 import ./plan { Terrain }
 import ./sight
 import ./things { Kind }
@@ -16,6 +17,16 @@ fn Glyph.new(text: Str, color: u8) -> Glyph { Glyph { text, color } }
 
 const unexplored: u8 = 16
 const out_of_sight: u8 = 233
+
+// Footprints change by the dozen, so a square where only they did gets the quieter mark.
+const bright_mark = Style {
+  color: :numbered(220),
+  background: :numbered(16),
+  reverse: true,
+  bold: true,
+}
+
+const quiet_mark: u8 = 58
 
 // The text, its color, and the color behind it while it's in sight.
 table ground(terrain: Terrain) -> (Str, u8, u8) {
@@ -74,24 +85,49 @@ table picture(kind: Kind) -> Glyph {
   :ticket => Glyph("$ ", 51)
 }
 
-fn contents(tile: Tile) -> Glyph? {
-  if tile.things.last() is some(thing) { return picture(thing.kind) }
-  if tile.has_brambles { return Glyph("&&", 168) }
-  none
+pub table role_color(role: Role) -> u8 {
+  :collector => 208
+  :gardener  => 119
+  :clerk     => 117
+  :movers    => 213
 }
 
-fn square(spot: Spot, tile: Tile, figure: Glyph?, is_in_sight: Bool) -> (Text, Style) {
+pub table footprint(role: Role) -> Str {
+  :collector => ":"
+  :gardener  => "\""
+  :clerk     => "·"
+  :movers    => "="
+}
+
+// If she's `following` one worker, the others' footprints are left out.
+fn contents(spot: Spot, tile: Tile, following: Role?) -> Glyph? {
+  if tile.things.last() is some(thing) { return picture(thing.kind) }
+  if tile.slips.last() is some(slip) { return Glyph("! ", role_color(slip.author)) }
+  if tile.has_brambles { return Glyph("&&", 168) }
+  if plan.terrain(spot) is :gate | :bench | :ladder and following is none { return none }
+
+  role = try tile.walkers().last_where(walker => following is none or following == walker)
+  Glyph(footprint(role).repeat(if following is none { 1 } else { 2 }).pad_end(2), role_color(role))
+}
+
+fn square(spot: Spot, on_top: Glyph?, is_in_sight: Bool) -> (Text, Style) {
   if lettering(spot) is some(letters) {
     return (letters, Style { color: :numbered(230), background: :numbered(52), bold: true })
   }
 
   (text, color, behind) = ground(plan.terrain(spot))
   background: tui.Color = :numbered(if is_in_sight { behind } else { out_of_sight })
-  if (figure else contents(tile)) is some(glyph) {
+  if on_top is some(glyph) {
     return (glyph.text, Style { color: :numbered(glyph.color), background, bold: true })
   }
 
   (text, Style { color: :numbered(color), background, dim: not is_in_sight })
+}
+
+fn marked(style: Style, chart: Chart, spot: Spot) -> Style {
+  if not chart.is_marked(spot) { return style }
+  if chart.differs_beyond_footprints(spot) { return bright_mark }
+  Style { ..style, background: :numbered(quiet_mark), underline: true }
 }
 
 // On a terminal that's too small for the town, the map scrolls to keep `focus` in view.
@@ -100,17 +136,17 @@ fn scroll(focus: Int, visible: Int, total: Int) -> Int {
 }
 
 // This isn't given the town, so it can't show anything that she hasn't seen.
-pub fn draw(edit frame: Frame, chart: Chart, here: Spot) {
+pub fn draw(edit frame: Frame, chart: Chart, here: Spot, following: Role?) {
   left = scroll(here.x, frame.columns / 2, grid.columns)
   top = scroll(here.y, frame.rows, grid.rows)
   for spot in grid.all_spots {
     figure: Glyph? = if spot == here { Glyph("@ ", 231) } else { none }
     (text, style) = if chart.last_seen(spot) is some(tile) {
-      square(spot, tile, figure, sight.can_see(here, spot))
+      square(spot, figure else contents(spot, tile, following), sight.can_see(here, spot))
     } else {
       ("  ", Style { background: :numbered(unexplored) })
     }
 
-    frame.put(2 * (spot.x - left), spot.y - top, text, style)
+    frame.put(2 * (spot.x - left), spot.y - top, text, marked(style, chart, spot))
   }
 }

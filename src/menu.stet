@@ -5,7 +5,7 @@ import ./plan { Address }
 import ./things { Kind, Thing }
 import ./town { Action }
 
-pub type Effect = act(Action) | choose_label(Spot, Kind)
+pub type Effect = act(Action) | choose_label(Spot, Kind) | sleep
 pub data Choice { text: Text, effect: Effect }
 pub data Menu { question: Text, choices: List<Choice> }
 
@@ -36,4 +36,9 @@ pub fn labels(spot: Spot, kind: Kind) -> Menu {
   })
 
   Menu { question: "Where should {kind.title} go?", choices }
+}
+
+pub const bedtime = Menu {
+  question: "Is everything ready for Monday?",
+  choices: [Choice { text: "Let the week run out", effect: :sleep }],
 }

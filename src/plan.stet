@@ -9,7 +9,7 @@ pub table Terrain | symbol: u8 | is_walkable: Bool | is_clear: Bool | title: Str
   floor           | '_'        | true              | true           | "floorboards"
   stage           | '='        | true              | true           | "the stage"
   stairs          | 's'        | true              | true           | "the garden stairs"
-  ladder          | 'H'        | true              | true           | "a ladder"
+  ladder          | 'H'        | true              | false          | "a ladder"
   bench           | 'b'        | true              | true           | "a bench"
   gate            | 'G'        | true              | true           | "a gate"
   wall            | '#'        | false             | false          | "a wall"
@@ -80,6 +80,8 @@ pub table Address | spot: Spot   | title: Str {
 }
 
 pub const bedside = Spot(4, 1)
+pub const vault = Spot(24, 2)
+pub const gnome_home = Spot(18, 9)
 pub const top_stair = Spot(7, 2)
 pub const hedge_gap = Spot(29, 11)
 

@@ -10,9 +10,8 @@ import ./tile { Tile }
 pub type Memory = Map<Spot, Tile>
 
 fn seems_open(person: Person, body: Body, to: Spot, memory: Memory) -> Bool {
-  if not plan.terrain(to).is_walkable { return false }
-  ahead = memory.get(to) else return true
-  movement.obstacle(person, body, to, ahead) is none
+  if memory.get(to) is some(ahead) { return movement.obstacle(person, body, to, ahead) is none }
+  movement.obstacle(person, body, to, Tile {}) is none | some(:locked(_))
 }
 
 // The first step of a shortest way to `goal`. Returns none if he's there, or knows of no way.

@@ -1,14 +1,16 @@
-// What each worker does on a Monday when nothing distracts him.
+// Each worker's habits: where he walks on a Monday, and what he does with the things that he finds.
 import ./calendar { Minute }
 import ./grid { Spot }
 import ./people { Role }
 import ./plan { Address }
+import ./slips { Remark }
+import ./things { Kind, Thing }
 
-pub type Task = go(Spot) | stay_until(Spot, Minute)
+pub type Task = go(Spot) | stay_until(Spot, Minute) | report(Spot, Remark) | fetch(Spot, Kind)
 
 pub fn Task.place(self) -> Spot {
   match self {
-    :go(spot) | :stay_until(spot, _) => spot
+    :go(spot) | :stay_until(spot, _) | :report(spot, _) | :fetch(spot, _) => spot
   }
 }
 
@@ -24,22 +26,47 @@ const bench = Spot(24, 14)
 
 pub fn round(role: Role) -> List<Task> {
   match role {
-    :collector => [:go(Spot(34, 3)), :go(Spot(1, 6)), :go(Spot(1, 7))]
+    :collector => [
+      :go(Spot(34, 3)),
+      :report(Spot(34, 6), :routine),
+      :go(Spot(1, 6)),
+      :go(Spot(1, 7)),
+    ]
     :gardener => [
       :go(Spot(15, 3)),
       :go(Spot(18, 10)),
-      :go(Spot(28, 11)),
+      :report(Spot(28, 11), :routine),
       :go(Spot(14, 15)),
       :go(Spot(14, 6)),
     ]
-    :clerk => [:stay_until(desk, 12 * 60), :stay_until(bench, 13 * 60), :stay_until(desk, 16 * 60)]
+    :clerk => [
+      :stay_until(desk, 12 * 60),
+      :report(bench, :routine),
+      :stay_until(bench, 13 * 60),
+      :stay_until(desk, 16 * 60),
+    ]
     :movers => [
       :go(Address.depot.spot),
+      :report(Spot(3, 8), :routine),
       :go(Spot(21, 7)),
       :go(Address.bank.spot),
       :go(Address.number_six.spot),
       :go(Spot(23, 7)),
       :go(Address.bandstand.spot),
     ]
+  }
+}
+
+// Where a worker thinks that a thing belongs, or none if it's no business of his. `handled` is all
+// that he has picked up today.
+pub fn destination(role: Role, thing: Thing, handled: [Kind]) -> Spot? {
+  match (role, thing.kind) {
+    (:collector, :brick | :boot | :ticket) => Address.dump.spot
+    (:collector, _) if thing.label is some(:dump) => Address.dump.spot
+    (:gardener, :gnome) => plan.gnome_home
+    (:clerk, :ticket) => plan.vault
+    (:clerk, :crate) if handled.has(:ticket) => Address.bank.spot
+    (:movers, _) => thing.label?.spot
+    else => none
   }
 }

@@ -1,5 +1,5 @@
-// What the lodger can see from where she stands. Walls and hedges block her view, and fences,
-// gates and windows don't.
+// What the lodger can see from where she stands. Walls, hedges and the attic's hatch block her
+// view, and fences, gates and windows don't.
 import ./grid { Spot }
 import ./plan
 
@@ -30,6 +30,7 @@ fn is_face_in_view(from: Spot, wall: Spot) -> Bool {
 }
 
 pub fn can_see(from: Spot, to: Spot) -> Bool {
+  if from.reaches(to) { return true }
   (dx, dy) = (to.x - from.x, to.y - from.y)
   if dx * dx + dy * dy > range_squared { return false }
   if plan.terrain(to).is_clear { is_clear_between(from, to) } else { is_face_in_view(from, to) }

@@ -1,9 +1,11 @@
 // Everything about a square that can change.
 import ./people { Role }
+import ./slips { Slip }
 import ./things { Thing }
 
 pub data Tile {
   things: List<Thing> = [],
+  slips: List<Slip> = [],
   has_brambles: Bool = false,
   // Whether each role has walked here since Sunday.
   footprints: [Bool; 4] = [false; 4],

@@ -3,6 +3,7 @@ import ./grid { Direction, Spot }
 import ./movement { Body, Obstacle }
 import ./people { Person }
 import ./plan { Address, Gate }
+import ./slips { Slip }
 import ./things { Kind, Thing }
 import ./tile { Tile }
 
@@ -13,6 +14,7 @@ pub type Action =
   | pick_up(Spot, Kind)
   | put_down(Spot)
   | relabel(Spot, Kind, Address)
+  | leave_slip(Slip)
 
 pub type Refusal =
   | edge_of_town
@@ -88,8 +90,14 @@ pub fn Town.senses(self, person: Person) -> Senses {
 
 // It rains every Sunday night, so the traces in town are always the latest Monday's.
 pub fn Town.wash_away_traces(edit self) {
-  for index in 0..grid.area { @tiles[index].footprints = [false; 4] }
+  for index in 0..grid.area {
+    @tiles[index].footprints = [false; 4]
+    @tiles[index].slips.clear()
+  }
 }
+
+// The time machine's jump, which is the only move that isn't a step.
+pub fn Town.throw_lodger_home(edit self) { @bodies[Person.lodger.index()].spot = plan.bedside }
 
 // Whether the town lets `person` go to `to` in one minute. This is the rule in the player's words.
 spec fn is_fair_step(town: Town, person: Person, to: Spot) -> Bool {
@@ -129,6 +137,7 @@ pub fn Town.act(edit self, person: Person, action: Action) {
     :pick_up(spot, kind) => @pick_up(person, spot, kind)
     :put_down(spot) => @put_down(person, spot)
     :relabel(spot, kind, address) => @relabel(person, spot, kind, address)
+    :leave_slip(slip) => @tiles[@body(person).spot.index()].slips.push(slip)
   }
 }
 

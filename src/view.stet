@@ -7,6 +7,8 @@ import ./game { Game }
 import ./grid
 import ./map_view
 import ./menu { Menu }
+import ./people { Role }
+import ./story { Page }
 import ./words
 
 const strong = Style { bold: true }
@@ -28,13 +30,22 @@ pub fn show(edit app: App) {
     margin = max(columns - map_view.width, 0) / 2
     ui.column(height: :fill, padding: (margin, 0), () => town_screen(app, rows))
   })
+
+  if app.mode is :reading(page) { story_page(page) }
+}
+
+fn story_page(page: Page) {
+  ui.dialog("story", page.title, width: :fixed(66), () => ui.column(gap: 1, padding: (2, 1), () => {
+    for paragraph in page.paragraphs { ui.text(paragraph) }
+    ui.label("Press Space", style: key_style, align: :right)
+  }))
 }
 
 fn town_screen(app: App, rows: Size) {
   game = app.game
   status_line(game)
   ui.canvas(height: :fixed((rows - text_rows).clamp(0, grid.rows)), (edit frame) => {
-    map_view.draw(edit frame, game.chart, game.here())
+    map_view.draw(edit frame, game.chart, game.here(), app.following)
   })
 
   ui.column(height: :fill, () => caption(app))
@@ -45,6 +56,10 @@ fn status_line(game: Game) {
   ui.row(gap: 2, () => {
     ui.label("{game.day.title} {calendar.clock_face(game.minute)}", style: strong)
     if game.load() is some(thing) { ui.label("Carrying {words.thing(thing)}") }
+    ui.spacer()
+    if game.mondays_missed > 0 {
+      ui.label("{game.mondays_missed.with_noun("Monday", "Mondays")} missed", style: faint)
+    }
   })
 }
 
@@ -55,13 +70,27 @@ fn caption(app: App) {
       surroundings(app.game)
     }
     :choosing(offered) => choices(offered)
+    :reading(_) => {}
     :leaving | :gone => ui.text("Leave town? The game isn't saved.", style: strong)
   }
 }
 
 fn surroundings(game: Game) {
-  sights = game.here().within_reach().flat_map(spot => words.sights(spot, game.town.at(spot)))
+  var sights = game.here().within_reach().flat_map(spot => words.sights(spot, game.town.at(spot)))
+  if words.footprints(game.town.at(game.here())) is some(prints) { sights.push(prints) }
   if not sights.is_empty() { ui.text("Within reach: {sights.join(", ")}.") }
+  for spot in game.here().within_reach() {
+    for slip in game.town.at(spot).slips {
+      ui.styled_text([
+        Run { text: "{slip.heading()}: ", style: role_style(slip.author) },
+        Run { text: slip.wording() },
+      ])
+    }
+  }
+}
+
+fn role_style(role: Role) -> Style {
+  Style { color: :numbered(map_view.role_color(role)), bold: true }
 }
 
 fn choices(offered: Menu) {
@@ -82,7 +111,8 @@ fn choices(offered: Menu) {
 }
 
 table keys(mode: Mode) -> Str {
-  :walking          => "arrows walk  e take/drop  l label  q quit"
+  :walking          => "arrows walk  e take/drop  l label  f footprints  z sleep  q quit"
+  :reading(_)       => ""
   :choosing(_)      => "a number chooses  any other key cancels"
   :leaving or :gone => "y quit  any other key stays"
 }

@@ -4,9 +4,10 @@ fn frame_after(edit app: App, typed: Str, size: (Int, Int) = (80, 24)) -> tui.Fr
   session.render((edit provider) => with ui.View = edit provider { show(edit app) })
 }
 
+// The screen after the opening page is closed, and these keys are typed.
 fn screen_after(typed: Str, size: (Int, Int) = (80, 24)) -> Text {
   var app = App.new()
-  frame_after(edit app, typed, size).text()
+  frame_after(edit app, " {typed}", size).text()
 }
 
 // From the bedside, down the ladder and out of the front door.
@@ -42,4 +43,28 @@ test "l relabels the box within reach" {
 
 test "a key that isn't on the menu cancels it" {
   expect screen_after(to_street + "dl" + each("0", "7", "q")).contains("the trunk (to No. 6)")
+}
+
+// The squares of the map that are drawn with either kind of mark.
+fn marked_on(frame: tui.Frame) -> List<grid.Spot> {
+  styles = frame.runs().map(line => line.flat_map(run => run.text.char_list().map(_ => run.style)))
+  grid.all_spots.filter(spot => {
+    style = styles[spot.y + 1][2 * spot.x]
+    style.reverse or style.underline
+  })
+}
+
+test "z skips to Tuesday, where the screen marks what the map does" {
+  var app = App.new()
+  expect frame_after(edit app, " {to_street}z1").text().contains("Monday has been and gone")
+  expect marked_on(frame_after(edit app, " ")).is_empty()
+  frame = frame_after(edit app, to_street)
+  expect marked_on(frame) == app.game.chart.marks() and marked_on(frame).size > 10
+}
+
+test "f picks out one worker's footprints" {
+  tuesday = "z1 {to_street}"
+  expect screen_after(tuesday + "f").contains("::::")
+    and not screen_after(tuesday + "f").contains("=")
+  expect screen_after(tuesday + "fffff").contains("footprints of everyone")
 }

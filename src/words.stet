@@ -24,7 +24,7 @@ pub fn refusal(reason: Refusal) -> Text {
 // What to tell her once she's done something.
 pub fn deed(action: Action) -> Text {
   match action {
-    :wait | :step(_) => ""
+    :wait | :step(_) | :leave_slip(_) => ""
     :pick_up(_, :ticket) => "\"One crate, held in our vault. Present this ticket to the clerk.\""
     :pick_up(_, kind) => "You pick up {kind.title}."
     :put_down(spot) => if plan.gate_at(spot) is some(gate) { "You prop {gate.title}." } else { "" }
@@ -48,4 +48,9 @@ pub fn sights(spot: Spot, tile: Tile) -> List<Text> {
   }
 
   found
+}
+
+pub fn footprints(tile: Tile) -> Text? {
+  walkers = tile.walkers().map(role => role.name)
+  if walkers.is_empty() { none } else { "footprints ({walkers.join(", ")})" }
 }

@@ -6,18 +6,31 @@ import ./people { Role }
 import ./plan
 import ./route { Memory }
 import ./routines { Task }
+import ./slips { Remark, Slip }
+import ./things { Kind, Thing }
 import ./town { Action, Senses }
+
+type Urgency = errand | round
 
 // He starts afresh each Monday, and remembers nothing of the last.
 pub type Worker {
   pub readonly role: Role,
   memory: Memory = Map(),
-  // What's left of his round. The next task is last.
-  round: List<Task>,
+  // What he has yet to do, in order: the errands that he has come across, and then his round.
+  agenda: List<(Urgency, Task)>,
+  // He deals with each thing only once a day, so nothing can keep him going round in circles.
+  noticed: List<Kind> = [],
+  handled: List<Kind> = [],
+  // Whether he has given up on getting his load to where it belongs.
+  is_turning_back: Bool = false,
+  // What he's about to write on a slip.
+  remark: Remark? = none,
   has_gone_home: Bool = false,
 }
 
-pub fn Worker.new(role: Role) -> Worker { Worker { role, round: routines.round(role).reversed() } }
+pub fn Worker.new(role: Role) -> Worker {
+  Worker { role, agenda: routines.round(role).map(task => (Urgency.round, task)) }
+}
 
 pub fn Worker.is_in_town(self, minute: Minute) -> Bool {
   minute >= routines.start_time(@role) and not @has_gone_home
@@ -25,20 +38,59 @@ pub fn Worker.is_in_town(self, minute: Minute) -> Bool {
 
 // Takes in what's around him, and chooses how to spend this minute.
 pub fn Worker.decide(edit self, senses: Senses, minute: Minute) -> Action {
-  for (spot, tile) in senses.nearby { @memory[spot] = tile }
-
-  body = senses.body
-  if @round.pop() is some(task) {
-    (action, rest) = @pursue(task, body, minute)
-    if rest is some(unfinished) { @round.push(unfinished) }
-    return action
+  for (spot, tile) in senses.nearby {
+    @memory[spot] = tile
+    for thing in tile.things { @notice_thing(spot, thing) }
   }
 
-  @head_home(body)
+  body = senses.body
+  if @remark.take() is some(remark) { return :leave_slip(Slip { author: @role, minute, remark }) }
+  if body.load is some(thing) { return @carry(thing, senses) }
+
+  (urgency, task) = @agenda.first() else return @head_home(body)
+  (action, rest) = @pursue(task, body, minute)
+  if rest is some(unfinished) { @agenda[0] = (urgency, unfinished) } else { _ = @agenda.remove(0) }
+  action
+}
+
+// He'll move a thing before he goes on with his round, but after what he found earlier.
+fn Worker.notice_thing(edit self, spot: Spot, thing: Thing) {
+  goal = routines.destination(@role, thing, @handled) else return
+  if goal.reaches(spot) or @noticed.has(thing.kind) { return }
+  @noticed.push(thing.kind)
+  position = @agenda.count(((urgency, _)) => urgency is :errand)
+  @agenda.insert(position, (:errand, :fetch(spot, thing.kind)))
+}
+
+// What he can't deliver goes to the depot, where the movers will find it.
+fn Worker.carry(edit self, thing: Thing, senses: Senses) -> Action {
+  body = senses.body
+  destination = routines.destination(@role, thing, @handled) else panic("he took it for a reason")
+  goal = if @is_turning_back { plan.Address.depot.spot } else { destination }
+  if @walk(body, goal) is some(step) { return step }
+
+  if @is_turning_back {
+    @is_turning_back = false
+  } else if body.spot == goal {
+    @remark = :delivered(thing.kind)
+  } else {
+    (@is_turning_back, @remark) = (true, :no_way(thing.kind))
+    return :wait
+  }
+
+  :put_down(clear_space(senses) else body.spot)
+}
+
+fn clear_space(senses: Senses) -> Spot? {
+  (spot, _) = try senses.nearby.last_where(((near, tile)) => {
+    tile.things.is_empty() and movement.has_room(senses.body.spot, near, tile)
+  })
+
+  spot
 }
 
 // Returns a minute's work on a task, and what's left of it after that.
-fn Worker.pursue(self, task: Task, body: Body, minute: Minute) -> (Action, Task?) {
+fn Worker.pursue(edit self, task: Task, body: Body, minute: Minute) -> (Action, Task?) {
   if @walk(body, task.place()) is some(step) { return (step, task) }
 
   // He skips a task that he can't get to.
@@ -46,7 +98,17 @@ fn Worker.pursue(self, task: Task, body: Body, minute: Minute) -> (Action, Task?
   match task {
     :go(_) => (:wait, none)
     :stay_until(_, end) => (:wait, if minute < end { task } else { none })
+    :report(_, remark) => (:leave_slip(Slip { author: @role, minute, remark }), none)
+    :fetch(spot, kind) => (@lift(spot, kind), none)
   }
+}
+
+// Someone else may have got to it first.
+fn Worker.lift(edit self, spot: Spot, kind: Kind) -> Action {
+  if not @memory[spot].things.any(thing => thing.kind == kind) { return :wait }
+  @handled.push(kind)
+  @remark = :took(kind)
+  :pick_up(spot, kind)
 }
 
 fn Worker.head_home(edit self, body: Body) -> Action {

@@ -30,7 +30,7 @@ fn main() {
   terminal = Exec.stream(child, :input) else panic("it has no terminal")
   var screen = tui.Pane.new(80, 24, 0)
   wait_for(terminal, edit screen, "Sunday 15:00")
-  terminal.add("s".bytes)
+  terminal.add(" s".bytes)
   wait_for(terminal, edit screen, "Sunday 15:01")
   terminal.add("qy".bytes)
 
