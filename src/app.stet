@@ -47,6 +47,7 @@ fn App.press_while_walking(edit self, key: Key) {
   match key {
     :char('e') => @use_hands()
     :char('l') => @offer(menu.boxes_to_label(@game), "There's no box within reach.")
+    :char('n') => @mode = :choosing(menu.notes(@game))
     :char('f') => @follow_next()
     :char('z') => @mode = :choosing(menu.bedtime)
     :char('q') => @mode = :leaving

@@ -6,7 +6,8 @@ import ./people { Role }
 import ./plan { Terrain }
 import ./sight
 import ./things { Kind }
-import ./tile { Tile }
+import ./tile { Note, Tile }
+import ./words
 
 pub const width = 2 * grid.columns
 
@@ -99,11 +100,27 @@ pub table footprint(role: Role) -> Str {
   :movers    => "="
 }
 
+table note_symbol(note: Note) -> Str {
+  :leave_open or :prune => "¶"
+  :this_way(direction)  => words.arrow(direction)
+}
+
+// A thing, a slip and a note can share a square, and then the first two get a column each.
+fn belongings(tile: Tile) -> Glyph? {
+  var glyphs = List<Glyph>()
+  if tile.things.last() is some(thing) { glyphs.push(picture(thing.kind)) }
+  if tile.slips.last() is some(slip) { glyphs.push(Glyph("! ", role_color(slip.author))) }
+  if tile.note is some(note) { glyphs.push(Glyph("{note_symbol(note)} ", 230)) }
+
+  [first, second, ..] = glyphs else return glyphs.first()
+  Glyph("{first.text.char_list()[0]}{second.text.char_list()[0]}", first.color)
+}
+
 // If she's `following` one worker, the others' footprints are left out.
 fn contents(spot: Spot, tile: Tile, following: Role?) -> Glyph? {
-  if tile.things.last() is some(thing) { return picture(thing.kind) }
-  if tile.slips.last() is some(slip) { return Glyph("! ", role_color(slip.author)) }
+  if belongings(tile) is some(glyph) { return glyph }
   if tile.has_brambles { return Glyph("&&", 168) }
+  if tile.is_wedged { return Glyph("╡╞", 214) }
   if plan.terrain(spot) is :gate | :bench | :ladder and following is none { return none }
 
   role = try tile.walkers().last_where(walker => following is none or following == walker)

@@ -1,9 +1,11 @@
 // The numbered choices that a key offers, given what's within the lodger's reach.
 import ./game { Game }
-import ./grid { Spot }
+import ./grid { Direction, Spot }
 import ./plan { Address }
 import ./things { Kind, Thing }
+import ./tile { Note }
 import ./town { Action }
+import ./words
 
 pub type Effect = act(Action) | choose_label(Spot, Kind) | sleep
 pub data Choice { text: Text, effect: Effect }
@@ -36,6 +38,17 @@ pub fn labels(spot: Spot, kind: Kind) -> Menu {
   })
 
   Menu { question: "Where should {kind.title} go?", choices }
+}
+
+pub fn notes(game: Game) -> Menu {
+  wordings = [Note.leave_open, :prune] + Direction.all.map(direction => Note.this_way(direction))
+  var choices = wordings.map(note => Choice { text: words.note(note), effect: :act(:pin(note)) })
+  nearest = game.here().within_reach().first_where(spot => game.town.at(spot).note is not none)
+  if nearest is some(spot) {
+    choices.push(Choice { text: "take the nearest down", effect: :act(:unpin(spot)) })
+  }
+
+  Menu { question: "Pin which note where you're standing?", choices }
 }
 
 pub const bedtime = Menu {

@@ -5,6 +5,7 @@ import ./plan { Address }
 import ./route
 import ./slips { Remark }
 import ./things { Kind }
+import ./tile { Note }
 
 pub fn walk_to(edit game: Game, goal: Spot) {
   whole_town = Map.of(grid.all_spots, spot => (spot, copy game.town.at(spot)))
@@ -38,4 +39,10 @@ pub fn relabel(edit game: Game, kind: Kind, address: Address) {
   spot = whereabouts(game, kind)
   walk_to(edit game, spot)
   game.play(:relabel(spot, kind, address))
+}
+
+pub fn pin(edit game: Game, spot: Spot, note: Note) {
+  walk_to(edit game, spot)
+  expect game.here() == spot
+  game.play(:pin(note))
 }

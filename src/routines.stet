@@ -1,16 +1,25 @@
-// Each worker's habits: where he walks on a Monday, and what he does with the things that he finds.
+// Each worker's habits: where he walks on a Monday, and what he does with what he finds.
 import ./calendar { Minute }
-import ./grid { Spot }
+import ./grid { Direction, Spot }
 import ./people { Role }
 import ./plan { Address }
 import ./slips { Remark }
 import ./things { Kind, Thing }
+import ./tile { Note }
 
-pub type Task = go(Spot) | stay_until(Spot, Minute) | report(Spot, Remark) | fetch(Spot, Kind)
+pub type Task =
+  | go(Spot)
+  | stay_until(Spot, Minute)
+  | report(Spot, Remark)
+  | fetch(Spot, Kind)
+  | follow(Spot, Direction)
+  | prune_beside(Spot)
+  | wedge_beside(Spot)
 
 pub fn Task.place(self) -> Spot {
   match self {
     :go(spot) | :stay_until(spot, _) | :report(spot, _) | :fetch(spot, _) => spot
+    :follow(spot, _) | :prune_beside(spot) | :wedge_beside(spot) => spot
   }
 }
 
@@ -68,5 +77,15 @@ pub fn destination(role: Role, thing: Thing, handled: [Kind]) -> Spot? {
     (:clerk, :crate) if handled.has(:ticket) => Address.bank.spot
     (:movers, _) => thing.label?.spot
     else => none
+  }
+}
+
+// What a worker makes of a note that's pinned at `spot`.
+pub fn response(role: Role, note: Note, spot: Spot) -> Task {
+  match (role, note) {
+    (_, :this_way(direction)) => :follow(spot, direction)
+    (:gardener, :prune) => :prune_beside(spot)
+    (:collector, :leave_open) => :wedge_beside(spot)
+    else => :report(spot, :declined(note))
   }
 }

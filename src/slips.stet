@@ -2,8 +2,18 @@
 import ./calendar { Minute }
 import ./people { Role }
 import ./things { Kind }
+import ./tile { Note }
 
-pub type Remark = routine | took(Kind) | delivered(Kind) | no_way(Kind)
+pub type Remark =
+  | routine
+  | took(Kind)
+  | delivered(Kind)
+  | no_way(Kind)
+  | followed_arrow
+  | pruned
+  | wedged
+  | puzzled
+  | declined(Note)
 
 pub data Slip { author: Role, minute: Minute, remark: Remark }
 
@@ -12,18 +22,28 @@ pub fn Slip.heading(self) -> Text { "{@author.name}, {calendar.clock_face(@minut
 pub fn Slip.wording(self) -> Text { wording(@author, @remark) }
 
 table wording(author: Role, remark: Remark) -> Text {
-  :collector | :routine         => "Gate locked, as nobody left a note by it to say otherwise."
-  :gardener  | :routine         => "Those brambles want cutting, but I don't prune without a note."
-  :clerk     | :routine         => "Egg sandwich. Ducks. Same bench, eleven years running."
-  :movers    | :routine         => "Van out: depot, bank steps, No. 6, bandstand. We go by the label."
-  :collector | :took(kind)      => "Cleared {kind.title}. If I pass it and it's trash, it goes."
-  :gardener  | :took(kind)      => "Found {kind.title} wandering again. He lives in the park."
-  :clerk     | :took(:ticket)   => "A claim ticket! I shall see to it at once."
-  :clerk     | :took(kind)      => "Released {kind.title} against its ticket."
-  :movers    | :took(kind)      => "Picked up {kind.title}, as per label."
-  :collector | :delivered(kind) => "Dumped {kind.title}."
-  :gardener  | :delivered(_)    => "There, Gerald. Stay."
-  :clerk     | :delivered(kind) => "Put out {kind.title} for the movers. Is that a 6, or a 9 upside down?"
-  :movers    | :delivered(kind) => "Delivered {kind.title}. Nobody in, as usual."
-  _          | :no_way(kind)    => "Sorry we missed you! No way through with {kind.title}. It's at the depot."
+  :collector | :routine          => "Want something back from the dump? Leave a note by the gate."
+  :gardener  | :routine          => "Hedge checked. I cut brambles too, but only if a note asks."
+  :clerk     | :routine          => "Egg sandwich. Ducks. Same bench, eleven years running."
+  :movers    | :routine          => "Van out: depot, bank steps, No. 6, bandstand. We go by the label."
+  :collector | :took(kind)       => "Cleared {kind.title}. If I pass it and it's trash, it goes."
+  :gardener  | :took(kind)       => "Found {kind.title} wandering again. He lives in the park."
+  :clerk     | :took(:ticket)    => "A claim ticket! I shall see to it at once."
+  :clerk     | :took(kind)       => "Released {kind.title} against its ticket."
+  :movers    | :took(kind)       => "Picked up {kind.title}, as per label."
+  :collector | :delivered(kind)  => "Dumped {kind.title}."
+  :gardener  | :delivered(_)     => "There, Gerald. Stay."
+  :clerk     | :delivered(kind)  => "Put out {kind.title} for the movers. Is that a 6, or a 9 upside down?"
+  :movers    | :delivered(kind)  => "Delivered {kind.title}. Nobody in, as usual."
+  _          | :no_way(kind)     => "Sorry we missed you! No way through with {kind.title}. It's at the depot."
+  :collector | :followed_arrow   => "Followed your arrow. Dead end. Thanks for that."
+  :gardener  | :followed_arrow   => "Followed the arrow as far as I could. Nice walk."
+  :clerk     | :followed_arrow   => "Proceeded as directed, until prevented."
+  :movers    | :followed_arrow   => "Arrow said this way. This is as far as this way goes."
+  _          | :pruned           => "Brambles cut, as asked. They won't be back."
+  _          | :wedged           => "Wedged it open for you. Mind the rats."
+  :gardener  | :puzzled          => "Prune what? There are no brambles right beside this note."
+  _          | :puzzled          => "I only wedge my own gate, and only if the note's beside it."
+  _          | :declined(:prune) => "Pruning? That's the gardener's job."
+  _          | :declined(_)      => "No wedges here. Only the trash collector carries those."
 }

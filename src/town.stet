@@ -5,7 +5,7 @@ import ./people { Person }
 import ./plan { Address, Gate }
 import ./slips { Slip }
 import ./things { Kind, Thing }
-import ./tile { Tile }
+import ./tile { Note, Tile }
 
 // Each of these takes a minute.
 pub type Action =
@@ -15,6 +15,10 @@ pub type Action =
   | put_down(Spot)
   | relabel(Spot, Kind, Address)
   | leave_slip(Slip)
+  | pin(Note)
+  | unpin(Spot)
+  | prune(Spot)
+  | wedge(Gate)
 
 pub type Refusal =
   | edge_of_town
@@ -25,6 +29,7 @@ pub type Refusal =
   | hands_empty
   | too_heavy
   | no_room
+  | no_tool
 
 type Tiles = List<Tile> where it.size == grid.area
 
@@ -108,7 +113,10 @@ spec fn is_fair_step(town: Town, person: Person, to: Spot) -> Bool {
     and not (plan.terrain(to) is :ladder and town.body(person).load?.kind.is_heavy == true)
     and every gate: Gate {
       if gate.spot == to {
-        town.at(to).things.size > 0 or gate.key_holder == person or gate.inside == from
+        town.at(to).things.size > 0
+          or town.at(to).is_wedged
+          or gate.key_holder == person
+          or gate.inside == from
       }
     }
 }
@@ -138,6 +146,17 @@ pub fn Town.act(edit self, person: Person, action: Action) {
     :put_down(spot) => @put_down(person, spot)
     :relabel(spot, kind, address) => @relabel(person, spot, kind, address)
     :leave_slip(slip) => @tiles[@body(person).spot.index()].slips.push(slip)
+    :pin(note) => @tiles[@body(person).spot.index()].note = note
+    :unpin(spot) => @tiles[@reach(person, spot)].note = none
+    :prune(spot) => {
+      if person is not :worker(:gardener) { fail Refusal.no_tool }
+      @tiles[@reach(person, spot)].has_brambles = false
+    }
+    :wedge(gate) => {
+      if person is not :worker(:collector) { fail Refusal.no_tool }
+      if person != gate.key_holder { fail Refusal.blocked(:locked(gate)) }
+      @tiles[@reach(person, gate.spot)].is_wedged = true
+    }
   }
 }
 

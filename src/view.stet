@@ -111,7 +111,7 @@ fn choices(offered: Menu) {
 }
 
 table keys(mode: Mode) -> Str {
-  :walking          => "arrows walk  e take/drop  l label  f footprints  z sleep  q quit"
+  :walking          => "arrows walk  e take/drop  l label  n note  f footprints  z sleep  q quit"
   :reading(_)       => ""
   :choosing(_)      => "a number chooses  any other key cancels"
   :leaving or :gone => "y quit  any other key stays"

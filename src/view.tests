@@ -68,3 +68,8 @@ test "f picks out one worker's footprints" {
     and not screen_after(tuesday + "f").contains("=")
   expect screen_after(tuesday + "fffff").contains("footprints of everyone")
 }
+
+test "n pins a note, and takes it down again" {
+  expect screen_after("n3").contains("your note (THIS WAY ↑)")
+  expect not screen_after("n3an7").contains("your note")
+}

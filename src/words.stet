@@ -1,8 +1,8 @@
 // Puts what's in the town into words.
-import ./grid { Spot }
+import ./grid { Direction, Spot }
 import ./plan
 import ./things { Thing }
-import ./tile { Tile }
+import ./tile { Note, Tile }
 import ./town { Action, Refusal }
 
 pub fn refusal(reason: Refusal) -> Text {
@@ -17,6 +17,7 @@ pub fn refusal(reason: Refusal) -> Text {
     :hands_full => "Your hands are full."
     :hands_empty => "You aren't carrying anything."
     :too_heavy => "It's far too heavy for you. That's what movers are for."
+    :no_tool => "You don't have the tool for that."
     :no_room => "You can't leave it here."
   }
 }
@@ -24,7 +25,9 @@ pub fn refusal(reason: Refusal) -> Text {
 // What to tell her once she's done something.
 pub fn deed(action: Action) -> Text {
   match action {
-    :wait | :step(_) | :leave_slip(_) => ""
+    :wait | :step(_) | :leave_slip(_) | :prune(_) | :wedge(_) => ""
+    :pin(_) => "You pin up the note. It stays until you take it down."
+    :unpin(_) => "You take the note down."
     :pick_up(_, :ticket) => "\"One crate, held in our vault. Present this ticket to the clerk.\""
     :pick_up(_, kind) => "You pick up {kind.title}."
     :put_down(spot) => if plan.gate_at(spot) is some(gate) { "You prop {gate.title}." } else { "" }
@@ -37,9 +40,23 @@ pub fn thing(item: Thing) -> Text {
   "{item.kind.title} (to {address.title})"
 }
 
+pub table note(pinned: Note) -> Text {
+  :leave_open          => "LEAVE GATE OPEN"
+  :prune               => "PLEASE PRUNE"
+  :this_way(direction) => "THIS WAY {arrow(direction)}"
+}
+
+pub table arrow(direction: Direction) -> Str {
+  :north => "↑"
+  :south => "↓"
+  :west  => "←"
+  :east  => "→"
+}
+
 // All that's worth mentioning on a square.
 pub fn sights(spot: Spot, tile: Tile) -> List<Text> {
   var found = tile.things.map(item => thing(item))
+  if tile.note is some(pinned) { found.push("your note ({note(pinned)})") }
   if tile.has_brambles { found.push("brambles") }
   if plan.gate_at(spot) is some(gate) {
     found.push(

@@ -1,6 +1,6 @@
 // A worker's mind. It's never given the town, only what's within his reach each minute.
 import ./calendar { Minute }
-import ./grid { Spot }
+import ./grid { Direction, Spot }
 import ./movement { Body }
 import ./people { Role }
 import ./plan
@@ -8,6 +8,7 @@ import ./route { Memory }
 import ./routines { Task }
 import ./slips { Remark, Slip }
 import ./things { Kind, Thing }
+import ./tile { Note }
 import ./town { Action, Senses }
 
 type Urgency = errand | round
@@ -39,6 +40,7 @@ pub fn Worker.is_in_town(self, minute: Minute) -> Bool {
 // Takes in what's around him, and chooses how to spend this minute.
 pub fn Worker.decide(edit self, senses: Senses, minute: Minute) -> Action {
   for (spot, tile) in senses.nearby {
+    if tile.note is some(note) { @notice_note(spot, note) }
     @memory[spot] = tile
     for thing in tile.things { @notice_thing(spot, thing) }
   }
@@ -51,6 +53,12 @@ pub fn Worker.decide(edit self, senses: Senses, minute: Minute) -> Action {
   (action, rest) = @pursue(task, body, minute)
   if rest is some(unfinished) { @agenda[0] = (urgency, unfinished) } else { _ = @agenda.remove(0) }
   action
+}
+
+// He sees to a note the first time that he meets it, as soon as his hands are free.
+fn Worker.notice_note(edit self, spot: Spot, note: Note) {
+  if @memory.get(spot) is some(known) and known.note == note { return }
+  @agenda.insert(0, (:errand, routines.response(@role, note, spot)))
 }
 
 // He'll move a thing before he goes on with his round, but after what he found earlier.
@@ -100,7 +108,31 @@ fn Worker.pursue(edit self, task: Task, body: Body, minute: Minute) -> (Action, 
     :stay_until(_, end) => (:wait, if minute < end { task } else { none })
     :report(_, remark) => (:leave_slip(Slip { author: @role, minute, remark }), none)
     :fetch(spot, kind) => (@lift(spot, kind), none)
+    :follow(_, direction) => @follow_arrow(body, direction)
+    :prune_beside(spot) => @prune_beside(spot)
+    :wedge_beside(spot) => wedge_beside(spot)
   }
+}
+
+// He walks straight on until something stops him.
+fn Worker.follow_arrow(self, body: Body, direction: Direction) -> (Action, Task?) {
+  if body.spot.next(direction) is some(to)
+      and movement.obstacle(:worker(@role), body, to, @memory[to]) is none {
+    return (:step(direction), :follow(to, direction))
+  }
+
+  (:wait, :report(body.spot, :followed_arrow))
+}
+
+fn Worker.prune_beside(self, spot: Spot) -> (Action, Task?) {
+  brambles = spot.within_reach().first_where(near => @memory[near].has_brambles)
+    else return (:wait, :report(spot, :puzzled))
+  (:prune(brambles), :report(spot, :pruned))
+}
+
+fn wedge_beside(spot: Spot) -> (Action, Task?) {
+  if not spot.reaches(plan.Gate.dump.spot) { return (:wait, :report(spot, :puzzled)) }
+  (:wedge(:dump), :report(spot, :wedged))
 }
 
 // Someone else may have got to it first.
