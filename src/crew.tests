@@ -1,5 +1,8 @@
 import ./movement
 import ./plan
+import ./tile
+import ./game { Game }
+import ./player { Meddling }
 
 // Plays out a Monday, and checks that everyone ends it at home, with empty hands.
 fn play_monday(edit town: Town) {
@@ -21,4 +24,30 @@ test "each worker leaves footprints along his own round" {
   expect town.at(Spot(24, 14)).walkers() == [:clerk]
   expect town.at(plan.Gate.number_six.spot).walkers() == [:movers]
   expect town.at(plan.Gate.garden.spot).walkers().is_empty()
+}
+
+type Meddlings = List<Meddling> where it.size <= 6
+
+test "notes that nobody walks past make no difference to Monday" (
+  meddlings: Meddlings,
+  note: tile.Note,
+) {
+  set_time_limit(120s)
+  var game = Game.new()
+  for meddling in meddlings { player.meddle(edit game, meddling) }
+  var plain = copy game.town
+  play_monday(edit plain)
+
+  for spot in [Spot(2, 2), Spot(11, 3), Spot(28, 4), Spot(8, 13), Spot(20, 15), Spot(26, 14)] {
+    if spot.within_reach().all(near => plain.at(near).walkers().is_empty()) {
+      player.pin(edit game, spot, note)
+    }
+  }
+
+  var papered = copy game.town
+  play_monday(edit papered)
+  for spot in grid.all_spots {
+    expect tile.Tile { ..papered.at(spot), note: none }
+      == tile.Tile { ..plain.at(spot), note: none }
+  }
 }

@@ -1,4 +1,7 @@
+import ./movement { Body }
+import ./people { Role }
 import ./plan
+import ./player { Meddling }
 
 fn Game.walk(edit self, direction: grid.Direction, steps: Int) {
   for _ in 0..steps { @play(:step(direction)) }
@@ -37,5 +40,51 @@ test "a change is marked once she has seen it, and only until Sunday" {
     expect game.chart.is_marked(doorstep) == is_new
     expect not game.chart.is_marked(Spot(30, 6))
     game.sleep()
+  }
+}
+
+fn Game.is_everyone_home(self) -> Bool {
+  Role.all.all(role => @town.body(:worker(role)) == Body { spot: plan.entrance(role) })
+}
+
+type Progress = Int where 0 <= it < player.weeks_in_solution
+type Meddlings = List<Meddling> where it.size <= 12
+
+test "whatever she has done, the crate can still be delivered" (
+  progress: Progress,
+  meddlings: Meddlings,
+) {
+  set_time_limit(120s)
+  var game = Game.new()
+  for week in 0..progress { player.solve_week(edit game, week) }
+  for meddling in meddlings { player.meddle(edit game, meddling) }
+  game.sleep()
+  expect game.is_everyone_home()
+
+  for week in 0..player.weeks_in_solution { player.solve_week(edit game, week) }
+  expect player.is_at(game, :crate, :attic)
+}
+
+test "the crate can be fetched back from any address" {
+  var game = Game.new()
+  for week in 0..2 { player.solve_week(edit game, week) }
+  player.relabel(edit game, :crate, each(plan.Address.all))
+  game.sleep()
+  for week in 2..player.weeks_in_solution { player.solve_week(edit game, week) }
+  expect player.is_at(game, :crate, :attic)
+}
+
+test "in a street full of arrows, everyone still gets home and no ticket is half redeemed" {
+  set_time_limit(120s)
+  var game = Game.new()
+  player.solve_week(edit game, 0)
+  player.move(edit game, :ticket, Spot(24, 14))
+  for x in reverse 0..grid.columns {
+    player.pin(edit game, Spot(x, 6), :this_way(if x < 20 { :east } else { :west }))
+    var tuesday = copy game
+    tuesday.sleep()
+    expect tuesday.is_everyone_home()
+    expect plan.vault.reaches(player.whereabouts(tuesday, :ticket))
+      != plan.vault.reaches(player.whereabouts(tuesday, :crate))
   }
 }

@@ -46,3 +46,83 @@ pub fn pin(edit game: Game, spot: Spot, note: Note) {
   expect game.here() == spot
   game.play(:pin(note))
 }
+
+// What a player might try. A spot stands for the nearest one that she can walk to.
+pub type Meddling =
+  | move(Kind, Spot)
+  | prop(Kind, plan.Gate)
+  | relabel(Kind, Address)
+  | pin(Spot, Note)
+  | pin_in_street(grid.Column, Note)
+  | sleep
+
+fn walk_near(edit game: Game, spot: Spot) {
+  for candidate in grid.all_spots
+      .filter(near => plan.terrain(near).is_walkable)
+      .sorted_by(near => near.distance(spot)) {
+    walk_to(edit game, candidate)
+    if game.here() == candidate and plan.terrain(candidate) is not :ladder { return }
+  }
+}
+
+// Does nothing with a thing that she can't get to, lift or label.
+pub fn meddle(edit game: Game, meddling: Meddling) {
+  match meddling {
+    :move(kind, spot) => try_to_move(edit game, kind, spot)
+    :prop(kind, gate) => try_to_move(edit game, kind, gate.spot)
+    :relabel(kind, address) => relabel(edit game, kind, address) catch :out_of_reach | :not_there {}
+    :pin(spot, note) => {
+      walk_near(edit game, spot)
+      game.play(:pin(note))
+    }
+    :pin_in_street(x, note) => pin(edit game, Spot(x, 6), note)
+    :sleep => game.sleep()
+  }
+}
+
+fn try_to_move(edit game: Game, kind: Kind, spot: Spot) {
+  from = whereabouts(game, kind)
+  walk_to(edit game, from)
+  game.play(:pick_up(from, kind)) catch :out_of_reach | :too_heavy { return }
+  walk_near(edit game, spot)
+  game.play(:put_down(game.here()))
+}
+
+fn take_down_notes(edit game: Game) {
+  for spot in grid.all_spots {
+    if game.town.at(spot).note is none { continue }
+    walk_to(edit game, spot)
+    game.play(:unpin(spot))
+  }
+}
+
+pub const weeks_in_solution = 4
+
+// One week of a plan that delivers the crate, whatever state the town starts in.
+pub fn solve_week(edit game: Game, week: Int) {
+  take_down_notes(edit game)
+  match week {
+    0 => {
+      pin(edit game, Spot(34, 6), :leave_open)
+      pin(edit game, Spot(28, 11), :prune)
+    }
+    1 => try_to_move(edit game, :ticket, Spot(24, 14))
+    2 => {
+      move(edit game, :gnome, plan.Gate.garden.spot)
+      pin(edit game, Spot(11, 6), :this_way(:north))
+      pin(edit game, Spot(11, 2), :this_way(:west))
+      pin(edit game, Spot(8, 2), :prune)
+    }
+    else => {
+      // With nothing else to bring to No. 9, the movers won't meet the hatbox before the crate.
+      for kind in [Kind.trunk, :piano] { relabel(edit game, kind, :bandstand) }
+      relabel(edit game, :crate, :attic)
+      if is_at(game, :crate, :dump) { pin(edit game, Spot(34, 6), :this_way(:north)) }
+      relabel(edit game, :hatbox, :attic)
+      move(edit game, :hatbox, plan.Gate.garden.spot)
+      move(edit game, :brick, plan.Gate.attic.spot)
+    }
+  }
+
+  game.sleep()
+}

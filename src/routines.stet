@@ -30,6 +30,12 @@ pub table start_time(role: Role) -> Minute {
   :movers    => 14 * 60
 }
 
+// From this time on, a worker only delivers what he's holding and goes home.
+pub const quitting_time: Minute = 19 * 60
+
+// The clerk won't leave a ticket half redeemed, or it would be shut in the vault with the crate.
+pub fn stays_late_for(role: Role, task: Task) -> Bool { role is :clerk and task is :fetch(_, _) }
+
 const desk = Spot(19, 2)
 const bench = Spot(24, 14)
 

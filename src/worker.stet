@@ -49,6 +49,11 @@ pub fn Worker.decide(edit self, senses: Senses, minute: Minute) -> Action {
   if @remark.take() is some(remark) { return :leave_slip(Slip { author: @role, minute, remark }) }
   if body.load is some(thing) { return @carry(thing, senses) }
 
+  if minute >= routines.quitting_time {
+    role = @role
+    @agenda.retain(((_, planned)) => routines.stays_late_for(role, planned))
+  }
+
   (urgency, task) = @agenda.first() else return @head_home(body)
   (action, rest) = @pursue(task, body, minute)
   if rest is some(unfinished) { @agenda[0] = (urgency, unfinished) } else { _ = @agenda.remove(0) }
@@ -89,9 +94,12 @@ fn Worker.carry(edit self, thing: Thing, senses: Senses) -> Action {
   :put_down(clear_space(senses) else body.spot)
 }
 
+// An empty square beside him, which leaves his own free for the slip.
 fn clear_space(senses: Senses) -> Spot? {
-  (spot, _) = try senses.nearby.last_where(((near, tile)) => {
-    tile.things.is_empty() and movement.has_room(senses.body.spot, near, tile)
+  (spot, _) = try senses.nearby.first_where(((near, tile)) => {
+    near != senses.body.spot
+      and tile.things.is_empty()
+      and movement.has_room(senses.body.spot, near, tile)
   })
 
   spot
