@@ -1,14 +1,14 @@
 // The state of the interface, and what each key does to it.
 import extra/tui { Key }
 import ./game { Game }
-import ./grid { Direction }
+import ./grid { Direction, Spot }
 import ./menu { Effect, Menu }
 import ./people { Role }
 import ./story { Page }
 import ./town { Action }
 import ./words
 
-pub type Mode = walking | choosing(Menu) | reading(Page) | leaving | gone
+pub type Mode = walking | looking(Spot) | choosing(Menu) | reading(Page) | leaving | gone
 
 pub data App {
   game: Game,
@@ -33,6 +33,7 @@ pub fn App.press(edit self, key: Key) {
   mondays_missed = @game.mondays_missed
   match @mode {
     :walking => @press_while_walking(key)
+    :looking(cursor) => @press_while_looking(cursor, key)
     :choosing(offered) => @press_in_menu(offered, key)
     :reading(_) => if key is :enter | :escape | :char(' ') { @mode = :walking }
     :leaving => @mode = if key is :char('y') { :gone } else { :walking }
@@ -48,10 +49,32 @@ fn App.press_while_walking(edit self, key: Key) {
     :char('e') => @use_hands()
     :char('l') => @offer(menu.boxes_to_label(@game), "There's no box within reach.")
     :char('n') => @mode = :choosing(menu.notes(@game))
+    :char('x') => @mode = :looking(@game.here())
+    :tab => @look_at_next_mark(none)
     :char('f') => @follow_next()
     :char('z') => @mode = :choosing(menu.bedtime)
     :char('q') => @mode = :leaving
     else => {}
+  }
+}
+
+fn App.press_while_looking(edit self, cursor: Spot, key: Key) {
+  if direction_of(key) is some(direction) {
+    if cursor.next(direction) is some(next) { @mode = :looking(next) }
+  } else if key is :tab {
+    @look_at_next_mark(cursor)
+  } else {
+    @mode = :walking
+  }
+}
+
+fn App.look_at_next_mark(edit self, cursor: Spot?) {
+  marks = @game.chart.notable_marks()
+  later = marks.first_where(spot => cursor is some(current) and spot.index() > current.index())
+  if (later else marks.first()) is some(next) {
+    @mode = :looking(next)
+  } else {
+    @message = "Footprints aside, you've seen nothing change since Sunday."
   }
 }
 

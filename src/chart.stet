@@ -34,6 +34,11 @@ pub fn Chart.differs_beyond_footprints(self, spot: Spot) -> Bool {
 
 pub fn Chart.marks(self) -> List<Spot> { grid.all_spots.filter(spot => @is_marked(spot)) }
 
+// The marks that are worth a closer look.
+pub fn Chart.notable_marks(self) -> List<Spot> {
+  @marks().filter(spot => @differs_beyond_footprints(spot))
+}
+
 // Copies down what she can see from where she stands.
 pub fn Chart.survey(edit self, town: Town) {
   claim every spot: Spot { @on_sunday(spot) == (old self).on_sunday(spot) }

@@ -29,6 +29,8 @@ const bright_mark = Style {
 
 const quiet_mark: u8 = 58
 
+const cursor_style = Style { color: :numbered(16), background: :numbered(51), bold: true }
+
 // The text, its color, and the color behind it while it's in sight.
 table ground(terrain: Terrain) -> (Str, u8, u8) {
   :street  => ("  ", 244, 238)
@@ -152,10 +154,15 @@ fn scroll(focus: Int, visible: Int, total: Int) -> Int {
   (focus - visible / 2).clamp(0, max(total - visible, 0))
 }
 
+// What's drawn over the map.
+pub data Overlay { here: Spot, following: Role?, cursor: Spot? }
+
 // This isn't given the town, so it can't show anything that she hasn't seen.
-pub fn draw(edit frame: Frame, chart: Chart, here: Spot, following: Role?) {
-  left = scroll(here.x, frame.columns / 2, grid.columns)
-  top = scroll(here.y, frame.rows, grid.rows)
+pub fn draw(edit frame: Frame, chart: Chart, overlay: Overlay) {
+  Overlay { here, following, cursor } = overlay
+  focus = cursor else here
+  left = scroll(focus.x, frame.columns / 2, grid.columns)
+  top = scroll(focus.y, frame.rows, grid.rows)
   for spot in grid.all_spots {
     figure: Glyph? = if spot == here { Glyph("@ ", 231) } else { none }
     (text, style) = if chart.last_seen(spot) is some(tile) {
@@ -164,6 +171,12 @@ pub fn draw(edit frame: Frame, chart: Chart, here: Spot, following: Role?) {
       ("  ", Style { background: :numbered(unexplored) })
     }
 
-    frame.put(2 * (spot.x - left), spot.y - top, text, marked(style, chart, spot))
+    frame.put(
+      2 * (spot.x - left),
+      spot.y - top,
+      text,
+      if spot == cursor { cursor_style } else { marked(style, chart, spot) },
+    )
+    if spot == cursor { frame.cursor = (2 * (spot.x - left), spot.y - top) }
   }
 }

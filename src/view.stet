@@ -4,10 +4,11 @@ import extra/tui { Run, Style }
 import ./app { App, Mode }
 import ./calendar
 import ./game { Game }
-import ./grid
+import ./grid { Spot }
 import ./map_view
 import ./menu { Menu }
 import ./people { Role }
+import ./sight
 import ./story { Page }
 import ./words
 
@@ -44,8 +45,14 @@ fn story_page(page: Page) {
 fn town_screen(app: App, rows: Size) {
   game = app.game
   status_line(game)
+  overlay = map_view.Overlay {
+    here: game.here(),
+    following: app.following,
+    cursor: if app.mode is :looking(spot) { spot } else { none },
+  }
+
   ui.canvas(height: :fixed((rows - text_rows).clamp(0, grid.rows)), (edit frame) => {
-    map_view.draw(edit frame, game.chart, game.here(), app.following)
+    map_view.draw(edit frame, game.chart, overlay)
   })
 
   ui.column(height: :fill, () => caption(app))
@@ -64,11 +71,10 @@ fn status_line(game: Game) {
 }
 
 fn caption(app: App) {
+  if not app.message.is_empty() { ui.text(app.message, style: strong) }
   match app.mode {
-    :walking => {
-      if not app.message.is_empty() { ui.text(app.message, style: strong) }
-      surroundings(app.game)
-    }
+    :walking => surroundings(app.game)
+    :looking(spot) => comparison(app.game, spot)
     :choosing(offered) => choices(offered)
     :reading(_) => {}
     :leaving | :gone => ui.text("Leave town? The game isn't saved.", style: strong)
@@ -81,12 +87,26 @@ fn surroundings(game: Game) {
   if not sights.is_empty() { ui.text("Within reach: {sights.join(", ")}.") }
   for spot in game.here().within_reach() {
     for slip in game.town.at(spot).slips {
-      ui.styled_text([
-        Run { text: "{slip.heading()}: ", style: role_style(slip.author) },
-        Run { text: slip.wording() },
-      ])
+      entry(slip.heading(), role_style(slip.author), slip.wording())
     }
   }
+}
+
+fn comparison(game: Game, spot: Spot) {
+  tile = game.chart.last_seen(spot) else return ui.text("You haven't seen this part of town.")
+  if game.chart.is_marked(spot) and game.chart.on_sunday(spot) is some(before) {
+    entry("Sunday's map", key_style, words.square(spot, before))
+  }
+
+  entry(
+    if sight.can_see(game.here(), spot) { "Now" } else { "Last seen" },
+    key_style,
+    words.square(spot, tile),
+  )
+}
+
+fn entry(heading: Str, style: Style, text: Str) {
+  ui.styled_text([Run { text: "{heading}: ", style }, Run { text }])
 }
 
 fn role_style(role: Role) -> Style {
@@ -111,7 +131,8 @@ fn choices(offered: Menu) {
 }
 
 table keys(mode: Mode) -> Str {
-  :walking          => "arrows walk  e take/drop  l label  n note  f footprints  z sleep  q quit"
+  :walking          => "arrows walk  e take/drop  l label  n note  x look  Tab changes  z sleep  q quit"
+  :looking(_)       => "arrows look around  Tab next change  Esc back"
   :reading(_)       => ""
   :choosing(_)      => "a number chooses  any other key cancels"
   :leaving or :gone => "y quit  any other key stays"

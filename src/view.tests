@@ -73,3 +73,18 @@ test "n pins a note, and takes it down again" {
   expect screen_after("n3").contains("your note (THIS WAY ↑)")
   expect not screen_after("n3an7").contains("your note")
 }
+
+test "Tab goes through the changes, and shows each beside Sunday's map" {
+  tuesday = "{to_street}z1 {to_street}"
+  screens = [1, 2, 3, 4, 5].map(presses => screen_after(tuesday + "\t".repeat(presses)))
+  expect screens.any(
+    screen => screen.contains("Sunday's map: the trunk (to No. 6)\nNow: a slip (movers")
+  )
+  expect screens.any(screen => screen.contains("Sunday's map: the brick\nNow: a slip (collector"))
+}
+
+test "until she goes to see, her map still has the trunk on the doorstep" {
+  expect screen_after("{to_street}z1 \t").contains("nothing change")
+  expect screen_after("{to_street}z1 xdsssss").contains("Last seen: the trunk")
+  expect screen_after("z1 xdsssss").contains("haven't seen")
+}

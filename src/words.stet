@@ -71,3 +71,10 @@ pub fn footprints(tile: Tile) -> Text? {
   walkers = tile.walkers().map(role => role.name)
   if walkers.is_empty() { none } else { "footprints ({walkers.join(", ")})" }
 }
+
+// A square as it looks from too far away to read a slip.
+pub fn square(spot: Spot, tile: Tile) -> Text {
+  var found = sights(spot, tile) + tile.slips.map(slip => "a slip ({slip.heading()})")
+  if footprints(tile) is some(prints) { found.push(prints) }
+  if found.is_empty() { plan.terrain(spot).title } else { found.join(", ") }
+}
