@@ -8,7 +8,15 @@ import ./story { Page }
 import ./town { Action }
 import ./words
 
-pub type Mode = walking | looking(Spot) | choosing(Menu) | reading(Page) | leaving | gone
+pub type Mode =
+  | walking
+  | looking(Spot)
+  | choosing(Menu)
+  | reading(Page)
+  | journal(Role)
+  | help
+  | leaving
+  | gone
 
 pub data App {
   game: Game,
@@ -36,6 +44,8 @@ pub fn App.press(edit self, key: Key) {
     :looking(cursor) => @press_while_looking(cursor, key)
     :choosing(offered) => @press_in_menu(offered, key)
     :reading(_) => if key is :enter | :escape | :char(' ') { @mode = :walking }
+    :journal(role) => @mode = turn_page(role, key)
+    :help => @mode = :walking
     :leaving => @mode = if key is :char('y') { :gone } else { :walking }
     :gone => {}
   }
@@ -51,6 +61,8 @@ fn App.press_while_walking(edit self, key: Key) {
     :char('n') => @mode = :choosing(menu.notes(@game))
     :char('x') => @mode = :looking(@game.here())
     :tab => @look_at_next_mark(none)
+    :char('j') => @mode = :journal(@following else :collector)
+    :char('?') => @mode = :help
     :char('f') => @follow_next()
     :char('z') => @mode = :choosing(menu.bedtime)
     :char('q') => @mode = :leaving
@@ -83,6 +95,11 @@ fn App.press_in_menu(edit self, offered: Menu, key: Key) {
   :char(typed) = key else return
   number = typed.to_digit(10) else return
   if offered.choices.get(Int(number) - 1) is some(choice) { @apply(choice.effect) }
+}
+
+fn turn_page(role: Role, key: Key) -> Mode {
+  direction = direction_of(key) else return :walking
+  :journal(Role.all[(Int(role) + direction.dx).floor_mod(Role.all.size)])
 }
 
 fn App.use_hands(edit self) {

@@ -3,6 +3,7 @@ import ./calendar { Day, Minute }
 import ./chart { Chart }
 import ./crew { Crew }
 import ./grid { Spot }
+import ./journal { Journal }
 import ./sight
 import ./things { Thing }
 import ./town { Action, Town }
@@ -10,9 +11,11 @@ import ./town { Action, Town }
 pub type Game {
   pub readonly town: Town,
   pub readonly chart: Chart,
+  pub readonly journal: Journal = Journal.new(),
   pub readonly day: Day = :sunday,
   pub readonly minute: Minute = 15 * 60,
   pub readonly mondays_missed: Int = 0,
+  mondays: Int = 0,
   crew: Crew = Crew.new(),
 }
 
@@ -66,6 +69,7 @@ fn Game.begin_monday(edit self) {
   @chart.close_week()
   @town.wash_away_traces()
   @crew = Crew.new()
+  @mondays += 1
   (@day, @minute) = (:monday, calendar.dawn)
 }
 
@@ -77,4 +81,7 @@ fn Game.skip_monday(edit self) {
   @mondays_missed += 1
 }
 
-fn Game.look_around(edit self) { @chart.survey(@town) }
+fn Game.look_around(edit self) {
+  @chart.survey(@town)
+  @journal.read_slips(@chart, @here(), @mondays)
+}

@@ -85,6 +85,18 @@ pub const gnome_home = Spot(18, 9)
 pub const top_stair = Spot(7, 2)
 pub const hedge_gap = Spot(29, 11)
 
+pub table district(x: grid.Column, y: grid.Row) -> Str {
+  0..=6   | 0..=5  => "No. 9"
+  7..=13  | 0..=5  => "the garden"
+  17..=26 | 0..=5  => "the bank"
+  30..=39 | 0..=5  => "the dump"
+  _       | 0..=7  => "the street"
+  0..=7   | 8..=11 => "the depot"
+  0..=8   | _      => "the chapel"
+  9..=29  | _      => "the park"
+  _       | _      => "No. 6"
+}
+
 // Where each worker comes into town, and leaves it.
 pub table entrance(role: Role) -> Spot {
   :collector => Spot(39, 7)

@@ -2,19 +2,16 @@
 import extra/term_ui as ui
 import extra/tui { Run, Style }
 import ./app { App, Mode }
+import ./book_view
 import ./calendar
 import ./game { Game }
 import ./grid { Spot }
 import ./map_view
 import ./menu { Menu }
-import ./people { Role }
 import ./sight
 import ./story { Page }
+import ./styles { entry, faint, key_style, role_style, strong }
 import ./words
-
-const strong = Style { bold: true }
-const key_style = Style { color: :cyan, bold: true }
-const faint = Style { dim: true }
 
 // The rows that the map has to leave for the rest of the screen.
 const text_rows = 7
@@ -22,6 +19,9 @@ const text_rows = 7
 pub fn show(edit app: App) {
   ui.intercept_keys(event => {
     :key(key, :plain) = event else return false
+
+    // The journal scrolls itself.
+    if app.mode is :journal(_) and key is :up | :down | :page_up | :page_down { return false }
     app.press(key)
     if app.mode is :gone { ui.quit() }
     true
@@ -29,7 +29,15 @@ pub fn show(edit app: App) {
 
   ui.with_size((columns, rows) => {
     margin = max(columns - map_view.width, 0) / 2
-    ui.column(height: :fill, padding: (margin, 0), () => town_screen(app, rows))
+    ui.column(height: :fill, padding: (margin, 0), () => {
+      match app.mode {
+        :journal(role) => book_view.journal_page(app.game.journal, role)
+        :help => book_view.help()
+        else => town_screen(app, rows)
+      }
+
+      ui.label(keys(app.mode), style: faint)
+    })
   })
 
   if app.mode is :reading(page) { story_page(page) }
@@ -56,7 +64,6 @@ fn town_screen(app: App, rows: Size) {
   })
 
   ui.column(height: :fill, () => caption(app))
-  ui.label(keys(app.mode), style: faint)
 }
 
 fn status_line(game: Game) {
@@ -76,7 +83,7 @@ fn caption(app: App) {
     :walking => surroundings(app.game)
     :looking(spot) => comparison(app.game, spot)
     :choosing(offered) => choices(offered)
-    :reading(_) => {}
+    :reading(_) | :journal(_) | :help => {}
     :leaving | :gone => ui.text("Leave town? The game isn't saved.", style: strong)
   }
 }
@@ -105,14 +112,6 @@ fn comparison(game: Game, spot: Spot) {
   )
 }
 
-fn entry(heading: Str, style: Style, text: Str) {
-  ui.styled_text([Run { text: "{heading}: ", style }, Run { text }])
-}
-
-fn role_style(role: Role) -> Style {
-  Style { color: :numbered(map_view.role_color(role)), bold: true }
-}
-
 fn choices(offered: Menu) {
   ui.label(offered.question, style: strong)
   var number = 0
@@ -131,7 +130,9 @@ fn choices(offered: Menu) {
 }
 
 table keys(mode: Mode) -> Str {
-  :walking          => "arrows walk  e take/drop  l label  n note  x look  Tab changes  z sleep  q quit"
+  :walking          => "arrows walk  e take/drop  l label  n note  z sleep  j journal  ? more  q quit"
+  :journal(_)       => "left and right turn the page  up and down scroll  Esc back"
+  :help             => "any key goes back"
   :looking(_)       => "arrows look around  Tab next change  Esc back"
   :reading(_)       => ""
   :choosing(_)      => "a number chooses  any other key cancels"

@@ -88,3 +88,15 @@ test "until she goes to see, her map still has the trunk on the doorstep" {
   expect screen_after("{to_street}z1 xdsssss").contains("Last seen: the trunk")
   expect screen_after("z1 xdsssss").contains("haven't seen")
 }
+
+test "the journal has the slips that she has walked up to, once each" {
+  week = "z1 {to_street}"
+  expect screen_after(week + "ja").contains("Nothing yet")
+  expect screen_after(week + "sja").contains("the depot   Van out")
+  twice = screen_after("{week}s{week}sja")
+  expect twice.count("Van out") == 1 and twice.contains("Monday 2")
+}
+
+test "the help fits on the screen" {
+  expect screen_after("?").contains("from inside") and not screen_after("?").contains("…")
+}

@@ -1,0 +1,79 @@
+// The screens that take the map's place: the journal and the help.
+import extra/term_ui as ui
+import extra/tui { Style }
+import ./calendar
+import ./map_view
+import ./journal { Entry, Journal }
+import ./people { Role }
+import ./plan
+import ./styles { faint, key_style, role_style, strong }
+
+pub fn journal_page(book: Journal, open_at: Role) {
+  ui.panel("Journal", height: :fill, gap: 1, padding: (1, 0), () => {
+    ui.row(
+      gap: 2,
+      () => for role in Role.all {
+        ui.label(" {role.name} {map_view.footprint(role).repeat(3)} ", style: Style {
+          ..role_style(role),
+          reverse: role == open_at,
+        })
+      },
+    )
+    ui.scroll(open_at.name, () => timetable(book.page(open_at)))
+  })
+}
+
+fn timetable(entries: [Entry]) {
+  if entries.is_empty() {
+    ui.text("Nothing yet. Follow the footprints, and walk up to any slip (!) to copy it here.")
+  }
+
+  for index, entry in entries {
+    if index == 0 or entries[index - 1].monday != entry.monday {
+      ui.label("Monday {entry.monday}", style: strong)
+    }
+
+    ui.row(() => {
+      place = plan.district(entry.spot.x, entry.spot.y)
+      ui.label(" {calendar.clock_face(entry.slip.minute)} {place}", style: faint, width: :fixed(19))
+      ui.text(entry.slip.wording(), width: :fill)
+    })
+  }
+}
+
+const keys: List<(Text, Text)> = [
+  ("arrows", "walk, at a minute a step (or w a s d)"),
+  ("e", "pick something up, or put it down. Put it in a gateway to prop it"),
+  ("l", "relabel a box"),
+  ("n", "pin a note where you stand, or take one down"),
+  ("z", "let the rest of the week go by"),
+  ("x", "look over your map"),
+  ("Tab", "go through what has changed since Sunday"),
+  ("f", "pick out one worker's footprints"),
+  ("j", "open your journal, which has every slip that you've read"),
+  ("q", "quit"),
+]
+
+const legend = """
+  @  you       [] box    () hatbox   $ ticket   ▬ brick   L boot   Å gnome
+  ╬╬ gate      && brambles           ! slip     ¶ note    → arrow  ♪♪ piano
+  Footprints:  : collector   " gardener   · clerk   = movers
+  Yellow: changed since Sunday. Underlined: only the footprints have.
+  """
+
+pub fn help() {
+  ui.panel("Help", height: :fill, gap: 1, padding: (1, 0), () => {
+    ui.column(
+      () => for (key, meaning) in keys {
+        ui.row(() => {
+          ui.label(key, style: key_style, width: :fixed(8))
+          ui.label(meaning)
+        })
+      }
+    )
+    ui.text(legend)
+    ui.text(
+      "A worker notices only what's on or beside his own square. Gates lock behind you unless they're propped, but always open from inside."
+    )
+  })
+}

@@ -1,0 +1,17 @@
+// The look of the text around the map.
+import extra/term_ui as ui
+import extra/tui { Run, Style }
+import ./map_view
+import ./people { Role }
+
+pub const strong = Style { bold: true }
+pub const faint = Style { dim: true }
+pub const key_style = Style { color: :cyan, bold: true }
+
+pub fn role_style(role: Role) -> Style {
+  Style { color: :numbered(map_view.role_color(role)), bold: true }
+}
+
+pub fn entry(heading: Str, style: Style, text: Str) {
+  ui.styled_text([Run { text: "{heading}: ", style }, Run { text }])
+}
