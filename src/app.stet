@@ -38,7 +38,7 @@ table direction_of(key: Key) -> Direction? {
 
 pub fn App.press(edit self, key: Key) {
   @message.clear()
-  mondays_missed = @game.mondays_missed
+  (day, mondays_missed) = (@game.day, @game.mondays_missed)
   match @mode {
     :walking => @press_while_walking(key)
     :looking(cursor) => @press_while_looking(cursor, key)
@@ -51,6 +51,14 @@ pub fn App.press(edit self, key: Key) {
   }
 
   if @game.mondays_missed > mondays_missed { @mode = :reading(story.jump(@game.mondays_missed)) }
+  if @game.day is :monday and day is not :monday { @mode = :reading(story.first_monday) }
+}
+
+// Once she gets to see a Monday, it goes by without waiting for her.
+pub fn App.is_clock_running(self) -> Bool { @game.day is :monday and @mode is :walking }
+
+pub fn App.tick(edit self) {
+  @game.play(:wait) catch _ { panic("waiting is always allowed") }
 }
 
 fn App.press_while_walking(edit self, key: Key) {
@@ -103,6 +111,11 @@ fn turn_page(role: Role, key: Key) -> Mode {
 }
 
 fn App.use_hands(edit self) {
+  if @game.mend() {
+    @mode = :reading(story.mended(@game.mondays_missed))
+    return
+  }
+
   if @game.load() is not none { return @attempt(:put_down(@game.here())) }
   @offer(menu.things_to_lift(@game), "There's nothing within reach to pick up.")
 }

@@ -4,6 +4,8 @@ import ./chart { Chart }
 import ./crew { Crew }
 import ./grid { Spot }
 import ./journal { Journal }
+import ./people { Role }
+import ./plan { Address }
 import ./sight
 import ./things { Thing }
 import ./town { Action, Town }
@@ -15,6 +17,7 @@ pub type Game {
   pub readonly day: Day = :sunday,
   pub readonly minute: Minute = 15 * 60,
   pub readonly mondays_missed: Int = 0,
+  pub readonly is_mended: Bool = false,
   mondays: Int = 0,
   crew: Crew = Crew.new(),
 }
@@ -29,8 +32,34 @@ pub fn Game.here(self) -> Spot { @town.body(:lodger).spot }
 
 pub fn Game.load(self) -> Thing? { @town.body(:lodger).load }
 
+// The workers whom she can see.
+pub fn Game.passers_by(self) -> List<(Role, Spot)> {
+  if @day is not :monday { return [] }
+  workers = @crew.in_town(@minute).map(role => (role, @town.body(:worker(role)).spot))
+  workers.filter(((_, spot)) => sight.can_see(@here(), spot))
+}
+
+// Fits the flywheel, if the crate is in the attic and within her reach. Returns whether she did.
+pub fn Game.mend(edit self) -> Bool {
+  claim @is_mended == (old @is_mended or result)
+  claim if result {
+    any spot: Spot {
+      Address.attic.spot.reaches(spot) and @town.at(spot).has(:crate)
+    }
+  }
+
+  is_at_hand = @here()
+    .within_reach()
+    .any(spot => Address.attic.spot.reaches(spot) and @town.at(spot).has(:crate))
+  if @is_mended or not is_at_hand { return false }
+  @is_mended = true
+  true
+}
+
 // An action that's refused takes no time.
 pub fn Game.play(edit self, action: Action) {
+  claim if succeeds and not @is_mended { @day is not :monday }
+
   @town.act(:lodger, action)
   @pass_minute()
   @skip_monday()
@@ -39,7 +68,7 @@ pub fn Game.play(edit self, action: Action) {
 
 // Lets the rest of the week go by.
 pub fn Game.sleep(edit self) {
-  claim @day is :tuesday
+  claim @day == if @is_mended { Day.monday } else { :tuesday }
 
   // She wakes with no marks but for what she can see from her bed.
   claim every spot: Spot {
@@ -49,6 +78,7 @@ pub fn Game.sleep(edit self) {
         and before != @town.at(spot))
   }
 
+  @finish_monday()
   @begin_monday()
   @skip_monday()
   @look_around()
@@ -73,10 +103,14 @@ fn Game.begin_monday(edit self) {
   (@day, @minute) = (:monday, calendar.dawn)
 }
 
+fn Game.finish_monday(edit self) {
+  while @day is :monday { @pass_minute() }
+}
+
 // Monday goes by a minute at a time, like any other day. She just isn't there to look at it.
 fn Game.skip_monday(edit self) {
-  if @day is not :monday { return }
-  while @day is :monday { @pass_minute() }
+  if @day is not :monday or @is_mended { return }
+  @finish_monday()
   @town.throw_lodger_home()
   @mondays_missed += 1
 }

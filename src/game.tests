@@ -88,3 +88,56 @@ test "in a street full of arrows, everyone still gets home and no ticket is half
       != plan.vault.reaches(player.whereabouts(tuesday, :crate))
   }
 }
+
+test "Monday comes out the same whether or not she's there" (
+  progress: Progress,
+  meddlings: Meddlings,
+) {
+  set_time_limit(120s)
+  var skipped = Game.new()
+  for week in 0..progress { player.solve_week(edit skipped, week) }
+  for meddling in meddlings { player.meddle(edit skipped, meddling) }
+  var watched = Game { ..skipped, is_mended: true }
+
+  skipped.sleep()
+  watched.sleep()
+  expect watched.day is :monday
+  while watched.day is :monday { watched.play(:wait) }
+  for spot in grid.all_spots { expect watched.town.at(spot) == skipped.town.at(spot) }
+}
+
+test "she can relabel a box under the collector's nose" {
+  var game = Game { ..Game.new(), is_mended: true }
+  doorstep = player.whereabouts(game, :trunk)
+  player.relabel(edit game, :trunk, :dump)
+  game.sleep()
+  while game.town.body(:worker(:collector)).spot != doorstep { game.play(:wait) }
+  game.play(:relabel(doorstep, :trunk, :depot))
+  game.sleep()
+  expect player.is_at(game, :trunk, :depot) and game.is_everyone_home()
+}
+
+test "she can snatch a prop at any moment, and everyone still gets home" (delay: u8) {
+  set_time_limit(120s)
+  gate = plan.Gate.garden.spot
+  var game = Game { ..Game.new(), is_mended: true }
+  player.pin(edit game, Spot(11, 6), :this_way(:north))
+  player.move(edit game, :gnome, gate)
+  game.sleep()
+  for _ in 0..delay { game.play(:wait) }
+  if game.town.at(gate).has(:gnome) { game.play(:pick_up(gate, :gnome)) }
+  game.sleep()
+  expect game.is_everyone_home()
+}
+
+test "the machine can't be mended with the crate anywhere but the attic" {
+  var game = Game.new()
+  for week in 0..player.weeks_in_solution {
+    player.walk_to(edit game, player.whereabouts(game, :crate))
+    expect not game.mend()
+    player.solve_week(edit game, week)
+  }
+
+  player.walk_to(edit game, player.whereabouts(game, :crate))
+  expect game.mend()
+}

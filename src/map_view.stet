@@ -155,18 +155,34 @@ fn scroll(focus: Int, visible: Int, total: Int) -> Int {
 }
 
 // What's drawn over the map.
-pub data Overlay { here: Spot, following: Role?, cursor: Spot? }
+pub data Overlay { here: Spot, workers: List<(Role, Spot)>, following: Role?, cursor: Spot? }
 
 // This isn't given the town, so it can't show anything that she hasn't seen.
+table badge(role: Role) -> Str {
+  :collector => "@T"
+  :gardener  => "@G"
+  :clerk     => "@C"
+  :movers    => "@@"
+}
+
+fn Overlay.figure(self, spot: Spot) -> Glyph? {
+  if spot == @here { return Glyph("@ ", 231) }
+  (role, _) = try @workers.first_where(((_, standing)) => standing == spot)
+  Glyph(badge(role), role_color(role))
+}
+
 pub fn draw(edit frame: Frame, chart: Chart, overlay: Overlay) {
-  Overlay { here, following, cursor } = overlay
+  Overlay { here, following, cursor, .. } = overlay
   focus = cursor else here
   left = scroll(focus.x, frame.columns / 2, grid.columns)
   top = scroll(focus.y, frame.rows, grid.rows)
   for spot in grid.all_spots {
-    figure: Glyph? = if spot == here { Glyph("@ ", 231) } else { none }
     (text, style) = if chart.last_seen(spot) is some(tile) {
-      square(spot, figure else contents(spot, tile, following), sight.can_see(here, spot))
+      square(
+        spot,
+        overlay.figure(spot) else contents(spot, tile, following),
+        sight.can_see(here, spot),
+      )
     } else {
       ("  ", Style { background: :numbered(unexplored) })
     }

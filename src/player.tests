@@ -15,8 +15,7 @@ pub fn walk_to(edit game: Game, goal: Spot) {
 }
 
 pub fn whereabouts(game: Game, kind: Kind) -> Spot {
-  grid.all_spots.first_where(spot => game.town.at(spot).things.any(thing => thing.kind == kind))
-    else panic("it's being carried")
+  grid.all_spots.first_where(spot => game.town.at(spot).has(kind)) else panic("it's being carried")
 }
 
 pub fn is_at(game: Game, kind: Kind, address: Address) -> Bool {

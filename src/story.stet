@@ -29,3 +29,22 @@ pub fn jump(mondays_missed: Int) -> Page {
 
   Page { title: "Tuesday", paragraphs: [jumps[(mondays_missed - 1) % jumps.size], waking] }
 }
+
+pub fn mended(mondays_missed: Int) -> Page {
+  Page {
+    title: "The flywheel",
+    paragraphs: [
+      "Under the straw lies a brass wheel, addressed quite plainly to No. 9. It drops onto the spindle, and the machine settles into a purr.",
+      "Four strangers ran your errand in {mondays_missed} Mondays, and not one of them knew it. Sleep once more, and you can see how it's done.",
+    ],
+  }
+}
+
+pub const first_monday = Page {
+  title: "Monday",
+  paragraphs: [
+    "Midnight comes, and nothing happens. Then it gets light.",
+    "Somewhere down the street a cart rattles. So this is Monday. People have told you such terrible things about it.",
+    "You've won. Go down and watch: today the clock runs by itself.",
+  ],
+}

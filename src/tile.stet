@@ -2,7 +2,7 @@
 import ./grid { Direction }
 import ./people { Role }
 import ./slips { Slip }
-import ./things { Thing }
+import ./things { Kind, Thing }
 
 pub type Note = leave_open | prune | this_way(Direction)
 
@@ -20,3 +20,5 @@ pub data Tile {
 pub fn Tile.is_propped(self) -> Bool { @is_wedged or not @things.is_empty() }
 
 pub fn Tile.walkers(self) -> List<Role> { Role.all.filter(role => @footprints[Int(role)]) }
+
+pub fn Tile.has(self, kind: Kind) -> Bool { @things.any(thing => thing.kind == kind) }

@@ -42,8 +42,7 @@ test "anyone can walk out of the dump" {
 
 // Moves a thing from wherever it lies, without anyone carrying it.
 fn Town.plant(edit self, kind: Kind, spot: Spot) {
-  from = @tiles.find_where(tile => tile.things.any(thing => thing.kind == kind))
-    else panic("it's being carried")
+  from = @tiles.find_where(tile => tile.has(kind)) else panic("it's being carried")
   position = @tiles[from].things.find_where(thing => thing.kind == kind) else panic("it was there")
   thing = @tiles[from].things.remove(position)
   @tiles[spot.index()].things.push(thing)

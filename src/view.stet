@@ -16,6 +16,9 @@ import ./words
 // The rows that the map has to leave for the rest of the screen.
 const text_rows = 7
 
+const monday_minute = 150ms
+const earshot = 6
+
 pub fn show(edit app: App) {
   ui.intercept_keys(event => {
     :key(key, :plain) = event else return false
@@ -26,6 +29,8 @@ pub fn show(edit app: App) {
     if app.mode is :gone { ui.quit() }
     true
   })
+
+  if app.is_clock_running() and ui.every("minute", monday_minute) { app.tick() }
 
   ui.with_size((columns, rows) => {
     margin = max(columns - map_view.width, 0) / 2
@@ -55,6 +60,7 @@ fn town_screen(app: App, rows: Size) {
   status_line(game)
   overlay = map_view.Overlay {
     here: game.here(),
+    workers: game.passers_by(),
     following: app.following,
     cursor: if app.mode is :looking(spot) { spot } else { none },
   }
@@ -89,6 +95,12 @@ fn caption(app: App) {
 }
 
 fn surroundings(game: Game) {
+  for (role, spot) in game.passers_by() {
+    if game.here().distance(spot) <= earshot {
+      entry(role.name, role_style(role), words.greeting(role))
+    }
+  }
+
   var sights = game.here().within_reach().flat_map(spot => words.sights(spot, game.town.at(spot)))
   if words.footprints(game.town.at(game.here())) is some(prints) { sights.push(prints) }
   if not sights.is_empty() { ui.text("Within reach: {sights.join(", ")}.") }

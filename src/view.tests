@@ -1,3 +1,5 @@
+import ./player
+
 fn frame_after(edit app: App, typed: Str, size: (Int, Int) = (80, 24)) -> tui.Frame {
   var session = ui.Session.new(size)
   session.send_keys(typed, uses_alt: false)
@@ -99,4 +101,22 @@ test "the journal has the slips that she has walked up to, once each" {
 
 test "the help fits on the screen" {
   expect screen_after("?").contains("from inside") and not screen_after("?").contains("…")
+}
+
+test "with the flywheel fitted, she wakes on a Monday that goes by on its own" {
+  var app = App.new()
+  for week in 0..player.weeks_in_solution { player.solve_week(edit app.game, week) }
+  expect frame_after(edit app, " ae").text().contains("in 4 Mondays")
+  expect frame_after(edit app, " z1").text().contains("You've won")
+
+  var session = ui.Session.new((80, 24)), screen = ""
+  session.send_keys(" sssss")
+  while not screen.contains("the one with the notes") {
+    expect app.game.minute < 8 * 60
+    screen =
+      session.render((edit provider) => with ui.View = edit provider { show(edit app) }).text()
+    session.advance(monday_minute)
+  }
+
+  expect screen.contains("@T")
 }

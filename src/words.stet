@@ -4,6 +4,7 @@ import ./plan
 import ./things { Thing }
 import ./tile { Note, Tile }
 import ./town { Action, Refusal }
+import ./people
 
 pub fn refusal(reason: Refusal) -> Text {
   match reason {
@@ -77,4 +78,11 @@ pub fn square(spot: Spot, tile: Tile) -> Text {
   var found = sights(spot, tile) + tile.slips.map(slip => "a slip ({slip.heading()})")
   if footprints(tile) is some(prints) { found.push(prints) }
   if found.is_empty() { plan.terrain(spot).title } else { found.join(", ") }
+}
+
+pub table greeting(role: people.Role) -> Str {
+  :collector => `"So you're the one with the notes."`
+  :gardener  => `"Morning! You haven't seen a gnome, have you?"`
+  :clerk     => `"No. 9? We had you down as a clerical error."`
+  :movers    => `"Look at that, Stan. Somebody's in."`
 }

@@ -143,9 +143,10 @@ fn wedge_beside(spot: Spot) -> (Action, Task?) {
   (:wedge(:dump), :report(spot, :wedged))
 }
 
-// Someone else may have got to it first.
+// Someone else may have taken it or relabeled it since he noticed it.
 fn Worker.lift(edit self, spot: Spot, kind: Kind) -> Action {
-  if not @memory[spot].things.any(thing => thing.kind == kind) { return :wait }
+  thing = @memory[spot].things.first_where(lying => lying.kind == kind) else return :wait
+  if routines.destination(@role, thing, @handled) is none { return :wait }
   @handled.push(kind)
   @remark = :took(kind)
   :pick_up(spot, kind)
