@@ -11,6 +11,7 @@ import ./words
 pub type Mode =
   | walking
   | looking(Spot)
+  | hint(Size)
   | choosing(Menu)
   | reading(Page)
   | journal(Role)
@@ -45,6 +46,11 @@ pub fn App.press(edit self, key: Key) {
     :choosing(offered) => @press_in_menu(offered, key)
     :reading(_) => if key is :enter | :escape | :char(' ') { @mode = :walking }
     :journal(role) => @mode = turn_page(role, key)
+    :hint(index) => @mode = if key is :char('h') and index + 1 < @game.goal.hints().size {
+      :hint(index + 1)
+    } else {
+      :walking
+    }
     :help => @mode = :walking
     :leaving => @mode = if key is :char('y') { :gone } else { :walking }
     :gone => {}
@@ -71,6 +77,7 @@ fn App.press_while_walking(edit self, key: Key) {
     :tab => @look_at_next_mark(none)
     :char('j') => @mode = :journal(@following else :collector)
     :char('?') => @mode = :help
+    :char('h') => @mode = :hint(0)
     :char('f') => @follow_next()
     :char('z') => @mode = :choosing(menu.bedtime)
     :char('q') => @mode = :leaving

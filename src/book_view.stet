@@ -51,6 +51,7 @@ const keys: List<(Text, Text)> = [
   ("Tab", "go through what has changed since Sunday"),
   ("f", "pick out one worker's footprints"),
   ("j", "open your journal, which has every slip that you've read"),
+  ("h", "get a hint"),
   ("q", "quit"),
 ]
 

@@ -2,6 +2,7 @@
 import ./calendar { Day, Minute }
 import ./chart { Chart }
 import ./crew { Crew }
+import ./goals { Goal }
 import ./grid { Spot }
 import ./journal { Journal }
 import ./people { Role }
@@ -14,6 +15,7 @@ pub type Game {
   pub readonly town: Town,
   pub readonly chart: Chart,
   pub readonly journal: Journal = Journal.new(),
+  pub readonly goal: Goal = :get_ticket,
   pub readonly day: Day = :sunday,
   pub readonly minute: Minute = 15 * 60,
   pub readonly mondays_missed: Int = 0,
@@ -118,4 +120,6 @@ fn Game.skip_monday(edit self) {
 fn Game.look_around(edit self) {
   @chart.survey(@town)
   @journal.read_slips(@chart, @here(), @mondays)
+  reached = goals.reached(@chart, @load(), @is_mended)
+  if Int(reached) > Int(@goal) { @goal = reached }
 }

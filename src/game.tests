@@ -141,3 +141,26 @@ test "the machine can't be mended with the crate anywhere but the attic" {
   player.walk_to(edit game, player.whereabouts(game, :crate))
   expect game.mend()
 }
+
+test "the goal moves on when she sees the crate, and not when it's moved" {
+  var game = Game.new()
+  for week in 0..2 { player.solve_week(edit game, week) }
+  expect player.is_at(game, :crate, :number_six) and game.goal is :redeem_ticket
+  player.walk_to(edit game, Spot(34, 7))
+  expect game.goal is :relabel_crate
+  player.relabel(edit game, :crate, :attic)
+  expect game.goal is :deliver_crate
+}
+
+test "arrows can bring the movers to the piano" {
+  var game = Game { ..Game.new(), is_mended: true }
+  player.relabel(edit game, :piano, :bandstand)
+  player.pin(edit game, Spot(8, 7), :this_way(:south))
+  player.pin(edit game, Spot(8, 12), :this_way(:west))
+  player.pin(edit game, Spot(5, 12), :this_way(:south))
+  player.pin(edit game, Spot(5, 15), :this_way(:west))
+  game.sleep()
+  game.sleep()
+  player.walk_to(edit game, plan.Address.bandstand.spot)
+  expect game.goal is :rest
+}

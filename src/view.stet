@@ -86,8 +86,15 @@ fn status_line(game: Game) {
 fn caption(app: App) {
   if not app.message.is_empty() { ui.text(app.message, style: strong) }
   match app.mode {
-    :walking => surroundings(app.game)
+    :walking => {
+      ui.column(height: :fill, () => surroundings(app.game))
+      entry("To do", key_style, app.game.goal.wording)
+    }
     :looking(spot) => comparison(app.game, spot)
+    :hint(index) => {
+      hints = app.game.goal.hints()
+      entry("Hint {index + 1} of {hints.size}", key_style, hints[index])
+    }
     :choosing(offered) => choices(offered)
     :reading(_) | :journal(_) | :help => {}
     :leaving | :gone => ui.text("Leave town? The game isn't saved.", style: strong)
@@ -144,6 +151,7 @@ fn choices(offered: Menu) {
 table keys(mode: Mode) -> Str {
   :walking          => "arrows walk  e take/drop  l label  n note  z sleep  j journal  ? more  q quit"
   :journal(_)       => "left and right turn the page  up and down scroll  Esc back"
+  :hint(_)          => "h next hint  any other key goes back"
   :help             => "any key goes back"
   :looking(_)       => "arrows look around  Tab next change  Esc back"
   :reading(_)       => ""

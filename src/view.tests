@@ -120,3 +120,8 @@ test "with the flywheel fitted, she wakes on a Monday that goes by on its own" {
 
   expect screen.contains("@T")
 }
+
+test "h gives one hint at a time" {
+  expect screen_after("h").contains("Hint 1 of 2") and screen_after("hh").contains("Hint 2 of 2")
+  expect screen_after("hhh").contains("To do: Get the claim ticket")
+}
