@@ -35,7 +35,7 @@ pub fn mended(mondays_missed: Int) -> Page {
     title: "The flywheel",
     paragraphs: [
       "Under the straw lies a brass wheel, addressed quite plainly to No. 9. It drops onto the spindle, and the machine settles into a purr.",
-      "Four strangers ran your errand in {mondays_missed} Mondays, and not one of them knew it. Sleep once more, and you can see how it's done.",
+      "Perfect strangers ran your errand in {mondays_missed} Mondays, and not one of them knew it. Sleep once more, and you can see how it's done.",
     ],
   }
 }

@@ -86,10 +86,7 @@ fn status_line(game: Game) {
 fn caption(app: App) {
   if not app.message.is_empty() { ui.text(app.message, style: strong) }
   match app.mode {
-    :walking => {
-      ui.column(height: :fill, () => surroundings(app.game))
-      entry("To do", key_style, app.game.goal.wording)
-    }
+    :walking => surroundings(app.game)
     :looking(spot) => comparison(app.game, spot)
     :hint(index) => {
       hints = app.game.goal.hints()
@@ -101,21 +98,25 @@ fn caption(app: App) {
   }
 }
 
+// A short terminal cuts this off, so the slips come first and the standing goal last.
 fn surroundings(game: Game) {
+  here = game.here()
   for (role, spot) in game.passers_by() {
-    if game.here().distance(spot) <= earshot {
-      entry(role.name, role_style(role), words.greeting(role))
-    }
+    if here.distance(spot) <= earshot { entry(role.name, role_style(role), words.greeting(role)) }
   }
 
-  var sights = game.here().within_reach().flat_map(spot => words.sights(spot, game.town.at(spot)))
-  if words.footprints(game.town.at(game.here())) is some(prints) { sights.push(prints) }
-  if not sights.is_empty() { ui.text("Within reach: {sights.join(", ")}.") }
-  for spot in game.here().within_reach() {
-    for slip in game.town.at(spot).slips {
-      entry(slip.heading(), role_style(slip.author), slip.wording())
-    }
+  slips = here.within_reach().flat_map(spot => game.town.at(spot).slips)
+  for slip in slips {
+    entry(slip.heading(), role_style(slip.author), slip.wording())
   }
+
+  var sights = here.within_reach().flat_map(spot => words.sights(spot, game.town.at(spot)))
+  if words.footprints(game.town.at(here)) is some(prints) { sights.push(prints) }
+  if not sights.is_empty() { ui.text("Within reach: {sights.join(", ")}.") }
+  if slips.size > 1 { return }
+
+  ui.spacer()
+  entry("To do", key_style, game.goal.wording)
 }
 
 fn comparison(game: Game, spot: Spot) {

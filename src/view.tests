@@ -125,3 +125,19 @@ test "h gives one hint at a time" {
   expect screen_after("h").contains("Hint 1 of 2") and screen_after("hh").contains("Hint 2 of 2")
   expect screen_after("hhh").contains("To do: Get the claim ticket")
 }
+
+test "every slip at a busy note can be read on an ordinary terminal" {
+  to_dump = to_street + "d".repeat(31)
+  screen = screen_after("{to_dump}n1z1 {to_dump}")
+  expect screen.contains("Mind the rats.") and screen.count("carries those.") == 2
+}
+
+type Typing = List<u8> where it.size <= 60
+
+test "any keys can be pressed on a terminal of any size" (typing: Typing, columns: u8, rows: u8) {
+  known = "wasdwasdelnzxfjh?q1234567 \t\r".char_list()
+  typed = typing.map(choice => "{known[choice % known.size]}").join("")
+  var app = App.new()
+  frame = frame_after(edit app, " {to_street}d{typed}", (columns, rows))
+  expect app.game.day is not :monday and frame.columns == columns
+}

@@ -4,7 +4,7 @@ import ./plan
 import ./things { Thing }
 import ./tile { Note, Tile }
 import ./town { Action, Refusal }
-import ./people
+import ./people { Role }
 
 pub fn refusal(reason: Refusal) -> Text {
   match reason {
@@ -80,7 +80,7 @@ pub fn square(spot: Spot, tile: Tile) -> Text {
   if found.is_empty() { plan.terrain(spot).title } else { found.join(", ") }
 }
 
-pub table greeting(role: people.Role) -> Str {
+pub table greeting(role: Role) -> Str {
   :collector => `"So you're the one with the notes."`
   :gardener  => `"Morning! You haven't seen a gnome, have you?"`
   :clerk     => `"No. 9? We had you down as a clerical error."`
