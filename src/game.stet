@@ -62,7 +62,25 @@ pub fn Game.mend(edit self) -> Bool {
 pub fn Game.play(edit self, action: Action) {
   claim if succeeds and not @is_mended { @day is not :monday }
 
+  // From Tuesday on, an action brings the marks in sight up to date, and leaves the rest alone.
+  claim if succeeds
+      and old @day is not :monday
+      and not (old @day is :sunday and old @minute == calendar.midnight - 1) {
+    every spot: Spot {
+      @chart.on_sunday(spot) == (old @chart).on_sunday(spot)
+        and @chart.is_marked(spot)
+          == if sight.can_see(@here(), spot) {
+            @chart.on_sunday(spot) is some(before) and before != @town.at(spot)
+          } else {
+            (old @chart).is_marked(spot)
+          }
+    }
+  }
+
   @town.act(:lodger, action)
+
+  // What she does in Sunday's last minute belongs on Sunday's map.
+  @look_around()
   @pass_minute()
   @skip_monday()
   @look_around()
@@ -87,6 +105,10 @@ pub fn Game.sleep(edit self) {
 }
 
 fn Game.pass_minute(edit self) {
+  claim @is_mended == old @is_mended
+  claim @day == if old @minute == calendar.midnight - 1 { (old @day).next() } else { old @day }
+  claim identical(@chart, old @chart) or (old @day is :sunday and @day is :monday)
+
   if @day is :monday { @crew.work(edit @town, @minute) }
   if Minute.of(@minute + 1) is some(next) {
     @minute = next
@@ -106,6 +128,9 @@ fn Game.begin_monday(edit self) {
 }
 
 fn Game.finish_monday(edit self) {
+  claim @day == if old @day is :monday { Day.tuesday } else { old @day }
+  claim identical(@chart, old @chart) and @is_mended == old @is_mended
+
   while @day is :monday { @pass_minute() }
 }
 

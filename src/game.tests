@@ -164,3 +164,9 @@ test "arrows can bring the movers to the piano" {
   player.walk_to(edit game, plan.Address.bandstand.spot)
   expect game.goal is :rest
 }
+
+test "a note pinned in Sunday's last minute isn't a change on Tuesday" {
+  var game = Game { ..Game.new(), minute: calendar.midnight - 1 }
+  game.play(:pin(:prune))
+  expect game.day is :tuesday and game.chart.marks().is_empty()
+}
