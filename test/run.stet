@@ -1,6 +1,4 @@
-// Types into the built program, PROGRAM, on a terminal of its own, and checks what it draws.
-//
-// Keep this to starting, a key or two and quitting. Test whole screens with a ui.Session.
+// Wins the game in three Mondays, by typing into the built program on a terminal of its own.
 import exec
 import net
 import settings
@@ -15,6 +13,24 @@ fn wait_for(terminal: net.Conn, edit screen: tui.Pane, text: Str) {
   }
 }
 
+// What to type, and what the screen then shows.
+fn walkthrough() -> List<(Text, Text)> {
+  to_dump = "asssss" + "d".repeat(31)
+  dump_to_park = "a".repeat(11) + "sssss"
+  park_to_garden = "wwwww" + "a".repeat(12) + "w"
+  [
+    (" asssssdddde" + "d".repeat(27) + "n1", "your note (LEAVE GATE OPEN)"),
+    ("{dump_to_park}dddddn2z1", "1 Monday missed"),
+    (" sddeaaw{to_dump}", "Wedged it open"),
+    ("wwwe1sss{dump_to_park}sssez1", "2 Mondays missed"),
+    (" {to_dump}wwwl1esss", "Carrying the hatbox"),
+    (dump_to_park + "d".repeat(9) + "l1", "the crate (to No. 9, ATTIC)"),
+    ("a".repeat(9) + "{park_to_garden}en3wwwn5aaan2z1 ", "Delivered the crate"),
+    ("ae z1", "You've won"),
+    (" ", "See a Monday"),
+  ]
+}
+
 fn main() {
   program = settings.program("PROGRAM") else panic("PROGRAM isn't set")
   options = exec.Start {
@@ -25,13 +41,15 @@ fn main() {
     input_permit: exec.any_input(),
   }
 
-  // To pass arguments, write "{program} ARG" in place of `program`.
   :started(child) = exec.start(program, options) else panic("it didn't start")
   terminal = Exec.stream(child, :input) else panic("it has no terminal")
   var screen = tui.Pane.new(80, 24, 0)
   wait_for(terminal, edit screen, "Sunday 15:00")
-  terminal.add(" s".bytes)
-  wait_for(terminal, edit screen, "Sunday 15:01")
+  for (keys, outcome) in walkthrough() {
+    terminal.add(keys.bytes)
+    wait_for(terminal, edit screen, outcome)
+  }
+
   terminal.add("qy".bytes)
 
   // Read to the end, since it can't end while the terminal's buffer is full.
