@@ -12,3 +12,16 @@
 4. Nothing in town is ever lost or duplicated, and nobody changes anything that's out of reach.
 5. Monday is played out in full, and comes out the same whether or not I'm there to watch.
 6. No mistake is final: whatever I've done, I can still get the part delivered.
+
+## Other rules
+- Every action takes a minute, and one that's refused takes none. A day runs from 06:00 to midnight. The game starts on a Sunday at 15:00.
+- The jump always lands her in the attic, with whatever she's carrying.
+- She sees about six squares, through fences, gates and windows, but not walls, hedges or the attic's hatch. She has to be within reach of a slip to read it.
+- A gate opens for its key holder, for anyone coming from inside, and for everyone while a thing or a wedge is in it.
+- Everyone carries one thing at a time. Only workers can lift the crate, the trunk or the piano, and those won't go up the ladder. People and things never block the way.
+- Workers know the street plan, but learn of a locked gate or brambles only by meeting it, and forget by the next Monday.
+- The collector starts at 06:00, and takes loose trash, the ticket and boxes labeled DUMP. The gardener starts at 09:00, and takes the gnome home. The clerk starts at 10:00, and redeems the ticket. The movers start at 14:00, and take any box to its label. What can't be delivered goes to the depot.
+- Everyone follows an arrow until something stops him. Only the gardener prunes, and only the collector wedges a gate, and only the dump's. Pruning and wedging last for good.
+- A worker deals with each note and each thing once a day. He delivers what he's holding, then sees to notes, the latest first, then things, then his round. From 19:00 he takes on nothing more, except that the clerk finishes redeeming a ticket.
+- Notes stay until she takes them down. Footprints and slips wash away on Sunday night, so an unchanged routine leaves no marks in its second week.
+- Once the machine is mended she lives through Mondays, and on those the clock runs by itself.
