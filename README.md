@@ -23,7 +23,7 @@ It looks best at 80 by 24 or larger, in 256 colors. A game is played in one sitt
 - Any step, by you or a worker, goes one square, and never through a wall, brambles or a gate that's locked against the walker. Every step that the rule allows is accepted. No worker moves more than one square in a minute.
 - No action changes a square that's out of reach, and each thing is always in exactly one place.
 - If two towns are alike within a worker's reach, he chooses and remembers the same in both.
-- When you act from Tuesday to Sunday, a square in sight is marked exactly if it differs from Sunday's map, and the marks out of sight stay as they were. After you sleep, the only marks are for differences in sight.
+- When you act between Tuesday morning and Sunday's last minute, a square in sight is marked exactly if it differs from Sunday's map, and the marks out of sight stay as they were. After you sleep, the only marks are for differences in sight.
 - Acting or sleeping never lands you on a Monday until the machine is mended, and mending it needs the crate in the attic.
 
 ## What's only tested
