@@ -45,6 +45,8 @@ pub fn Spot.distance(self, other: Spot) -> Int { (@x - other.x).abs() + (@y - ot
 
 // Someone can reach their own square and the eight around it.
 pub fn Spot.reaches(self, other: Spot) -> Bool {
+  claim result == (max((@x - other.x).abs(), (@y - other.y).abs()) <= 1)
+
   -1 <= @x - other.x <= 1 and -1 <= @y - other.y <= 1
 }
 
@@ -53,6 +55,9 @@ const nearest_first = [(0, 0), (0, -1), (-1, 0), (1, 0), (0, 1), (-1, -1), (1, -
 // The spots that can be reached from this one, nearest first.
 pub fn Spot.within_reach(self) -> List<Spot> {
   claim every spot in result { @reaches(spot) }
+  claim every spot: Spot {
+    if @reaches(spot) { result.has(spot) }
+  }
 
   nearest_first.filter_map(((dx, dy)) => @shifted(dx, dy))
 }
