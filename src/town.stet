@@ -1,7 +1,7 @@
 // The town as it really is. The lodger and the workers all change it through `Town.act`.
 import ./grid { Direction, Spot }
 import ./movement { Body, Obstacle }
-import ./people { Person }
+import ./people { Person, Role }
 import ./plan { Address, Gate }
 import ./slips { Slip }
 import ./things { Kind, Thing }
@@ -37,12 +37,23 @@ pub type Town { tiles: Tiles, bodies: [Body; people.head_count] }
   // Nothing is ever lost or duplicated.
   claim every kind: Kind { lying(@tiles, kind) + carried(@bodies, kind) == 1 }
 
+  // Only relabeling changes a label.
+  claim every method except [act, relabel] {
+    every thing: Thing { copies(self, thing) == copies(old self, thing) }
+  }
+
 spec fn lying(tiles: [Tile], kind: Kind) -> Int {
   tiles.sum(tile => tile.things.count(thing => thing.kind == kind))
 }
 
 spec fn carried(bodies: [Body], kind: Kind) -> Int {
   bodies.count(body => body.load is some(thing) and thing.kind == kind)
+}
+
+// How many of this very thing there are, label and all, on the ground or in someone's hands.
+spec fn copies(town: Town, thing: Thing) -> Int {
+  town.tiles.sum(tile => tile.things.count(other => other == thing))
+    + town.bodies.count(body => body.load == thing)
 }
 
 table first_place(kind: Kind) -> (Spot, Address?) {
@@ -95,6 +106,12 @@ pub fn Town.senses(self, person: Person) -> Senses {
 
 // It rains every Sunday night, so the traces in town are always the latest Monday's.
 pub fn Town.wash_away_traces(edit self) {
+  claim every spot: Spot {
+    @at(spot) == Tile { ..(old self).at(spot), slips: [], footprints: [false; 4] }
+  }
+
+  claim every person: Person { @body(person) == (old self).body(person) }
+
   for index in 0..grid.area {
     @tiles[index].footprints = [false; 4]
     @tiles[index].slips.clear()
@@ -102,7 +119,13 @@ pub fn Town.wash_away_traces(edit self) {
 }
 
 // The time machine's jump, which is the only move that isn't a step.
-pub fn Town.throw_lodger_home(edit self) { @bodies[Person.lodger.index()].spot = plan.bedside }
+pub fn Town.throw_lodger_home(edit self) {
+  claim @body(:lodger) == Body { spot: plan.bedside, load: (old self).body(:lodger).load }
+  claim every role: Role { @body(:worker(role)) == (old self).body(:worker(role)) }
+  claim every spot: Spot { @at(spot) == (old self).at(spot) }
+
+  @bodies[Person.lodger.index()].spot = plan.bedside
+}
 
 // Whether the town lets `person` go to `to` in one minute. This is the rule in the player's words.
 spec fn is_fair_step(town: Town, person: Person, to: Spot) -> Bool {
@@ -121,6 +144,61 @@ spec fn is_fair_step(town: Town, person: Person, to: Spot) -> Bool {
     }
 }
 
+// Whether the town lets `person` do this.
+spec fn is_allowed(town: Town, person: Person, action: Action) -> Bool {
+  Body { spot: here, load } = town.body(person)
+  match action {
+    :wait | :leave_slip(_) | :pin(_) => true
+    :step(direction) => here.next(direction) is some(to) and is_fair_step(town, person, to)
+    :pick_up(spot, kind) => here.reaches(spot)
+      and town.at(spot).things.any(thing => thing.kind == kind)
+      and load is none
+      and not (person is :lodger and kind is :crate | :trunk | :piano)
+    :put_down(spot) => here.reaches(spot)
+      and load is not none
+      and plan.terrain(spot).is_walkable
+      and plan.terrain(spot) is not :ladder
+      and not town.at(spot).has_brambles
+      and (plan.terrain(spot) is not :gate or spot == here)
+    :relabel(spot, kind, _) => here.reaches(spot)
+      and town.at(spot).things.any(thing => thing.kind == kind and thing.label is not none)
+    :unpin(spot) => here.reaches(spot)
+    :prune(spot) => here.reaches(spot) and person is :worker(:gardener)
+    :wedge(gate) => here.reaches(gate.spot) and person is :worker(:collector) and gate is :dump
+  }
+}
+
+// Whether `action` accounts for all that differs between `before` and `after` on `spot`.
+spec fn is_outcome(before: Town, person: Person, action: Action, after: Town, spot: Spot) -> Bool {
+  (was, now) = (before.at(spot), after.at(spot))
+  here = before.body(person).spot
+  match action {
+    :step(_) if spot == after.body(person).spot => now == Tile { ..was, footprints: now.footprints }
+      and every role: Role {
+        now.footprints[Int(role)] == (was.footprints[Int(role)] or person == :worker(role))
+      }
+    :pick_up(target, kind) if spot == target => now == Tile { ..was, things: now.things }
+      and was.things.find_where(thing => thing.kind == kind) is some(position)
+      and after.body(person).load == was.things[position]
+      and now.things == was.things.without(position)
+    :put_down(target) if spot == target => now == Tile { ..was, things: now.things }
+      and before.body(person).load is some(thing)
+      and after.body(person).load is none
+      and now.things == was.things + [thing]
+    :relabel(target, kind, address) if spot == target => now == Tile { ..was, things: now.things }
+      and was.things.find_where(thing => thing.kind == kind and thing.label is not none)
+        is some(position)
+      and now.things == was.things.with_item_at(position, Thing { kind, label: address })
+    :leave_slip(slip) if spot == here =>
+      now == Tile { ..was, slips: now.slips } and now.slips == was.slips + [slip]
+    :pin(note) if spot == here => now == Tile { ..was, note }
+    :unpin(target) if spot == target => now == Tile { ..was, note: none }
+    :prune(target) if spot == target => now == Tile { ..was, has_brambles: false }
+    :wedge(gate) if spot == gate.spot => now == Tile { ..was, is_wedged: true }
+    else => now == was
+  }
+}
+
 pub fn Town.act(edit self, person: Person, action: Action) {
   claim if fails { identical(self, old self) }
   claim every other: Person {
@@ -137,6 +215,22 @@ pub fn Town.act(edit self, person: Person, action: Action) {
     or is_fair_step(old self, person, @body(person).spot)
   claim if action is :step(direction) and (old self).body(person).spot.next(direction) is some(to) {
     if is_fair_step(old self, person, to) { succeeds and @body(person).spot == to }
+  }
+
+  // An action is refused only for a reason, and otherwise does what it says and no more.
+  claim succeeds == is_allowed(old self, person, action)
+  claim if succeeds {
+    every spot: Spot { is_outcome(old self, person, action, self, spot) }
+  }
+
+  claim action is :step(_) or @body(person).spot == (old self).body(person).spot
+  claim action is :pick_up(_, _) | :put_down(_)
+    or @body(person).load == (old self).body(person).load
+
+  // Wherever a thing goes, it keeps its label until someone relabels that very thing.
+  claim every thing: Thing {
+    (action is :relabel(_, kind, _) and kind == thing.kind)
+      or copies(self, thing) == copies(old self, thing)
   }
 
   match action {

@@ -87,3 +87,13 @@ test "a heavy load won't go up the ladder" {
   town.act(mover, :pick_up(Spot(3, 4), :crate))
   expect town.act(mover, :step(:north)) fails :blocked(:too_steep)
 }
+
+test "a thing keeps its label when it's picked up, carried and set down" {
+  (mover, kind) = (Person.worker(:movers), each(Kind.all))
+  var town = town_with(mover, Spot(20, 7))
+  town.plant(kind, Spot(20, 7))
+  town.act(mover, :pick_up(Spot(20, 7), kind))
+  town.act(mover, :step(:east))
+  town.act(mover, :put_down(Spot(22, 7)))
+  expect town.at(Spot(22, 7)).things == [Thing { kind, label: first_place(kind).1 }]
+}
