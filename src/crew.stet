@@ -2,7 +2,10 @@
 import ./calendar { Minute }
 import ./grid { Spot }
 import ./people { Person, Role }
-import ./town { Town }
+import ./town {
+  Action, Senses, Town, are_alike_around, is_result, results_are_local, senses_are_local,
+  stay_alike,
+}
 import ./worker { Worker }
 
 pub type Crew { workers: [Worker; 4] }
@@ -22,18 +25,50 @@ pub fn Crew.work(edit self, edit town: Town, minute: Minute) {
     town.body(person).spot.distance((old town).body(person).spot) <= 1
   }
 
+  // Each worker gets one turn, always in the same order, and nothing else happens.
+  claim {
+    (collector, first) = after_turn(old @workers[0], old town, minute)
+    (gardener, second) = after_turn(old @workers[1], first, minute)
+    (clerk, third) = after_turn(old @workers[2], second, minute)
+    (movers, fourth) = after_turn(old @workers[3], third, minute)
+    identical(@workers, [collector, gardener, clerk, movers]) and identical(town, fourth)
+  }
+
   for index in 0..4 { take_turn(edit @workers[index], edit town, minute) }
 }
 
 fn take_turn(edit worker: Worker, edit town: Town, minute: Minute) {
+  // A worker who's in town does just what he chooses from what's within his reach.
+  claim if (old worker).is_in_town(minute) {
+    person = Person.worker(old worker.role)
+    (mind, action) = choice(old worker, (old town).senses(person), minute)
+    identical(worker, mind) and is_result(old town, person, action, town)
+  } else {
+    identical(worker, old worker) and identical(town, old town)
+  }
+
   if not worker.is_in_town(minute) { return }
   person = Person.worker(worker.role)
   action = worker.decide(town.senses(person), minute)
   town.act(person, action) catch _ { panic("a worker chose what he could see was impossible") }
 }
 
-// If two towns are alike within a worker's reach, he does and thinks the same in both, however
-// they differ elsewhere. This is here to be proved, and nothing calls it.
+// The rest is only here to be proved. A claim can't edit, so these make their calls on copies.
+
+fn choice(worker: Worker, senses: Senses, minute: Minute) -> (Worker, Action) {
+  var mind = copy worker
+  action = mind.decide(senses, minute)
+  (mind, action)
+}
+
+fn after_turn(worker: Worker, town: Town, minute: Minute) -> (Worker, Town) {
+  var mind = copy worker, next = copy town
+  take_turn(edit mind, edit next, minute)
+  (mind, next)
+}
+
+// If two towns are alike within a worker's reach, his turn goes the same in both, however they
+// differ elsewhere.
 pub fn acts_only_on_what_he_meets(
   worker: Worker,
   here: Town,
@@ -43,18 +78,17 @@ pub fn acts_only_on_what_he_meets(
   proved require are_alike_around(:worker(worker.role), here, there)
   claim result
 
-  person = Person.worker(worker.role)
-  var mind_here = copy worker, mind_there = copy worker
-  action_here = mind_here.decide(here.senses(person), minute)
-  action_there = mind_there.decide(there.senses(person), minute)
-  proof_only(action_here == action_there and identical(mind_here, mind_there))
-}
-
-spec fn are_alike_around(person: Person, here: Town, there: Town) -> Bool {
-  center = here.body(person).spot
-  here.body(person) == there.body(person) and every spot: Spot {
-    if (spot.x - center.x).abs() <= 1 and (spot.y - center.y).abs() <= 1 {
-      here.at(spot) == there.at(spot)
-    }
-  }
+  (mind_here, next_here) = after_turn(worker, here, minute)
+  (mind_there, next_there) = after_turn(worker, there, minute)
+  spec person = Person.worker(worker.role)
+  proof senses_are_local(person, here, there)
+  proof results_are_local(
+    person,
+    choice(worker, here.senses(person), minute).1,
+    here,
+    there,
+    next_here,
+    next_there,
+  )
+  proof_only(identical(mind_here, mind_there) and stay_alike(here, there, next_here, next_there))
 }

@@ -51,3 +51,17 @@ test "notes that nobody walks past make no difference to Monday" (
       == tile.Tile { ..plain.at(spot), note: none }
   }
 }
+
+test "a thing that nobody walks past makes no difference to Monday" {
+  hiding_place = each(Spot(2, 2), Spot(11, 3), Spot(28, 4), Spot(3, 14))
+  var game = Game.new()
+  var plain = copy game.town
+  first_place = player.whereabouts(game, :boot)
+  player.move(edit game, :boot, hiding_place)
+  var changed = copy game.town
+
+  play_monday(edit plain)
+  play_monday(edit changed)
+  expect Set.of(grid.all_spots.filter(spot => plain.at(spot) != changed.at(spot)))
+    == Set.of([first_place, hiding_place])
+}

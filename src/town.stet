@@ -199,6 +199,21 @@ spec fn is_outcome(before: Town, person: Person, action: Action, after: Town, sp
   }
 }
 
+// Whether `after` is just what `before` becomes when `person` does this.
+pub spec fn is_result(before: Town, person: Person, action: Action, after: Town) -> Bool {
+  opaque
+  (was, now) = (before.body(person), after.body(person))
+  is_allowed(before, person, action)
+    and (every spot: Spot { is_outcome(before, person, action, after, spot) })
+    and (every other: Person { other == person or after.body(other) == before.body(other) })
+    and (if action is :step(direction) {
+      was.spot.next(direction) == now.spot
+    } else {
+      now.spot == was.spot
+    })
+    and (action is :pick_up(_, _) | :put_down(_) or now.load == was.load)
+}
+
 pub fn Town.act(edit self, person: Person, action: Action) {
   claim if fails { identical(self, old self) }
   claim every other: Person {
@@ -219,13 +234,7 @@ pub fn Town.act(edit self, person: Person, action: Action) {
 
   // An action is refused only for a reason, and otherwise does what it says and no more.
   claim succeeds == is_allowed(old self, person, action)
-  claim if succeeds {
-    every spot: Spot { is_outcome(old self, person, action, self, spot) }
-  }
-
-  claim action is :step(_) or @body(person).spot == (old self).body(person).spot
-  claim action is :pick_up(_, _) | :put_down(_)
-    or @body(person).load == (old self).body(person).load
+  claim if succeeds { is_result(old self, person, action, self) }
 
   // Wherever a thing goes, it keeps its label until someone relabels that very thing.
   claim every thing: Thing {
@@ -293,4 +302,46 @@ fn Town.relabel(edit self, person: Person, spot: Spot, kind: Kind, address: Addr
     thing => thing.kind == kind and thing.label is not none
   ) else fail Refusal.not_there
   @tiles[index].things[position].label = address
+}
+
+// Whether each square and each person that was alike in two towns is still alike afterward.
+pub spec fn stay_alike(here: Town, there: Town, next_here: Town, next_there: Town) -> Bool {
+  (every spot: Spot {
+    if here.at(spot) == there.at(spot) { next_here.at(spot) == next_there.at(spot) }
+  })
+    and every person: Person {
+      if here.body(person) == there.body(person) {
+        next_here.body(person) == next_there.body(person)
+      }
+    }
+}
+
+// Whether `person` is in the same state in two towns, and so is all that's within reach.
+pub spec fn are_alike_around(person: Person, here: Town, there: Town) -> Bool {
+  center = here.body(person).spot
+  here.body(person) == there.body(person) and every spot: Spot {
+    if (spot.x - center.x).abs() <= 1 and (spot.y - center.y).abs() <= 1 {
+      here.at(spot) == there.at(spot)
+    }
+  }
+}
+
+pub proof fn senses_are_local(person: Person, here: Town, there: Town) {
+  require are_alike_around(person, here, there)
+  claim identical(here.senses(person), there.senses(person))
+}
+
+pub proof fn results_are_local(
+  person: Person,
+  action: Action,
+  here: Town,
+  there: Town,
+  next_here: Town,
+  next_there: Town,
+) {
+  require are_alike_around(person, here, there)
+  claim if is_result(here, person, action, next_here)
+      and is_result(there, person, action, next_there) {
+    stay_alike(here, there, next_here, next_there)
+  }
 }
