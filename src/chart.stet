@@ -8,6 +8,8 @@ import ./town { Town }
 type Sheet = List<Tile?> where it.size == grid.area
 
 pub type Chart { latest: Sheet, sunday: Sheet }
+  // The map never forgets a square.
+  claim every index in 0..grid.area { @sunday[index] is none or @latest[index] is not none }
 
 pub fn Chart.new() -> Chart {
   claim every spot: Spot {
@@ -23,19 +25,43 @@ pub fn Chart.last_seen(self, spot: Spot) -> Tile? { @latest[spot.index()] }
 pub fn Chart.on_sunday(self, spot: Spot) -> Tile? { @sunday[spot.index()] }
 
 pub fn Chart.is_marked(self, spot: Spot) -> Bool {
+  claim result
+    == (@on_sunday(spot) is some(before) and @last_seen(spot) is some(now) and before != now)
+
   index = spot.index()
   @sunday[index] is not none and @sunday[index] != @latest[index]
 }
 
 pub fn Chart.differs_beyond_footprints(self, spot: Spot) -> Bool {
+  claim result
+    == (@on_sunday(spot) is some(before)
+      and @last_seen(spot) is some(now)
+      and (before.things != now.things
+        or before.note != now.note
+        or before.slips != now.slips
+        or before.has_brambles != now.has_brambles
+        or before.is_wedged != now.is_wedged))
+
+  // A mark that's left quiet hides nothing but footprints.
+  claim if not result and @on_sunday(spot) is some(before) and @last_seen(spot) is some(now) {
+    Tile { ..before, footprints: now.footprints } == now
+  }
+
   (some(before), some(now)) = (@on_sunday(spot), @last_seen(spot)) else return false
   Tile { ..before, footprints: now.footprints } != now
 }
 
-pub fn Chart.marks(self) -> List<Spot> { grid.all_spots.filter(spot => @is_marked(spot)) }
+pub fn Chart.marks(self) -> List<Spot> {
+  claim every spot: Spot { result.has(spot) == @is_marked(spot) }
+
+  proof grid.all_spots_is_complete()
+  grid.all_spots.filter(spot => @is_marked(spot))
+}
 
 // The marks that are worth a closer look.
 pub fn Chart.notable_marks(self) -> List<Spot> {
+  claim every spot: Spot { result.has(spot) == @differs_beyond_footprints(spot) }
+
   @marks().filter(spot => @differs_beyond_footprints(spot))
 }
 

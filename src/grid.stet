@@ -33,6 +33,11 @@ claim every spot: Spot { spot_at(spot.index()) == spot }
 
 pub const all_spots: List<Spot> = List.filled_by(area, index => spot_at(index))
 
+pub proof fn all_spots_is_complete() {
+  claim every spot: Spot { all_spots.has(spot) }
+  prove every spot: Spot { all_spots[spot.index()] == spot }
+}
+
 // Returns none past the edge of town.
 pub fn Spot.shifted(self, dx: Int, dy: Int) -> Spot? {
   Spot(try Column.of(@x + dx), try Row.of(@y + dy))

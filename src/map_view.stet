@@ -144,6 +144,14 @@ fn square(spot: Spot, on_top: Glyph?, is_in_sight: Bool) -> (Text, Style) {
 }
 
 fn marked(style: Style, chart: Chart, spot: Spot) -> Style {
+  claim if chart.differs_beyond_footprints(spot) {
+    result == bright_mark
+  } else if chart.is_marked(spot) {
+    result.underline and result.reverse == style.reverse
+  } else {
+    result == style
+  }
+
   if not chart.is_marked(spot) { return style }
   if chart.differs_beyond_footprints(spot) { return bright_mark }
   Style { ..style, background: :numbered(quiet_mark), underline: true }

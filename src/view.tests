@@ -1,3 +1,4 @@
+import ./plan
 import ./player
 
 fn frame_after(edit app: App, typed: Str, size: (Int, Int) = (80, 24)) -> tui.Frame {
@@ -47,13 +48,14 @@ test "a key that isn't on the menu cancels it" {
   expect screen_after(to_street + "dl" + each("0", "7", "q")).contains("the trunk (to No. 6)")
 }
 
-// The squares of the map that are drawn with either kind of mark.
-fn marked_on(frame: tui.Frame) -> List<grid.Spot> {
+fn squares_styled(frame: tui.Frame, matches: fn(Style) -> Bool) -> List<Spot> {
   styles = frame.runs().map(line => line.flat_map(run => run.text.char_list().map(_ => run.style)))
-  grid.all_spots.filter(spot => {
-    style = styles[spot.y + 1][2 * spot.x]
-    style.reverse or style.underline
-  })
+  grid.all_spots.filter(spot => matches(styles[spot.y + 1][2 * spot.x]))
+}
+
+// The squares of the map that are drawn with either kind of mark.
+fn marked_on(frame: tui.Frame) -> List<Spot> {
+  squares_styled(frame, style => style.reverse or style.underline)
 }
 
 test "z skips to Tuesday, where the screen marks what the map does" {
@@ -83,6 +85,20 @@ test "Tab goes through the changes, and shows each beside Sunday's map" {
     screen => screen.contains("Sunday's map: the trunk (to No. 6)\nNow: a slip (movers")
   )
   expect screens.any(screen => screen.contains("Sunday's map: the brick\nNow: a slip (collector"))
+}
+
+test "cut brambles and a wedged gate get the bright mark, and Tab stops at each bright mark" {
+  var app = App { game: Game.new() }
+  player.solve_week(edit app.game, 0)
+  for spot in [Spot(34, 6), Spot(28, 11)] { player.walk_to(edit app.game, spot) }
+
+  bright = squares_styled(frame_after(edit app, ""), style => style.reverse)
+  expect bright.has(plan.hedge_gap) and bright.has(plan.Gate.dump.spot)
+  expect not bright.has(Spot(30, 6)) and app.game.chart.is_marked(Spot(30, 6))
+  for spot in bright + [bright[0]] {
+    app.press(:tab)
+    expect app.mode == :looking(spot)
+  }
 }
 
 test "until she goes to see, her map still has the trunk on the doorstep" {
