@@ -9,6 +9,7 @@ import ./people { Role }
 import ./plan { Address }
 import ./sight
 import ./things { Thing }
+import ./tile { Tile }
 import ./town { Action, Town }
 
 pub type Game {
@@ -34,8 +35,24 @@ pub fn Game.here(self) -> Spot { @town.body(:lodger).spot }
 
 pub fn Game.load(self) -> Thing? { @town.body(:lodger).load }
 
+// The squares within her reach, nearest first. The screen learns of all the others from her map.
+pub fn Game.at_hand(self) -> List<(Spot, Tile)> {
+  claim every (spot, tile) in result { @here().reaches(spot) and tile == @town.at(spot) }
+  claim result.map(((spot, _)) => spot) == @here().within_reach()
+
+  @town.senses(:lodger).nearby
+}
+
 // The workers whom she can see.
 pub fn Game.passers_by(self) -> List<(Role, Spot)> {
+  claim every role: Role, spot: Spot {
+    result.has((role, spot))
+      == (@day is :monday
+        and @crew.in_town(@minute).has(role)
+        and @town.body(:worker(role)).spot == spot
+        and sight.can_see(@here(), spot))
+  }
+
   if @day is not :monday { return [] }
   workers = @crew.in_town(@minute).map(role => (role, @town.body(:worker(role)).spot))
   workers.filter(((_, spot)) => sight.can_see(@here(), spot))

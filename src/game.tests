@@ -1,7 +1,11 @@
+import extra/term_ui as ui
+import extra/tui
+import ./app { App, Mode }
 import ./movement { Body }
 import ./people { Role }
 import ./plan
 import ./player { Meddling }
+import ./view
 
 fn Game.walk(edit self, direction: grid.Direction, steps: Int) {
   for _ in 0..steps { @play(:step(direction)) }
@@ -169,4 +173,36 @@ test "a note pinned in Sunday's last minute isn't a change on Tuesday" {
   var game = Game { ..Game.new(), minute: calendar.midnight - 1 }
   game.play(:pin(:prune))
   expect game.day is :tuesday and game.chart.marks().is_empty()
+}
+
+fn screen(game: Game, mode: Mode, typed: Str = "") -> List<List<tui.Run>> {
+  var app = App { game, mode }, session = ui.Session.new((80, 24))
+  session.send_keys(typed, uses_alt: false)
+  session.render((edit provider) => with ui.View = edit provider { view.show(edit app) }).runs()
+}
+
+test "from the attic, no screen gives away what Monday has done, or is doing" {
+  set_time_limit(120s)
+  is_mended = each(false, true)
+  var busy = Game { ..Game.new(), is_mended }
+  player.pin(edit busy, Spot(34, 6), :leave_open)
+  player.pin(edit busy, Spot(28, 11), :prune)
+  for spot in [Spot(11, 13), Spot(3, 10), Spot(3, 14), plan.bedside] {
+    player.walk_to(edit busy, spot)
+  }
+
+  sunday = copy busy.town
+  busy.sleep()
+  while busy.day is :monday and busy.minute < 14 * 60 + 30 { busy.play(:wait) }
+
+  // In this other town, nobody came to work.
+  idle = Game { ..busy, town: sunday }
+  expect idle.town != busy.town
+  for spot in grid.all_spots {
+    expect (spot, screen(busy, :looking(spot))) == (spot, screen(idle, :looking(spot)))
+  }
+
+  for typed in ["", "e", "l", "n", "n1", "\t", "f", "h", "j", "jd", "jdd", "ja", "a", "sd"] {
+    expect (typed, screen(busy, :walking, typed)) == (typed, screen(idle, :walking, typed))
+  }
 }

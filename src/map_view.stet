@@ -165,7 +165,6 @@ fn scroll(focus: Int, visible: Int, total: Int) -> Int {
 // What's drawn over the map.
 pub data Overlay { here: Spot, workers: List<(Role, Spot)>, following: Role?, cursor: Spot? }
 
-// This isn't given the town, so it can't show anything that she hasn't seen.
 table badge(role: Role) -> Str {
   :collector => "@T"
   :gardener  => "@G"
@@ -179,6 +178,7 @@ fn Overlay.figure(self, spot: Spot) -> Glyph? {
   Glyph(badge(role), role_color(role))
 }
 
+// This isn't given the town, so it can't show anything that she hasn't seen.
 pub fn draw(edit frame: Frame, chart: Chart, overlay: Overlay) {
   Overlay { here, following, cursor, .. } = overlay
   focus = cursor else here

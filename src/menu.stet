@@ -12,7 +12,7 @@ pub data Choice { text: Text, effect: Effect }
 pub data Menu { question: Text, choices: List<Choice> }
 
 fn things_in_reach(game: Game) -> List<(Spot, Thing)> {
-  game.here().within_reach().flat_map(spot => game.town.at(spot).things.map(thing => (spot, thing)))
+  game.at_hand().flat_map(((spot, tile)) => tile.things.map(thing => (spot, thing)))
 }
 
 pub fn things_to_lift(game: Game) -> Menu {
@@ -43,8 +43,7 @@ pub fn labels(spot: Spot, kind: Kind) -> Menu {
 pub fn notes(game: Game) -> Menu {
   wordings = [Note.leave_open, :prune] + Direction.all.map(direction => Note.this_way(direction))
   var choices = wordings.map(note => Choice { text: words.note(note), effect: :act(:pin(note)) })
-  nearest = game.here().within_reach().first_where(spot => game.town.at(spot).note is not none)
-  if nearest is some(spot) {
+  if game.at_hand().first_where(((_, tile)) => tile.note is not none) is some((spot, _)) {
     choices.push(Choice { text: "take the nearest down", effect: :act(:unpin(spot)) })
   }
 

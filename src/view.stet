@@ -105,13 +105,15 @@ fn surroundings(game: Game) {
     if here.distance(spot) <= earshot { entry(role.name, role_style(role), words.greeting(role)) }
   }
 
-  slips = here.within_reach().flat_map(spot => game.town.at(spot).slips)
+  at_hand = game.at_hand()
+  slips = at_hand.flat_map(((_, tile)) => tile.slips)
   for slip in slips {
     entry(slip.heading(), role_style(slip.author), slip.wording())
   }
 
-  var sights = here.within_reach().flat_map(spot => words.sights(spot, game.town.at(spot)))
-  if words.footprints(game.town.at(here)) is some(prints) { sights.push(prints) }
+  var sights = at_hand.flat_map(((spot, tile)) => words.sights(spot, tile))
+  (_, underfoot) = at_hand[0]
+  if words.footprints(underfoot) is some(prints) { sights.push(prints) }
   if not sights.is_empty() { ui.text("Within reach: {sights.join(", ")}.") }
   if slips.size > 1 { return }
 

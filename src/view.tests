@@ -115,6 +115,21 @@ test "the journal has the slips that she has walked up to, once each" {
   expect twice.count("Van out") == 1 and twice.contains("Monday 2")
 }
 
+test "a slip can be seen from two squares away, but read only from one" {
+  var app = App { game: Game.new() }
+  app.game.sleep()
+  for (spot, is_read) in [(Spot(3, 6), false), (Spot(3, 7), true)] {
+    player.walk_to(edit app.game, spot)
+    screens = [Mode.walking, :looking(Spot(3, 8)), :journal(:movers)].map(mode => {
+      app.mode = mode
+      frame_after(edit app, "").text()
+    })
+
+    expect screens[1].contains("Now: a slip (movers")
+    expect screens.map(screen => screen.contains("Van out")) == [is_read, false, is_read]
+  }
+}
+
 test "the help fits on the screen" {
   expect screen_after("?").contains("from inside") and not screen_after("?").contains("…")
 }
