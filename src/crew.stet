@@ -92,3 +92,17 @@ pub fn acts_only_on_what_he_meets(
   )
   proof_only(identical(mind_here, mind_there) and stay_alike(here, there, next_here, next_there))
 }
+
+pub fn after_minute(crew: Crew, town: Town, minute: Minute) -> (Crew, Town) {
+  var next_crew = copy crew, next_town = copy town
+  next_crew.work(edit next_town, minute)
+  (next_crew, next_town)
+}
+
+// The town once the crew has worked `minute`, and each minute after it, up to and including 23:59.
+pub spec fn at_midnight(crew: Crew, town: Town, minute: Minute) -> Town {
+  decreases 24 * 60 - minute
+
+  (next_crew, next_town) = after_minute(crew, town, minute)
+  if minute == 23 * 60 + 59 { next_town } else { at_midnight(next_crew, next_town, minute + 1) }
+}

@@ -1,5 +1,6 @@
 import ./movement
 import ./plan
+import ./routines
 import ./tile
 import ./game { Game }
 import ./player { Meddling }
@@ -24,6 +25,19 @@ test "each worker leaves footprints along his own round" {
   expect town.at(Spot(24, 14)).walkers() == [:clerk]
   expect town.at(plan.Gate.number_six.spot).walkers() == [:movers]
   expect town.at(plan.Gate.garden.spot).walkers().is_empty()
+}
+
+test "left alone, each worker gets to the end of his round" {
+  var town = Town.new()
+  play_monday(edit town)
+  role = each(Role.all)
+  for task in routines.round(role) {
+    tile = town.at(task.place())
+    expect tile.walkers().has(role)
+    if task is :report(_, remark) {
+      expect tile.slips.any(slip => slip.author == role and slip.remark == remark)
+    }
+  }
 }
 
 type Meddlings = List<Meddling> where it.size <= 6

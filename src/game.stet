@@ -1,7 +1,7 @@
 // One playing of the game: the town, the time, and what the lodger knows.
 import ./calendar { Day, Minute }
 import ./chart { Chart }
-import ./crew { Crew }
+import ./crew { Crew, after_minute, at_midnight }
 import ./goals { Goal }
 import ./grid { Spot }
 import ./journal { Journal }
@@ -10,7 +10,7 @@ import ./plan { Address }
 import ./sight
 import ./things { Thing }
 import ./tile { Tile }
-import ./town { Action, Town }
+import ./town { Action, Town, is_allowed }
 
 pub type Game {
   pub readonly town: Town,
@@ -75,9 +75,59 @@ pub fn Game.mend(edit self) -> Bool {
   true
 }
 
+// She's never there on a Monday until the machine is mended.
+spec fn Game.is_awake(self) -> Bool { @is_mended or @day is not :monday }
+
+spec fn Game.is_week_ending(self) -> Bool { @day is :sunday and @minute == 23 * 60 + 59 }
+
+spec fn Game.next_minute(self) -> (Day, Int) {
+  if @minute == 23 * 60 + 59 { (@day.next(), 6 * 60) } else { (@day, @minute + 1) }
+}
+
+// The town as it will be at midnight, if she does no more than wait.
+spec fn Game.town_tonight(self) -> Town {
+  if @day is :monday { at_midnight(@crew, @town, @minute) } else { @town }
+}
+
+// Whether Sunday's town has had a whole Monday, from 06:00 to midnight, or is about to while she
+// watches. The outcome is the same either way, but for where she is.
+spec fn Game.has_monday_after(self, sunday: Town) -> Bool {
+  outcome = at_midnight(Crew.new(), washed(sunday), 6 * 60)
+  @minute == 6 * 60
+    and if @is_mended {
+      @day is :monday and identical(@town_tonight(), outcome)
+    } else {
+      @day is :tuesday and identical(@town, with_lodger_home(outcome))
+    }
+}
+
 // An action that's refused takes no time.
 pub fn Game.play(edit self, action: Action) {
   claim if succeeds and not @is_mended { @day is not :monday }
+  claim succeeds == is_allowed(old @town, :lodger, action)
+  claim if fails { identical(self, old self) }
+  claim @is_mended == old @is_mended
+
+  // An action takes one minute, in which she does that one thing. The workers get the same minute
+  // if it's a Monday, and otherwise nothing else happens.
+  claim if succeeds and (old self).is_awake() {
+    acted = after_action(old @town, action)
+    if (old self).is_week_ending() {
+      @has_monday_after(acted)
+    } else {
+      (@day, @minute) == (old self).next_minute()
+        and if old @day is :monday {
+          identical((@crew, @town), after_minute(old @crew, acted, old @minute))
+        } else {
+          identical(@town, acted)
+        }
+    }
+  }
+
+  // Watching Monday makes no difference to how it comes out.
+  claim if action is :wait and old @day is :monday and @is_mended {
+    identical(@town_tonight(), (old self).town_tonight())
+  }
 
   // From Tuesday on, an action brings the marks in sight up to date, and leaves the rest alone.
   claim if succeeds
@@ -106,6 +156,7 @@ pub fn Game.play(edit self, action: Action) {
 // Lets the rest of the week go by.
 pub fn Game.sleep(edit self) {
   claim @day == if @is_mended { Day.monday } else { :tuesday }
+  claim @is_mended == old @is_mended and @has_monday_after((old self).town_tonight())
 
   // She wakes with no marks but for what she can see from her bed.
   claim every spot: Spot {
@@ -125,6 +176,7 @@ fn Game.pass_minute(edit self) {
   claim @is_mended == old @is_mended
   claim @day == if old @minute == calendar.midnight - 1 { (old @day).next() } else { old @day }
   claim identical(@chart, old @chart) or (old @day is :sunday and @day is :monday)
+  claim if old @day is :monday { identical(@town_tonight(), (old self).town_tonight()) }
 
   if @day is :monday { @crew.work(edit @town, @minute) }
   if Minute.of(@minute + 1) is some(next) {
@@ -147,8 +199,14 @@ fn Game.begin_monday(edit self) {
 fn Game.finish_monday(edit self) {
   claim @day == if old @day is :monday { Day.tuesday } else { old @day }
   claim identical(@chart, old @chart) and @is_mended == old @is_mended
+  claim identical(@town, (old self).town_tonight())
+  claim if old @day is :monday { @minute == calendar.dawn }
 
-  while @day is :monday { @pass_minute() }
+  while @day is :monday {
+    invariant identical(@town_tonight(), (old self).town_tonight())
+
+    @pass_minute()
+  }
 }
 
 // Monday goes by a minute at a time, like any other day. She just isn't there to look at it.
@@ -164,4 +222,24 @@ fn Game.look_around(edit self) {
   @journal.read_slips(@chart, @here(), @mondays)
   reached = goals.reached(@chart, @load(), @is_mended)
   if Int(reached) > Int(@goal) { @goal = reached }
+}
+
+// The rest is only for the claims, which can't edit a town.
+
+fn after_action(town: Town, action: Action) -> Town {
+  var next = copy town
+  next.act(:lodger, action)
+  next
+}
+
+fn washed(town: Town) -> Town {
+  var next = copy town
+  next.wash_away_traces()
+  next
+}
+
+fn with_lodger_home(town: Town) -> Town {
+  var next = copy town
+  next.throw_lodger_home()
+  next
 }

@@ -93,6 +93,34 @@ test "in a street full of arrows, everyone still gets home and no ticket is half
   }
 }
 
+table clocks_on_at(role: Role) -> Int {
+  :collector => 6
+  :gardener  => 9
+  :clerk     => 10
+  :movers    => 14
+}
+
+// Monday with no lodger and no calendar. Each worker has to come on time, and may only stop work
+// once he's back where he came in, with empty hands.
+fn plain_monday(sunday: Town) -> Town {
+  var town = copy sunday, crew = Crew.new()
+  town.wash_away_traces()
+  for minute in 6 * 60..24 * 60 {
+    at_work = crew.in_town(minute)
+    for role in Role.all {
+      if minute <= clocks_on_at(role) * 60 {
+        expect at_work.has(role) == (minute == clocks_on_at(role) * 60)
+      }
+
+      expect at_work.has(role) or town.body(:worker(role)) == Body { spot: plan.entrance(role) }
+    }
+
+    crew.work(edit town, minute)
+  }
+
+  town
+}
+
 test "Monday comes out the same whether or not she's there" (
   progress: Progress,
   meddlings: Meddlings,
@@ -102,12 +130,35 @@ test "Monday comes out the same whether or not she's there" (
   for week in 0..progress { player.solve_week(edit skipped, week) }
   for meddling in meddlings { player.meddle(edit skipped, meddling) }
   var watched = Game { ..skipped, is_mended: true }
+  whole_day = plain_monday(skipped.town)
 
   skipped.sleep()
   watched.sleep()
   expect watched.day is :monday
-  while watched.day is :monday { watched.play(:wait) }
+  var minutes = 0
+  while watched.day is :monday {
+    watched.play(:wait)
+    minutes += 1
+  }
+
+  expect minutes == 18 * 60 and watched.town == whole_day
+  expect watched.is_everyone_home() and skipped.is_everyone_home()
   for spot in grid.all_spots { expect watched.town.at(spot) == skipped.town.at(spot) }
+}
+
+test "the workers stay as late as it takes to get home" {
+  set_time_limit(120s)
+  var game = Game { ..Game.new(), is_mended: true }
+  for x in reverse 0..grid.columns {
+    player.pin(edit game, Spot(x, 6), :this_way(if x < 20 { :east } else { :west }))
+  }
+
+  whole_day = plain_monday(game.town)
+  game.sleep()
+  while game.minute < 19 * 60 + 10 { game.play(:wait) }
+  expect not game.is_everyone_home()
+  while game.day is :monday { game.play(:wait) }
+  expect game.town == whole_day and game.is_everyone_home()
 }
 
 test "she can relabel a box under the collector's nose" {

@@ -145,7 +145,7 @@ spec fn is_fair_step(town: Town, person: Person, to: Spot) -> Bool {
 }
 
 // Whether the town lets `person` do this.
-spec fn is_allowed(town: Town, person: Person, action: Action) -> Bool {
+pub spec fn is_allowed(town: Town, person: Person, action: Action) -> Bool {
   Body { spot: here, load } = town.body(person)
   match action {
     :wait | :leave_slip(_) | :pin(_) => true
