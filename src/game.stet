@@ -26,6 +26,11 @@ pub type Game {
 }
 
 pub fn Game.new() -> Game {
+  claim result.day is :sunday and not result.is_mended
+  claim every spot: Spot {
+    result.chart.on_sunday(spot) is none and result.has_charted(spot, none, false)
+  }
+
   var game = Game { town: Town.new(), chart: Chart.new() }
   game.look_around()
   game
@@ -101,6 +106,24 @@ spec fn Game.has_monday_after(self, sunday: Town) -> Bool {
     }
 }
 
+spec fn is_in_sight(town: Town, spot: Spot) -> Bool { sight.can_see(town.body(:lodger).spot, spot) }
+
+// Whether the map has a square in sight as it really is, and marked exactly if it differs from
+// Sunday's map. A square that's out of sight has to be as it was `before`, and `was_marked`.
+spec fn Game.has_charted(self, spot: Spot, before: Tile?, was_marked: Bool) -> Bool {
+  if is_in_sight(@town, spot) {
+    @chart.last_seen(spot) == @town.at(spot)
+      and @chart.is_marked(spot)
+        == (@chart.on_sunday(spot) is some(then) and then != @town.at(spot))
+  } else {
+    @chart.last_seen(spot) == before and @chart.is_marked(spot) == was_marked
+  }
+}
+
+spec fn Game.is_blank(self, spot: Spot) -> Bool {
+  @chart.last_seen(spot) is none and @chart.on_sunday(spot) is none and not @chart.is_marked(spot)
+}
+
 // An action that's refused takes no time.
 pub fn Game.play(edit self, action: Action) {
   claim if succeeds and not @is_mended { @day is not :monday }
@@ -129,18 +152,35 @@ pub fn Game.play(edit self, action: Action) {
     identical(@town_tonight(), (old self).town_tonight())
   }
 
-  // From Tuesday on, an action brings the marks in sight up to date, and leaves the rest alone.
-  claim if succeeds
-      and old @day is not :monday
-      and not (old @day is :sunday and old @minute == calendar.midnight - 1) {
+  // An action brings the map up to date where she can see, and leaves the rest alone.
+  claim if succeeds and (old self).is_awake() and not (old self).is_week_ending() {
     every spot: Spot {
       @chart.on_sunday(spot) == (old @chart).on_sunday(spot)
-        and @chart.is_marked(spot)
-          == if sight.can_see(@here(), spot) {
-            @chart.on_sunday(spot) is some(before) and before != @town.at(spot)
-          } else {
-            (old @chart).is_marked(spot)
-          }
+        and @has_charted(spot, (old @chart).last_seen(spot), (old @chart).is_marked(spot))
+    }
+  }
+
+  // In Sunday's last minute, her last look round goes on Sunday's map, and the marks start afresh.
+  claim if succeeds and (old self).is_week_ending() {
+    acted = after_action(old @town, action)
+    every spot: Spot {
+      on_sunday = if is_in_sight(acted, spot) {
+        acted.at(spot)
+      } else {
+        (old @chart).last_seen(spot)
+      }
+
+      @chart.on_sunday(spot) == on_sunday and @has_charted(spot, on_sunday, false)
+    }
+  }
+
+  // A square that she has never seen stays blank until it comes into sight.
+  claim every spot: Spot {
+    if succeeds
+        and (old @chart).last_seen(spot) is none
+        and not is_in_sight(after_action(old @town, action), spot)
+        and not is_in_sight(@town, spot) {
+      @is_blank(spot)
     }
   }
 
@@ -148,7 +188,18 @@ pub fn Game.play(edit self, action: Action) {
 
   // What she does in Sunday's last minute belongs on Sunday's map.
   @look_around()
+
+  // These steps keep the proof about Sunday's last minute short.
+  spec last_look = @chart
+  prove identical(@town, after_action(old @town, action))
   @pass_minute()
+  prove if (old self).is_week_ending() {
+    every spot: Spot {
+      @chart.on_sunday(spot) == last_look.last_seen(spot)
+        and @chart.last_seen(spot) == last_look.last_seen(spot)
+    }
+  }
+
   @skip_monday()
   @look_around()
 }
@@ -158,12 +209,14 @@ pub fn Game.sleep(edit self) {
   claim @day == if @is_mended { Day.monday } else { :tuesday }
   claim @is_mended == old @is_mended and @has_monday_after((old self).town_tonight())
 
-  // She wakes with no marks but for what she can see from her bed.
+  // She wakes with the map as she left it, and no marks but for what she can see from where she is.
   claim every spot: Spot {
-    @chart.is_marked(spot)
-      == (sight.can_see(@here(), spot)
-        and (old @chart).last_seen(spot) is some(before)
-        and before != @town.at(spot))
+    @chart.on_sunday(spot) == (old @chart).last_seen(spot)
+      and @has_charted(spot, (old @chart).last_seen(spot), false)
+  }
+
+  claim every spot: Spot {
+    if (old @chart).last_seen(spot) is none and not is_in_sight(@town, spot) { @is_blank(spot) }
   }
 
   @finish_monday()

@@ -257,3 +257,13 @@ test "from the attic, no screen gives away what Monday has done, or is doing" {
     expect (typed, screen(busy, :walking, typed)) == (typed, screen(idle, :walking, typed))
   }
 }
+
+test "on a Monday that she watches, a change is marked only if it happens in sight" {
+  (brick, gnome) = (Spot(8, 7), Spot(13, 6))
+  var game = Game { ..Game.new(), is_mended: true }
+  for spot in [gnome, Spot(3, 6)] { player.walk_to(edit game, spot) }
+  game.sleep()
+  while game.minute < 12 * 60 { game.play(:wait) }
+  expect not game.town.at(brick).has(:brick) and game.chart.is_marked(brick)
+  expect not game.town.at(gnome).has(:gnome) and not game.chart.is_marked(gnome)
+}
