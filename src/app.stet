@@ -63,9 +63,7 @@ pub fn App.press(edit self, key: Key) {
 // Once she gets to see a Monday, it goes by without waiting for her.
 pub fn App.is_clock_running(self) -> Bool { @game.day is :monday and @mode is :walking }
 
-pub fn App.tick(edit self) {
-  @game.play(:wait) catch _ { panic("waiting is always allowed") }
-}
+pub fn App.tick(edit self) { @game.wait() }
 
 fn App.press_while_walking(edit self, key: Key) {
   if direction_of(key) is some(direction) { return @attempt(:step(direction)) }

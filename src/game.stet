@@ -66,18 +66,30 @@ pub fn Game.passers_by(self) -> List<(Role, Spot)> {
 // Fits the flywheel, if the crate is in the attic and within her reach. Returns whether she did.
 pub fn Game.mend(edit self) -> Bool {
   claim @is_mended == (old @is_mended or result)
-  claim if result {
-    any spot: Spot {
-      Address.attic.spot.reaches(spot) and @town.at(spot).has(:crate)
-    }
-  }
+  claim result
+    == (not old @is_mended and any spot: Spot {
+      Address.attic.spot.reaches(spot)
+        and (old self).here().reaches(spot)
+        and (old @town).at(spot).has(:crate)
+    })
+
+  // It takes a minute, like any other action, and none if it's refused.
+  claim identical(
+    self,
+    if result { after_waiting(Game { ..old self, is_mended: true }) } else { old self },
+  )
 
   is_at_hand = @here()
     .within_reach()
     .any(spot => Address.attic.spot.reaches(spot) and @town.at(spot).has(:crate))
   if @is_mended or not is_at_hand { return false }
   @is_mended = true
+  @wait()
   true
+}
+
+pub fn Game.wait(edit self) {
+  @play(:wait) catch _ { panic("waiting is always allowed") }
 }
 
 // She's never there on a Monday until the machine is mended.
@@ -277,7 +289,13 @@ fn Game.look_around(edit self) {
   if Int(reached) > Int(@goal) { @goal = reached }
 }
 
-// The rest is only for the claims, which can't edit a town.
+// The rest is only for the claims, which can't edit, and so make these calls on copies.
+
+fn after_waiting(game: Game) -> Game {
+  var next = copy game
+  next.play(:wait)
+  next
+}
 
 fn after_action(town: Town, action: Action) -> Town {
   var next = copy town

@@ -5,6 +5,7 @@ import ./movement { Body }
 import ./people { Role }
 import ./plan
 import ./player { Meddling }
+import ./story
 import ./view
 
 fn Game.walk(edit self, direction: grid.Direction, steps: Int) {
@@ -266,4 +267,25 @@ test "on a Monday that she watches, a change is marked only if it happens in sig
   while game.minute < 12 * 60 { game.play(:wait) }
   expect not game.town.at(brick).has(:brick) and game.chart.is_marked(brick)
   expect not game.town.at(gnome).has(:gnome) and not game.chart.is_marked(gnome)
+}
+
+// Sunday evening, with the crate in the attic and the lodger beside it.
+fn ready_to_mend() -> Game {
+  var game = Game.new()
+  for week in 0..player.weeks_in_solution { player.solve_week(edit game, week) }
+  player.walk_to(edit game, player.whereabouts(game, :crate))
+  Game { ..game, day: :sunday, minute: 20 * 60 }
+}
+
+test "fitting the flywheel takes a minute, and moves her on to the next goal" {
+  var game = ready_to_mend()
+  expect game.mend() and game.minute == 20 * 60 + 1 and game.goal is :move_piano
+  expect not game.mend() and game.minute == 20 * 60 + 1
+}
+
+test "a flywheel that's fitted in Sunday's last minute is in time for Monday" {
+  var app = App { game: Game { ..ready_to_mend(), minute: calendar.midnight - 1 } }
+  app.press(:char('e'))
+  expect (app.game.day, app.game.minute) == (:monday, calendar.dawn)
+  expect app.mode == :reading(story.first_monday)
 }
