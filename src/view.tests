@@ -101,6 +101,63 @@ test "cut brambles and a wedged gate get the bright mark, and Tab stops at each 
   }
 }
 
+// A Tuesday whose map has squares of every sort: in sight and out of it, changed and unchanged, out
+// of date, new this week, and never seen.
+fn well_traveled() -> App {
+  var game = Game.new()
+  player.walk_to(edit game, Spot(3, 10))
+  player.solve_week(edit game, 0)
+  for spot in [Spot(34, 2), Spot(33, 11), Spot(24, 14)] { player.walk_to(edit game, spot) }
+  App { game }
+}
+
+test "every square is drawn as her map has it" {
+  var app = well_traveled()
+  frame = frame_after(edit app, "")
+  chart = app.game.chart
+  expect marked_on(frame) == chart.marks()
+
+  lines = frame.text().lines().map(line => line.pad_end(map_view.width).char_list())
+  dark = squares_styled(frame, style => style.background == :numbered(16) and not style.reverse)
+  expect dark == grid.all_spots.filter(spot => chart.last_seen(spot) is none)
+  for spot in grid.all_spots {
+    drawn = "{lines[spot.y + 1][2 * spot.x]}{lines[spot.y + 1][2 * spot.x + 1]}"
+    tile = chart.last_seen(spot) else {
+      expect (spot, drawn) == (spot, "  ")
+      continue
+    }
+
+    if spot == app.game.here() or not plan.terrain(spot).is_walkable { continue }
+    shows_thing = "[(♪▬LÅ$".char_list().has(drawn.char_list()[0])
+    expect (spot, shows_thing, drawn.contains("!"), drawn == "&&")
+      == (spot, not tile.things.is_empty(), not tile.slips.is_empty(), tile.has_brambles)
+  }
+}
+
+test "every square is described as her map has it, and beside Sunday's map if it's marked" {
+  set_time_limit(120s)
+  var app = well_traveled()
+  chart = copy app.game.chart
+  for spot in grid.all_spots {
+    var expected = List<Text>()
+    if chart.last_seen(spot) is some(tile) {
+      if chart.on_sunday(spot) is some(before) and before != tile {
+        expected.push("Sunday's map: {words.square(spot, before)}")
+      }
+
+      heading = if sight.can_see(app.game.here(), spot) { "Now" } else { "Last seen" }
+      expected.push("{heading}: {words.square(spot, tile)}")
+    } else {
+      expected.push("You haven't seen this part of town.")
+    }
+
+    app.mode = :looking(spot)
+    screen = frame_after(edit app, "").text()
+    caption = screen.lines()[grid.rows + 1..23].filter(line => not line.is_blank())
+    expect (spot, caption.map(line => line.trim()).join(" ")) == (spot, expected.join(" "))
+  }
+}
+
 test "until she goes to see, her map still has the trunk on the doorstep" {
   expect screen_after("{to_street}z1 \t").contains("nothing change")
   expect screen_after("{to_street}z1 xdsssss").contains("Last seen: the trunk")
