@@ -2,6 +2,7 @@
 
 ## Open questions
 - **What is a difference "since Sunday" measured against?** We compare her map as it stood on Sunday night with her map now. So a place that she sees for the first time isn't marked, a place that she last saw weeks ago is compared with how it looked then, and her own changes since Sunday are marked like anyone else's.
+- **Has she "seen" that a slip's wording has changed, if she's too far away to read it?** We take it that she can tell one slip from another. So a slip by the same worker, at the same minute and on the same square as last week's, is marked as soon as it's in sight if it's worded differently. The words still aren't shown until she's within reach.
 - **What does a worker "encounter"?** We take it to be whatever is on his square or the eight around it, so that his footprints show exactly where a note would reach him.
 - **Who is locked out of the attic?** We take it that she has the key and the workers don't.
 

@@ -289,3 +289,18 @@ test "a flywheel that's fitted in Sunday's last minute is in time for Monday" {
   expect (app.game.day, app.game.minute) == (:monday, calendar.dawn)
   expect app.mode == :reading(story.first_monday)
 }
+
+test "a slip that's worded differently from last week's is marked before she can read it" {
+  depot = Spot(3, 10)
+  var game = Game.new()
+  for note in [tile.Note.prune, :leave_open] {
+    player.pin(edit game, depot, note)
+    game.sleep()
+  }
+
+  player.walk_to(edit game, Spot(3, 7))
+  (some(before), some(now)) =
+    (game.chart.on_sunday(depot), game.chart.last_seen(depot)) else panic("she has been there")
+  expect before.slips.map(slip => slip.heading()) == now.slips.map(slip => slip.heading())
+  expect tile.Tile { ..before, slips: now.slips } == now and game.chart.is_marked(depot)
+}
