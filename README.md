@@ -20,14 +20,25 @@ It looks best at 80 by 24 or larger, in 256 colors. A game is played in one sitt
 | `h`, `?`, `q` | hint, help, quit |
 
 ## What's proved
-- Any step, by you or a worker, goes one square, and never through a wall, brambles or a gate that's locked against the walker. Every step that the rule allows is accepted. No worker moves more than one square in a minute.
-- No action changes a square that's out of reach, and each thing is always in exactly one place.
-- If two towns are alike within a worker's reach, he chooses and remembers the same in both.
-- When you act between Tuesday morning and Sunday's last minute, a square in sight is marked exactly if it differs from Sunday's map, and the marks out of sight stay as they were. After you sleep, the only marks are for differences in sight.
-- Acting or sleeping never lands you on a Monday until the machine is mended, and mending it needs the crate in the attic.
+The numbers are those of the rules in NOTES.md.
+
+- **Moving (1).** Any step, by you or a worker, goes one square, and never through a wall, brambles or a gate that's locked against the walker. Every step that the rule allows is accepted. Each of your actions takes one minute, and one that's refused changes nothing. Each worker who's in town takes one action a minute on Monday, and none on other days.
+- **Workers (2).** If two towns are alike within a worker's reach, his turn goes the same in both: he remembers the same, and changes the same things. A minute's work is the four turns in a fixed order, and nothing else.
+- **Sight (3).** You see just what you can reach, the squares in range that have a clear straight line to you, and the faces of walls and hedges behind those.
+- **The map (3).** After any action or sleep, including Sunday's last minute and a Monday that you watch, the map has each square in sight as it really is, and marks it exactly if it differs from Sunday's map. Out of sight it stays as you last saw it, and so do the marks until Sunday night clears them. A square that you've never seen stays blank. A change counts as worth the bright mark exactly if it's to more than footprints. The workers who are handed to the screen are exactly those in town and in sight.
+- **Things (4).** Each thing is always in exactly one place, and keeps its label until someone relabels it. An action is refused exactly when the rules forbid it. Otherwise it does what it says and no more, and changes nothing out of reach. Sunday's rain removes only footprints and slips, and the jump moves only you and what you're carrying.
+- **Monday (5).** The workers get every minute from 06:00 to midnight, and the town comes out the same whether you skip the day, sleep through the rest of it or stand and watch, apart from where you are. Acting or sleeping never lands you on a Monday until the machine is mended.
+- **Mending.** You can mend the machine exactly when it's broken and the crate is in the attic and within your reach. It takes a minute.
+
+The proofs stop at the game's state, and don't cover the keys or the screen. They take the street plan as given, and are about calls that finish, so they don't rule out a panic or a hang.
+
+The build also refuses code for the screen or for a worker's mind that calls on the real town (package.stet).
+
+## What's checked as it runs
+- That a worker never chooses an action that the town refuses. If he did, the game would panic.
 
 ## What's only tested
-- Which squares are in sight, and that the screen draws the marks that the map has.
-- What each worker makes of each note and thing, and that they're all home by midnight.
-- That Monday comes out the same whether you skip it or watch it.
-- That the game can still be won after random meddling, and that the built program can be played to its end.
+- That the screen draws and describes each square as the map has it, with the right mark, that Tab stops at each bright mark, and that no screen in the attic depends on what Monday did outside it.
+- That slips can be read only from within reach, and that the to-do line goes by what you've seen.
+- What each worker makes of each note and thing. That he comes on time, gets to the end of his round if he's left alone, stops work only once he's home, and is home by midnight.
+- That the game can still be won after random meddling (6), and that the built program can be played to its end.
