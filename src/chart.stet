@@ -102,6 +102,43 @@ pub fn Chart.close_week(edit self) {
   @sunday = @latest
 }
 
+// Whether two squares differ in nothing but what their slips say.
+spec fn look_alike(one: Tile, other: Tile) -> Bool {
+  Tile { ..one, slips: other.slips } == other
+    and one.slips.size == other.slips.size
+    and every index in 0..one.slips.size {
+      one.slips[index].author == other.slips[index].author
+        and one.slips[index].minute == other.slips[index].minute
+    }
+}
+
+// If she can't tell a square in one town from that square in another, then neither can her map. A
+// claim can't edit, so this surveys copies.
+pub fn shows_only_what_she_can_tell(
+  chart: Chart,
+  here: Town,
+  there: Town,
+  spot: Spot,
+) -> ProofOnly<Bool> {
+  spec viewpoint = here.body(:lodger).spot
+  proved require there.body(:lodger).spot == viewpoint
+  proved require if viewpoint.reaches(spot) {
+    here.at(spot) == there.at(spot)
+  } else {
+    look_alike(here.at(spot), there.at(spot)) or not sight.can_see(viewpoint, spot)
+  }
+
+  claim result
+
+  var map_here = copy chart, map_there = copy chart
+  map_here.survey(here)
+  map_there.survey(there)
+  proof_only(
+    map_here.last_seen(spot) == map_there.last_seen(spot)
+      and map_here.is_marked(spot) == map_there.is_marked(spot)
+  )
+}
+
 test "the map starts blank, and a first look marks nothing" {
   var chart = Chart.new()
   chart.survey(Town.new())
