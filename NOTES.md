@@ -2,7 +2,6 @@
 
 ## Open questions
 - **What is a difference "since Sunday" measured against?** We compare her map as it stood on Sunday night with her map now. So a place that she sees for the first time isn't marked, a place that she last saw weeks ago is compared with how it looked then, and her own changes since Sunday are marked like anyone else's.
-- **Has she "seen" that a slip's wording has changed, if she's too far away to read it?** We take it that she can tell one slip from another. So a slip by the same worker, at the same minute and on the same square as last week's, is marked as soon as it's in sight if it's worded differently. The words still aren't shown until she's within reach.
 - **What does a worker "encounter"?** We take it to be whatever is on his square or the eight around it, so that his footprints show exactly where a note would reach him.
 - **Who is locked out of the attic?** We take it that she has the key and the workers don't.
 
@@ -17,7 +16,7 @@
 ## Other rules
 - Every action takes a minute, and one that's refused takes none. A day runs from 06:00 to midnight. The game starts on a Sunday at 15:00.
 - The jump always lands her in the attic, with whatever she's carrying.
-- She sees about six squares, through fences, gates and windows, but not walls, hedges or the attic's hatch. She has to be within reach of a slip to read it.
+- She sees about six squares, through fences, gates and windows, but not walls, hedges or the attic's hatch. She has to be within reach of a slip to read it. From further off she makes out only who left it and when, and its wording counts as a change only once she has read both the old slip and the new.
 - A gate opens for its key holder, for anyone coming from inside, and for everyone while a thing or a wedge is in it.
 - Everyone carries one thing at a time. Only workers can lift the crate, the trunk or the piano, and those won't go up the ladder. People and things never block the way.
 - Workers know the street plan, but learn of a locked gate or brambles only by meeting it, and forget by the next Monday.

@@ -1,6 +1,7 @@
 // The lodger's map: each square as she last saw it, and as the map had it on Sunday night.
 import ./grid { Spot }
 import ./sight
+import ./slips { Slip }
 import ./tile { Tile }
 import ./town { Town }
 
@@ -24,12 +25,29 @@ pub fn Chart.last_seen(self, spot: Spot) -> Tile? { @latest[spot.index()] }
 
 pub fn Chart.on_sunday(self, spot: Spot) -> Tile? { @sunday[spot.index()] }
 
+// Whether two sightings of a square show a difference.
+pub spec fn is_seen_to_differ(before: Tile, now: Tile) -> Bool {
+  Tile { ..before, slips: now.slips } != now or slips_differ(before.slips, now.slips)
+}
+
+// A slip's wording counts only if she read it both times.
+spec fn slips_differ(before: [Slip], now: [Slip]) -> Bool {
+  before.size != now.size or any index in 0..now.size {
+    (was, slip) = (before[index], now[index])
+    was.author != slip.author
+      or was.minute != slip.minute
+      or (was.remark != slip.remark and was.remark is not :unread and slip.remark is not :unread)
+  }
+}
+
 pub fn Chart.is_marked(self, spot: Spot) -> Bool {
   claim result
-    == (@on_sunday(spot) is some(before) and @last_seen(spot) is some(now) and before != now)
+    == (@on_sunday(spot) is some(before)
+      and @last_seen(spot) is some(now)
+      and is_seen_to_differ(before, now))
 
-  index = spot.index()
-  @sunday[index] is not none and @sunday[index] != @latest[index]
+  (some(before), some(now)) = (@on_sunday(spot), @last_seen(spot)) else return false
+  before.footprints != now.footprints or @differs_beyond_footprints(spot)
 }
 
 pub fn Chart.differs_beyond_footprints(self, spot: Spot) -> Bool {
@@ -38,17 +56,29 @@ pub fn Chart.differs_beyond_footprints(self, spot: Spot) -> Bool {
       and @last_seen(spot) is some(now)
       and (before.things != now.things
         or before.note != now.note
-        or before.slips != now.slips
+        or slips_differ(before.slips, now.slips)
         or before.has_brambles != now.has_brambles
         or before.is_wedged != now.is_wedged))
 
   // A mark that's left quiet hides nothing but footprints.
   claim if not result and @on_sunday(spot) is some(before) and @last_seen(spot) is some(now) {
-    Tile { ..before, footprints: now.footprints } == now
+    not is_seen_to_differ(Tile { ..before, footprints: now.footprints }, now)
   }
 
   (some(before), some(now)) = (@on_sunday(spot), @last_seen(spot)) else return false
-  Tile { ..before, footprints: now.footprints } != now
+  Tile { ..before, footprints: now.footprints, slips: now.slips } != now
+    or are_told_apart(before.slips, now.slips)
+}
+
+fn are_told_apart(before: [Slip], now: [Slip]) -> Bool {
+  claim result == slips_differ(before, now)
+
+  if before.size != now.size { return true }
+  for index, slip in now {
+    if slip.is_told_from(before[index]) { return true }
+  }
+
+  false
 }
 
 pub fn Chart.marks(self) -> List<Spot> {
@@ -65,6 +95,42 @@ pub fn Chart.notable_marks(self) -> List<Spot> {
   @marks().filter(spot => @differs_beyond_footprints(spot))
 }
 
+// How a square looks from too far away to read. She takes a slip for the one with that heading on
+// her map, if there is one, so that walking away doesn't make her forget what she has read.
+fn from_afar(tile: Tile, known: Tile?) -> Tile {
+  claim look_alike(result, tile)
+  claim every slip in result.slips {
+    if known is some(entry) and entry.slips.any(other => other.looks_like(slip)) {
+      entry.slips.has(slip)
+    } else {
+      slip.remark is :unread
+    }
+  }
+
+  Tile { ..tile, slips: tile.slips.map(slip => recalled(slip, known)) }
+}
+
+fn recalled(slip: Slip, known: Tile?) -> Slip {
+  if known is some(entry)
+      and entry.slips.first_where(other => other.looks_like(slip)) is some(same) {
+    return same
+  }
+
+  Slip { ..slip, remark: :unread }
+}
+
+// What a map that has `known` for a square should have, once she has looked round `town`.
+pub spec fn after_look(known: Tile?, town: Town, spot: Spot) -> Tile? {
+  here = town.body(:lodger).spot
+  if here.reaches(spot) {
+    town.at(spot)
+  } else if sight.can_see(here, spot) {
+    from_afar(town.at(spot), known)
+  } else {
+    known
+  }
+}
+
 // Copies down what she can see from where she stands.
 pub fn Chart.survey(edit self, town: Town) {
   claim every spot: Spot { @on_sunday(spot) == (old self).on_sunday(spot) }
@@ -72,8 +138,11 @@ pub fn Chart.survey(edit self, town: Town) {
   // A square in sight is marked exactly if it differs from Sunday's map.
   claim every spot: Spot {
     if sight.can_see(town.body(:lodger).spot, spot) {
-      @last_seen(spot) == town.at(spot)
-        and @is_marked(spot) == (@on_sunday(spot) is some(before) and before != town.at(spot))
+      @last_seen(spot) == after_look((old self).last_seen(spot), town, spot)
+        and @last_seen(spot) is some(now)
+        and look_alike(now, town.at(spot))
+        and @is_marked(spot)
+          == (@on_sunday(spot) is some(before) and is_seen_to_differ(before, now))
     }
   }
 
@@ -88,7 +157,11 @@ pub fn Chart.survey(edit self, town: Town) {
   here = town.body(:lodger).spot
   for index in 0..grid.area {
     spot = grid.spot_at(index)
-    if sight.can_see(here, spot) { @latest[index] = town.at(spot) }
+    if here.reaches(spot) {
+      @latest[index] = town.at(spot)
+    } else if sight.can_see(here, spot) {
+      @latest[index] = from_afar(town.at(spot), @latest[index])
+    }
   }
 }
 

@@ -1,6 +1,6 @@
 // One playing of the game: the town, the time, and what the lodger knows.
 import ./calendar { Day, Minute }
-import ./chart { Chart }
+import ./chart { Chart, after_look, is_seen_to_differ }
 import ./crew { Crew, after_minute, at_midnight }
 import ./goals { Goal }
 import ./grid { Spot }
@@ -120,13 +120,14 @@ spec fn Game.has_monday_after(self, sunday: Town) -> Bool {
 
 spec fn is_in_sight(town: Town, spot: Spot) -> Bool { sight.can_see(town.body(:lodger).spot, spot) }
 
-// Whether the map has a square in sight as it really is, and marked exactly if it differs from
-// Sunday's map. A square that's out of sight has to be as it was `before`, and `was_marked`.
+// Whether the map has a square in sight as it looks from here, and marked exactly if it differs
+// from Sunday's map. A square that's out of sight has to be as it was `before`, and `was_marked`.
 spec fn Game.has_charted(self, spot: Spot, before: Tile?, was_marked: Bool) -> Bool {
   if is_in_sight(@town, spot) {
-    @chart.last_seen(spot) == @town.at(spot)
+    @chart.last_seen(spot) == after_look(before, @town, spot)
+      and @chart.last_seen(spot) is some(now)
       and @chart.is_marked(spot)
-        == (@chart.on_sunday(spot) is some(then) and then != @town.at(spot))
+        == (@chart.on_sunday(spot) is some(then) and is_seen_to_differ(then, now))
   } else {
     @chart.last_seen(spot) == before and @chart.is_marked(spot) == was_marked
   }
@@ -166,9 +167,11 @@ pub fn Game.play(edit self, action: Action) {
 
   // An action brings the map up to date where she can see, and leaves the rest alone.
   claim if succeeds and (old self).is_awake() and not (old self).is_week_ending() {
+    acted = after_action(old @town, action)
     every spot: Spot {
+      first_look = after_look((old @chart).last_seen(spot), acted, spot)
       @chart.on_sunday(spot) == (old @chart).on_sunday(spot)
-        and @has_charted(spot, (old @chart).last_seen(spot), (old @chart).is_marked(spot))
+        and @has_charted(spot, first_look, (old @chart).is_marked(spot))
     }
   }
 
@@ -176,12 +179,7 @@ pub fn Game.play(edit self, action: Action) {
   claim if succeeds and (old self).is_week_ending() {
     acted = after_action(old @town, action)
     every spot: Spot {
-      on_sunday = if is_in_sight(acted, spot) {
-        acted.at(spot)
-      } else {
-        (old @chart).last_seen(spot)
-      }
-
+      on_sunday = after_look((old @chart).last_seen(spot), acted, spot)
       @chart.on_sunday(spot) == on_sunday and @has_charted(spot, on_sunday, false)
     }
   }

@@ -14,10 +14,22 @@ pub type Remark =
   | wedged
   | puzzled
   | declined(Note)
+  | unread  // Only on her map, for a slip that she has seen from too far away.
 
 pub data Slip { author: Role, minute: Minute, remark: Remark }
 
 pub fn Slip.heading(self) -> Text { "{@author.name}, {calendar.clock_face(@minute)}" }
+
+// From a distance, the heading is all that she can make out.
+pub fn Slip.looks_like(self, other: Slip) -> Bool {
+  @author == other.author and @minute == other.minute
+}
+
+// Whether she can tell that two slips on her map aren't the same.
+pub fn Slip.is_told_from(self, other: Slip) -> Bool {
+  not @looks_like(other)
+    or (@remark is not :unread and other.remark is not :unread and @remark != other.remark)
+}
 
 pub fn Slip.wording(self) -> Text { wording(@author, @remark) }
 
@@ -46,4 +58,5 @@ table wording(author: Role, remark: Remark) -> Text {
   _          | :puzzled          => "I only wedge my own gate, and only if the note's beside it."
   _          | :declined(:prune) => "Pruning? That's the gardener's job."
   _          | :declined(_)      => "No wedges here. Only the trash collector carries those."
+  _          | :unread           => "It's too far away to read."
 }
