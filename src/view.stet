@@ -132,6 +132,14 @@ fn comparison(game: Game, spot: Spot) {
     key_style,
     words.square(spot, tile),
   )
+
+  // Both of those give only a slip's heading, so they'd look the same.
+  before = game.chart.on_sunday(spot) else return
+  for slip in tile.slips {
+    if before.slips.any(other => other.looks_like(slip) and other.is_told_from(slip)) {
+      entry("Reworded", key_style, "the slip ({slip.heading()})")
+    }
+  }
 }
 
 fn choices(offered: Menu) {

@@ -1,5 +1,6 @@
 import ./plan
 import ./player
+import ./tile
 
 fn frame_after(edit app: App, typed: Str, size: (Int, Int) = (80, 24)) -> tui.Frame {
   var session = ui.Session.new(size)
@@ -228,4 +229,18 @@ test "any keys can be pressed on a terminal of any size" (typing: Typing, column
   var app = App.new()
   frame = frame_after(edit app, " {to_street}d{typed}", (columns, rows))
   expect app.game.day is not :monday and frame.columns == columns
+}
+
+test "a slip that's marked for its wording alone says so" {
+  depot = Spot(3, 10)
+  var app = App { game: Game.new(), mode: :looking(depot) }
+  for note in [tile.Note.prune, :leave_open] {
+    player.pin(edit app.game, depot, note)
+    app.game.sleep()
+  }
+
+  for (spot, is_read) in [(Spot(3, 7), false), (Spot(3, 9), true)] {
+    player.walk_to(edit app.game, spot)
+    expect frame_after(edit app, "").text().contains("Reworded: the slip (movers, 14:") == is_read
+  }
 }
