@@ -173,6 +173,15 @@ test "the journal has the slips that she has walked up to, once each" {
   expect twice.count("Van out") == 1 and twice.contains("Monday 2")
 }
 
+test "the journal has both slips, if a worker leaves the same words twice on one square" {
+  var app = App { game: Game.new(), mode: :journal(:collector) }
+  for x in [10, 20] { player.pin(edit app.game, Spot(x, 6), :this_way(:west)) }
+  app.game.sleep()
+  player.walk_to(edit app.game, Spot(0, 6))
+  screen = frame_after(edit app, "").text()
+  expect screen.contains("06:49 the street") and screen.contains("07:13 the street")
+}
+
 test "a slip can be seen from two squares away, but read only from one" {
   var app = App { game: Game.new() }
   app.game.sleep()
