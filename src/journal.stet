@@ -11,8 +11,19 @@ pub type Journal { entries: List<Entry> = [] }
 
 pub fn Journal.new() -> Journal { Journal {} }
 
+spec fn Journal.has(self, spot: Spot, slip: Slip) -> Bool {
+  any entry in @entries { entry.spot == spot and entry.slip == slip }
+}
+
 // A slip that turns up week after week is kept only once.
 pub fn Journal.read_slips(edit self, chart: Chart, here: Spot, monday: Int) {
+  // She copies out every slip within reach, loses none that she had, and adds no others.
+  claim every spot: Spot, slip: Slip {
+    @has(spot, slip)
+      == ((old self).has(spot, slip)
+        or (here.reaches(spot) and chart.last_seen(spot) is some(tile) and tile.slips.has(slip)))
+  }
+
   for spot in here.within_reach() {
     tile = chart.last_seen(spot) else panic("she sees all that she can reach")
     for slip in tile.slips {
@@ -27,6 +38,10 @@ pub fn Journal.read_slips(edit self, chart: Chart, here: Spot, monday: Int) {
 
 // One worker's slips in the order of his day, with the latest Monday first.
 pub fn Journal.page(self, role: Role) -> List<Entry> {
+  claim every entry: Entry {
+    result.has(entry) == (@entries.has(entry) and entry.slip.author == role)
+  }
+
   @entries
     .filter(entry => entry.slip.author == role)
     .sorted_by(entry => (-entry.monday, entry.slip.minute))
