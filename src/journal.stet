@@ -15,7 +15,6 @@ spec fn Journal.has(self, spot: Spot, slip: Slip) -> Bool {
   any entry in @entries { entry.spot == spot and entry.slip == slip }
 }
 
-// A slip that turns up week after week is kept only once.
 pub fn Journal.read_slips(edit self, chart: Chart, here: Spot, monday: Int) {
   // She copies out every slip within reach, loses none that she had, and adds no others.
   claim every spot: Spot, slip: Slip {
@@ -24,16 +23,29 @@ pub fn Journal.read_slips(edit self, chart: Chart, here: Spot, monday: Int) {
         or (here.reaches(spot) and chart.last_seen(spot) is some(tile) and tile.slips.has(slip)))
   }
 
-  for spot in here.within_reach() {
-    tile = chart.last_seen(spot) else panic("she sees all that she can reach")
-    for slip in tile.slips {
-      @entries.retain(
-        known => (known.spot, known.slip.author, known.slip.remark)
-          != (spot, slip.author, slip.remark)
-      )
-      @entries.push(Entry { monday, spot, slip })
+  nearby = here.within_reach()
+  for done, near in nearby {
+    invariant every spot: Spot, slip: Slip {
+      @has(spot, slip)
+        == ((old self).has(spot, slip)
+          or (nearby[..done].has(spot)
+            and chart.last_seen(spot) is some(tile)
+            and tile.slips.has(slip)))
     }
+
+    tile = chart.last_seen(near) else panic("she sees all that she can reach")
+    @copy_out(tile.slips, near, monday)
   }
+}
+
+// A slip that turns up week after week is kept only once.
+fn Journal.copy_out(edit self, slips: [Slip], place: Spot, monday: Int) {
+  claim every spot: Spot, slip: Slip {
+    @has(spot, slip) == ((old self).has(spot, slip) or (spot == place and slips.has(slip)))
+  }
+
+  @entries.retain(known => not (known.spot == place and slips.has(known.slip)))
+  @entries.append(slips.map(slip => Entry { monday, spot: place, slip }))
 }
 
 // One worker's slips in the order of his day, with the latest Monday first.
