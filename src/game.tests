@@ -278,6 +278,27 @@ fn ready_to_mend() -> Game {
   Game { ..game, day: :sunday, minute: 20 * 60 }
 }
 
+test "the goal goes back if she gives the crate another label" {
+  var game = Game.new()
+  for week in 0..2 { player.solve_week(edit game, week) }
+  for address in [plan.Address.attic, :depot] { player.relabel(edit game, :crate, address) }
+  expect game.goal is :relabel_crate
+}
+
+test "the goal goes back if she wakes to find the crate gone from the attic" {
+  var game = ready_to_mend()
+  game.minute = calendar.dawn
+  player.relabel(edit game, :crate, :dump)
+  player.move(edit game, :hatbox, plan.Gate.garden.spot)
+  player.move(edit game, :brick, plan.bedside)
+  player.move(edit game, :gnome, plan.Gate.attic.spot)
+  player.pin(edit game, Spot(11, 6), :this_way(:north))
+  player.pin(edit game, Spot(11, 2), :this_way(:west))
+  game.sleep()
+  expect not player.is_at(game, :crate, :attic)
+  expect game.goal is :relabel_crate
+}
+
 test "fitting the flywheel takes a minute, and moves her on to the next goal" {
   var game = ready_to_mend()
   expect game.mend() and game.minute == 20 * 60 + 1 and game.goal is :move_piano
