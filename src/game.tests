@@ -1,6 +1,7 @@
 import extra/term_ui as ui
 import extra/tui
 import ./app { App, Mode }
+import ./goals { Goal }
 import ./movement { Body }
 import ./people { Role }
 import ./plan
@@ -209,7 +210,7 @@ test "the goal moves on when she sees the crate, and not when it's moved" {
   expect game.goal is :deliver_crate
 }
 
-test "arrows can bring the movers to the piano" {
+test "arrows can bring the movers to the piano, and the concert is on for as long as it stays" {
   var game = Game { ..Game.new(), is_mended: true }
   player.relabel(edit game, :piano, :bandstand)
   player.pin(edit game, Spot(8, 7), :this_way(:south))
@@ -220,6 +221,11 @@ test "arrows can bring the movers to the piano" {
   game.sleep()
   player.walk_to(edit game, plan.Address.bandstand.spot)
   expect game.goal is :rest
+
+  player.relabel(edit game, :piano, each(plan.Address.all))
+  game.sleep()
+  player.walk_to(edit game, plan.Address.bandstand.spot)
+  expect game.goal == if player.is_at(game, :piano, :bandstand) { Goal.rest } else { :move_piano }
 }
 
 test "a note pinned in Sunday's last minute isn't a change on Tuesday" {
@@ -297,6 +303,34 @@ test "the goal goes back if she wakes to find the crate gone from the attic" {
   game.sleep()
   expect not player.is_at(game, :crate, :attic)
   expect game.goal is :relabel_crate
+}
+
+// A new label for the crate, and whether she then sleeps.
+type Relabelings = List<(plan.Address, Bool)> where it.size <= 4
+
+test "wherever she finds the crate, the goal is the step that it needs next" (
+  is_delivered: Bool,
+  relabelings: Relabelings,
+) {
+  set_time_limit(120s)
+  var game = Game.new()
+  weeks = if is_delivered { player.weeks_in_solution } else { 2 }
+  for week in 0..weeks { player.solve_week(edit game, week) }
+  for (address, sleeps) in relabelings {
+    player.relabel(edit game, :crate, address)
+    if sleeps { game.sleep() }
+    player.walk_to(edit game, player.whereabouts(game, :crate))
+
+    var trial = copy game
+    expect game.goal
+      == if trial.mend() {
+        Goal.fit_flywheel
+      } else if address is :attic {
+        :deliver_crate
+      } else {
+        :relabel_crate
+      }
+  }
 }
 
 test "fitting the flywheel takes a minute, and moves her on to the next goal" {
