@@ -25,4 +25,5 @@
 - A worker deals with each note and each thing once a day. He delivers what he's holding, then sees to notes, the latest first, then things, then his round. From 19:00 he takes on nothing more, except that the clerk finishes redeeming a ticket.
 - Notes stay until she takes them down. Footprints and slips wash away on Sunday night, so an unchanged routine leaves no marks in its second week.
 - The journal keeps every slip that she has read. One that turns up again with the same square, minute and words is listed once, under the latest Monday.
+- The to-do line goes by where she last saw the crate or the piano, and by the crate's label, so it goes back a step if she undoes her work.
 - Once the machine is mended she lives through Mondays, and on those the clock runs by itself. Mending it in Sunday's last minute is in time, and goes straight to the page about Monday.

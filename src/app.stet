@@ -46,7 +46,7 @@ pub fn App.press(edit self, key: Key) {
     :choosing(offered) => @press_in_menu(offered, key)
     :reading(_) => if key is :enter | :escape | :char(' ') { @mode = :walking }
     :journal(role) => @mode = turn_page(role, key)
-    :hint(index) => @mode = if key is :char('h') and index + 1 < @game.goal.hints().size {
+    :hint(index) => @mode = if key is :char('h') and index + 1 < @game.goal().hints().size {
       :hint(index + 1)
     } else {
       :walking

@@ -2,7 +2,7 @@
 import ./calendar { Day, Minute }
 import ./chart { Chart, after_look, is_seen_to_differ }
 import ./crew { Crew, after_minute, at_midnight }
-import ./goals { Goal }
+import ./goals { Goal, Progress }
 import ./grid { Spot }
 import ./journal { Journal }
 import ./people { Role }
@@ -16,12 +16,12 @@ pub type Game {
   pub readonly town: Town,
   pub readonly chart: Chart,
   pub readonly journal: Journal = Journal.new(),
-  pub readonly goal: Goal = :get_ticket,
   pub readonly day: Day = :sunday,
   pub readonly minute: Minute = 15 * 60,
   pub readonly mondays_missed: Int = 0,
   pub readonly is_mended: Bool = false,
   mondays: Int = 0,
+  progress: Progress = Progress.new(),
   crew: Crew = Crew.new(),
 }
 
@@ -39,6 +39,8 @@ pub fn Game.new() -> Game {
 pub fn Game.here(self) -> Spot { @town.body(:lodger).spot }
 
 pub fn Game.load(self) -> Thing? { @town.body(:lodger).load }
+
+pub fn Game.goal(self) -> Goal { @progress.goal(@chart, @is_mended) }
 
 // The squares within her reach, nearest first. The screen learns of all the others from her map.
 pub fn Game.at_hand(self) -> List<(Spot, Tile)> {
@@ -283,8 +285,7 @@ fn Game.skip_monday(edit self) {
 fn Game.look_around(edit self) {
   @chart.survey(@town)
   @journal.read_slips(@chart, @here(), @mondays)
-  reached = goals.reached(@chart, @load(), @is_mended)
-  if Int(reached) > Int(@goal) { @goal = reached }
+  @progress.update(@chart, @here(), @load())
 }
 
 // The rest is only for the claims, which can't edit, and so make these calls on copies.

@@ -1,7 +1,6 @@
 import extra/term_ui as ui
 import extra/tui
 import ./app { App, Mode }
-import ./goals { Goal }
 import ./movement { Body }
 import ./people { Role }
 import ./plan
@@ -54,11 +53,11 @@ fn Game.is_everyone_home(self) -> Bool {
   Role.all.all(role => @town.body(:worker(role)) == Body { spot: plan.entrance(role) })
 }
 
-type Progress = Int where 0 <= it < player.weeks_in_solution
+type WeeksSolved = Int where 0 <= it < player.weeks_in_solution
 type Meddlings = List<Meddling> where it.size <= 12
 
 test "whatever she has done, the crate can still be delivered" (
-  progress: Progress,
+  progress: WeeksSolved,
   meddlings: Meddlings,
 ) {
   set_time_limit(120s)
@@ -125,7 +124,7 @@ fn plain_monday(sunday: Town) -> Town {
 }
 
 test "Monday comes out the same whether or not she's there" (
-  progress: Progress,
+  progress: WeeksSolved,
   meddlings: Meddlings,
 ) {
   set_time_limit(120s)
@@ -203,11 +202,11 @@ test "the machine can't be mended with the crate anywhere but the attic" {
 test "the goal moves on when she sees the crate, and not when it's moved" {
   var game = Game.new()
   for week in 0..2 { player.solve_week(edit game, week) }
-  expect player.is_at(game, :crate, :number_six) and game.goal is :redeem_ticket
+  expect player.is_at(game, :crate, :number_six) and game.goal() is :redeem_ticket
   player.walk_to(edit game, Spot(34, 7))
-  expect game.goal is :relabel_crate
+  expect game.goal() is :relabel_crate
   player.relabel(edit game, :crate, :attic)
-  expect game.goal is :deliver_crate
+  expect game.goal() is :deliver_crate
 }
 
 test "arrows can bring the movers to the piano, and the concert is on for as long as it stays" {
@@ -220,12 +219,12 @@ test "arrows can bring the movers to the piano, and the concert is on for as lon
   game.sleep()
   game.sleep()
   player.walk_to(edit game, plan.Address.bandstand.spot)
-  expect game.goal is :rest
+  expect game.goal() is :rest
 
   player.relabel(edit game, :piano, each(plan.Address.all))
   game.sleep()
   player.walk_to(edit game, plan.Address.bandstand.spot)
-  expect game.goal == if player.is_at(game, :piano, :bandstand) { Goal.rest } else { :move_piano }
+  expect game.goal() == if player.is_at(game, :piano, :bandstand) { Goal.rest } else { :move_piano }
 }
 
 test "a note pinned in Sunday's last minute isn't a change on Tuesday" {
@@ -288,7 +287,7 @@ test "the goal goes back if she gives the crate another label" {
   var game = Game.new()
   for week in 0..2 { player.solve_week(edit game, week) }
   for address in [plan.Address.attic, :depot] { player.relabel(edit game, :crate, address) }
-  expect game.goal is :relabel_crate
+  expect game.goal() is :relabel_crate
 }
 
 test "the goal goes back if she wakes to find the crate gone from the attic" {
@@ -302,7 +301,7 @@ test "the goal goes back if she wakes to find the crate gone from the attic" {
   player.pin(edit game, Spot(11, 2), :this_way(:west))
   game.sleep()
   expect not player.is_at(game, :crate, :attic)
-  expect game.goal is :relabel_crate
+  expect game.goal() is :relabel_crate
 }
 
 // A new label for the crate, and whether she then sleeps.
@@ -322,7 +321,7 @@ test "wherever she finds the crate, the goal is the step that it needs next" (
     player.walk_to(edit game, player.whereabouts(game, :crate))
 
     var trial = copy game
-    expect game.goal
+    expect game.goal()
       == if trial.mend() {
         Goal.fit_flywheel
       } else if address is :attic {
@@ -335,7 +334,7 @@ test "wherever she finds the crate, the goal is the step that it needs next" (
 
 test "fitting the flywheel takes a minute, and moves her on to the next goal" {
   var game = ready_to_mend()
-  expect game.mend() and game.minute == 20 * 60 + 1 and game.goal is :move_piano
+  expect game.mend() and game.minute == 20 * 60 + 1 and game.goal() is :move_piano
   expect not game.mend() and game.minute == 20 * 60 + 1
 }
 

@@ -2,6 +2,7 @@
 import ./chart { Chart }
 import ./grid { Spot }
 import ./plan { Address }
+import ./sight
 import ./things { Kind, Thing }
 
 // In the order that she meets them.
@@ -15,27 +16,54 @@ pub table Goal  | wording: Str {
   rest          | "Nothing at all. There's a concert on Monday."
 }
 
-// The furthest goal that what she knows now would justify.
-pub fn reached(chart: Chart, load: Thing?, is_mended: Bool) -> Goal {
+// Where she saw a box, and what its label said.
+data Sighting { kind: Kind, spot: Spot, label: Address? }
+
+// Her map can show a box in each of the places where it has been, so this keeps the latest.
+pub type Progress {
+  has_held_ticket: Bool = false,
+  crate: Sighting? = none,
+  piano: Sighting? = none,
+}
+
+pub fn Progress.new() -> Progress { Progress {} }
+
+// `chart` has to be up to date with what she can see from `here`.
+pub fn Progress.update(edit self, chart: Chart, here: Spot, load: Thing?) {
+  if load?.kind is some(:ticket) { @has_held_ticket = true }
+  @crate = in_sight(chart, here, :crate) else @crate
+  @piano = in_sight(chart, here, :piano) else @piano
+}
+
+pub fn Progress.goal(self, chart: Chart, is_mended: Bool) -> Goal {
   if is_mended {
-    return if shows(chart, :piano, (spot, _) => Address.bandstand.spot.reaches(spot)) {
-      :rest
-    } else {
-      :move_piano
+    is_in_place = @piano is some(piano) and piano.is_still_at(:bandstand, chart)
+    return if is_in_place { :rest } else { :move_piano }
+  }
+
+  if @crate is some(crate) and not plan.vault.reaches(crate.spot) {
+    if crate.is_still_at(:attic, chart) { return :fit_flywheel }
+    return if crate.label is some(:attic) { :deliver_crate } else { :relabel_crate }
+  }
+
+  if @has_held_ticket { :redeem_ticket } else { :get_ticket }
+}
+
+fn in_sight(chart: Chart, here: Spot, kind: Kind) -> Sighting? {
+  for spot in grid.all_spots {
+    if chart.last_seen(spot) is some(tile)
+        and tile.things.first_where(thing => thing.kind == kind) is some(box)
+        and sight.can_see(here, spot) {
+      return Sighting { kind, spot, label: box.label }
     }
   }
 
-  if shows(chart, :crate, (spot, _) => Address.attic.spot.reaches(spot)) { return :fit_flywheel }
-  if shows(chart, :crate, (_, label) => label is some(:attic)) { return :deliver_crate }
-  if shows(chart, :crate, (spot, _) => not plan.vault.reaches(spot)) { return :relabel_crate }
-  if load?.kind is some(:ticket) { :redeem_ticket } else { :get_ticket }
+  none
 }
 
-fn shows(chart: Chart, kind: Kind, matches: fn(Spot, Address?) -> Bool) -> Bool {
-  grid.all_spots.any(spot => {
-    chart.last_seen(spot) is some(tile)
-      and tile.things.any(thing => thing.kind == kind and matches(spot, thing.label))
-  })
+// Whether she saw it at `address`, and hasn't found it gone since.
+fn Sighting.is_still_at(self, address: Address, chart: Chart) -> Bool {
+  address.spot.reaches(@spot) and chart.last_seen(@spot) is some(tile) and tile.has(@kind)
 }
 
 // From a nudge to the answer.

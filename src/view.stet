@@ -89,7 +89,7 @@ fn caption(app: App) {
     :walking => surroundings(app.game)
     :looking(spot) => comparison(app.game, spot)
     :hint(index) => {
-      hints = app.game.goal.hints()
+      hints = app.game.goal().hints()
       entry("Hint {index + 1} of {hints.size}", key_style, hints[index])
     }
     :choosing(offered) => choices(offered)
@@ -118,7 +118,7 @@ fn surroundings(game: Game) {
   if slips.size > 1 { return }
 
   ui.spacer()
-  entry("To do", key_style, game.goal.wording)
+  entry("To do", key_style, game.goal().wording)
 }
 
 fn comparison(game: Game, spot: Spot) {
