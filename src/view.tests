@@ -45,6 +45,13 @@ test "l relabels the box within reach" {
   expect screen_after(to_street + "dl4").contains("the trunk (to BANDSTAND)")
 }
 
+test "l says to put the hatbox down, if she's carrying it" {
+  to_dump = to_street + "d".repeat(31)
+  screen = screen_after("{to_dump}n1z1 {to_dump}wwwe2l")
+  expect screen.contains("Carrying the hatbox")
+  expect screen.contains("Put the hatbox down to relabel it.")
+}
+
 test "a key that isn't on the menu cancels it" {
   expect screen_after(to_street + "dl" + each("0", "7", "q")).contains("the trunk (to No. 6)")
 }
