@@ -1,5 +1,6 @@
 import ./plan
 import ./player
+import ./things
 import ./tile
 
 fn frame_after(edit app: App, typed: Str, size: (Int, Int) = (80, 24)) -> tui.Frame {
@@ -50,6 +51,15 @@ test "l says to put the hatbox down, if she's carrying it" {
   screen = screen_after("{to_dump}n1z1 {to_dump}wwwe2l")
   expect screen.contains("Carrying the hatbox")
   expect screen.contains("Put the hatbox down to relabel it.")
+}
+
+test "l says that there's no box exactly if there's none in her hands or beside her" {
+  kind = each(things.Kind.all.filter(light => not light.is_heavy))
+  var app = App { game: Game.new() }
+  player.solve_week(edit app.game, 0)
+  player.move(edit app.game, kind, plan.bedside)
+  if each(false, true) { app.press(:char('e')) }
+  expect frame_after(edit app, "l").text().contains("no box") == (kind is not :hatbox)
 }
 
 test "a key that isn't on the menu cancels it" {
