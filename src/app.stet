@@ -69,7 +69,7 @@ fn App.press_while_walking(edit self, key: Key) {
   if direction_of(key) is some(direction) { return @attempt(:step(direction)) }
   match key {
     :char('e') => @use_hands()
-    :char('l') => @offer(menu.boxes_to_label(@game), "There's no box within reach.")
+    :char('l') => @offer_labels()
     :char('n') => @mode = :choosing(menu.notes(@game))
     :char('x') => @mode = :looking(@game.here())
     :tab => @look_at_next_mark(none)
@@ -123,6 +123,16 @@ fn App.use_hands(edit self) {
 
   if @game.load() is not none { return @attempt(:put_down(@game.here())) }
   @offer(menu.things_to_lift(@game), "There's nothing within reach to pick up.")
+}
+
+fn App.offer_labels(edit self) {
+  if_empty: Text = if @game.load() is some(thing) and thing.label is not none {
+    "Put {thing.kind.title} down to relabel it."
+  } else {
+    "There's no box within reach."
+  }
+
+  @offer(menu.boxes_to_label(@game), if_empty)
 }
 
 fn App.follow_next(edit self) {
