@@ -85,7 +85,7 @@ pub fn Goal.hints(self) -> List<Text> {
       "The movers will have to pass the garden gate, the brambles on the stairs and the attic door. They have no key to No. 9.",
       "The gardener never goes into your garden, but he follows arrows, and one arrow can lead to another.",
       "Who passes the garden gate before the movers do, and what would each of them carry off?",
-      "Relabel the hatbox from the dump, and prop the garden gate with it. Anything will do for the attic door. Once the stairs are pruned, take the arrows down.",
+      "Relabel the hatbox from the dump, and prop the garden gate with it. The brick or the old boot will do for the attic door. Once the stairs are pruned, take the arrows down.",
     ]
     :move_piano => [
       "The movers never pass the chapel. Label the piano, and lay a trail of arrows down the lane.",

@@ -101,9 +101,8 @@ test "the ticket reaches the clerk on his bench, but is swept from the bank's do
 
 test "whatever the last hint offers for the attic door is still there when the movers come" {
   hint = goals.Goal.deliver_crate.hints().last() else panic("it has hints")
-  props = [Kind.brick, :boot, :gnome].filter(kind => {
-    hint.contains("Anything will do") or hint.lower_ascii().contains(kind.title)
-  })
+  props = [Kind.brick, :boot, :gnome].filter(kind => hint.lower_ascii().contains(kind.title))
+  expect not props.is_empty()
 
   prop = each(props)
   var game = Game.new()
