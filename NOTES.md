@@ -3,6 +3,8 @@
 ## Open questions
 - **What is a difference "since Sunday" measured against?** We compare her map as it stood on Sunday night with her map now. So a place that she sees for the first time isn't marked, a place that she last saw weeks ago is compared with how it looked then, and her own changes since Sunday are marked like anyone else's.
 - **What does a worker "encounter"?** We take it to be whatever is on his square or the eight around it, so that his footprints show exactly where a note would reach him.
+- **Should a worker give up on a gate that keeps opening and shutting?** He doesn't. On a Monday that she watches, she can keep the movers dithering until midnight by propping and unpropping the front door on alternate minutes. They then vanish with their load for the week, and carry on from that square next Monday. The alternative is that he tries each gate once a day.
+- **Should the text under the map scroll?** It has five lines, and cuts off the rest. Where several arrows end on one square, its slips fill those, and Tab may then not show what changed there. The journal has all the slips.
 - **Who is locked out of the attic?** We take it that she has the key and the workers don't.
 
 ## Rules that must always hold
@@ -22,8 +24,9 @@
 - Workers know the street plan, but learn of a locked gate or brambles only by meeting it, and forget by the next Monday.
 - The collector starts at 06:00, and takes loose trash, the ticket and boxes labeled DUMP. The gardener starts at 09:00, and takes the gnome home. The clerk starts at 10:00, and redeems the ticket. The movers start at 14:00, and take any box to its label. What can't be delivered goes to the depot.
 - Everyone follows an arrow until something stops him. Only the gardener prunes, and only the collector wedges a gate, and only the dump's. Pruning and wedging last for good.
-- A worker deals with each note and each thing once a day. He delivers what he's holding, then sees to notes, the latest first, then things, then his round. From 19:00 he takes on nothing more, except that the clerk finishes redeeming a ticket.
-- Notes stay until she takes them down. Footprints and slips wash away on Sunday night, so an unchanged routine leaves no marks in its second week.
+- A worker deals with each note and each thing once a day. He delivers what he's holding, then sees to notes, the latest first, then things, then his round. From 19:00 he takes on nothing more, except that the clerk still redeems the ticket.
+- A worker has to stand on a note's square to answer it, so one that's pinned on a gate that's locked against him gets no slip.
+- Notes stay until she takes them down, or pins another on the same square. Footprints and slips wash away on Sunday night, so an unchanged routine leaves no marks in its second week.
 - The journal keeps every slip that she has read. One that turns up again with the same square, minute and words is listed once, under the latest Monday.
 - The to-do line goes by where she last saw the crate or the piano, and by the crate's label, so it goes back a step if she undoes her work.
 - Once the machine is mended she lives through Mondays, and on those the clock runs by itself. Mending it in Sunday's last minute is in time, and goes straight to the page about Monday.
