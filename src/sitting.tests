@@ -1,0 +1,27 @@
+// Someone at a terminal, who types keys and reads the screen.
+import extra/term_ui as ui
+import extra/tui
+import ./app { App }
+import ./grid
+import ./view
+
+pub data Sitting { app: App, session: ui.Session }
+
+pub fn Sitting.new(take app: App, size: (Int, Int) = (80, 24)) -> Sitting {
+  Sitting { app, session: ui.Session.new(size) }
+}
+
+pub fn Sitting.press(edit self, keys: Str) -> tui.Frame {
+  @session.send_keys(keys, uses_alt: false)
+  @session.render((edit provider) => with ui.View = edit provider { view.show(edit @app) })
+}
+
+// The rows between the map and the line of keys, on a terminal that has room for the whole map.
+pub fn under_map(frame: tui.Frame) -> Text {
+  joined(frame.text().lines()[grid.rows + 1..frame.rows - 1])
+}
+
+// The words on these rows, without any border, and wherever the rows were broken.
+pub fn joined(rows: [Str]) -> Text {
+  rows.flat_map(row => row.replace("│", " ").words().map(word => Text(word))).join(" ")
+}
