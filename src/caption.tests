@@ -1,4 +1,7 @@
 import ./app { App }
+import ./game { Game }
+import ./grid { Spot }
+import ./player { Meddling }
 import ./sitting { Sitting, joined, under_map }
 
 const to_dump = "asssss" + "d".repeat(31)
@@ -38,4 +41,50 @@ test "a tall terminal has the to-do line, even beside four slips" {
   var seat = at_dump_gate((80, 40))
   text = under_map(seat.press(""))
   expect text.contains("To do: Get the claim ticket") and not text.contains(notice)
+}
+
+// Each of these arrows brings every worker who passes it to the east end of the street.
+type Arrows = Int where 0 <= it <= 8
+type Meddlings = List<Meddling> where it.size <= 3
+type Columns = Int where 30 <= it <= 100
+type Rows = Int where 9 <= it <= 32
+
+const street_end = Spot(39, 6)
+
+// The text on a terminal that's far too tall to cut any off.
+fn whole_text(app: App) -> Text {
+  var seat = Sitting(app, (80, 120))
+  under_map(seat.press(""))
+}
+
+test "on any terminal, she can read all the text, and come back to just where she was" (
+  arrows: Arrows,
+  meddlings: Meddlings,
+  columns: Columns,
+  rows: Rows,
+) {
+  set_time_limit(120s)
+  var game = Game.new()
+  for x in 0..arrows { player.pin(edit game, Spot(5 + x, 6), :this_way(:east)) }
+  for meddling in meddlings { player.meddle(edit game, meddling) }
+  game.sleep()
+  player.walk_to(edit game, street_end)
+
+  // She's walking, has been told something, or is looking at her own square or the next.
+  for size in [(80, 24), (columns, rows)] {
+    for keys in ["", "d", "x", "xa"] {
+      var seat = Sitting(App { game }, size)
+      before = seat.press(keys)
+      whole = whole_text(seat.app)
+      expect whole.contains("To do: ") == (seat.app.mode is :walking)
+
+      on_screen = joined(before.text().lines())
+      expect on_screen.contains(notice) != on_screen.contains(whole)
+      if on_screen.contains(notice) {
+        _ = seat.press(" ")
+        expect seat.read_panel() == whole
+        expect seat.press(" ").runs() == before.runs()
+      }
+    }
+  }
 }

@@ -21,7 +21,23 @@ pub fn under_map(frame: tui.Frame) -> Text {
   joined(frame.text().lines()[grid.rows + 1..frame.rows - 1])
 }
 
-// The words on these rows, without any border, and wherever the rows were broken.
+// The words on these rows, without any border or scroll bar, and wherever the rows were broken.
 pub fn joined(rows: [Str]) -> Text {
-  rows.flat_map(row => row.replace("│", " ").words().map(word => Text(word))).join(" ")
+  words = rows.join(" ").replace("│", "").replace("┃", "")
+  words.words().list().join(" ")
+}
+
+// Reads the open panel from top to bottom, scrolling down a row at a time.
+pub fn Sitting.read_panel(edit self) -> Text {
+  var rows = panel_rows(@press("")), text = rows.join("\n")
+  loop {
+    next = panel_rows(@press("\x1b[B"))
+    if next == rows { return joined(text.lines()) }
+    text.add("\n{next[next.size - 1]}")
+    rows = next
+  }
+}
+
+fn panel_rows(frame: tui.Frame) -> List<Text> {
+  frame.text().lines().filter(row => row.contains("│")).map(row => Text(row))
 }
