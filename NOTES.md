@@ -4,7 +4,6 @@
 - **What is a difference "since Sunday" measured against?** We compare her map as it stood on Sunday night with her map now. So a place that she sees for the first time isn't marked, a place that she last saw weeks ago is compared with how it looked then, and her own changes since Sunday are marked like anyone else's.
 - **What does a worker "encounter"?** We take it to be whatever is on his square or the eight around it, so that his footprints show exactly where a note would reach him.
 - **Should a worker give up on a gate that keeps opening and shutting?** He doesn't. On a Monday that she watches, she can keep the movers dithering until midnight by propping and unpropping the front door on alternate minutes. They then vanish with their load for the week, and carry on from that square next Monday. The alternative is that he tries each gate once a day.
-- **Should the text under the map scroll?** It has five lines, and cuts off the rest. Where several arrows end on one square, its slips fill those, and Tab may then not show what changed there. The journal has all the slips.
 - **Who is locked out of the attic?** We take it that she has the key and the workers don't.
 
 ## Rules that must always hold
@@ -14,6 +13,7 @@
 4. Nothing in town is ever lost or duplicated, and nobody changes anything that's out of reach.
 5. Monday is played out in full, and comes out the same whether or not I'm there to watch.
 6. No mistake is final: whatever I've done, I can still get the part delivered.
+7. At 80 by 24 I can read all of the text under the map, and it never tells me anything that I haven't seen.
 
 ## Other rules
 - Every action takes a minute, and one that's refused takes none. A day runs from 06:00 to midnight. The game starts on a Sunday at 15:00.
@@ -28,5 +28,6 @@
 - A worker has to stand on a note's square to answer it, so one that's pinned on a gate that's locked against him gets no slip.
 - Notes stay until she takes them down, or pins another on the same square. Footprints and slips wash away on Sunday night, so an unchanged routine leaves no marks in its second week.
 - The journal keeps every slip that she has read. One that turns up again with the same square, minute and words is listed once, under the latest Monday.
-- The to-do line goes by where she last saw the crate or the piano, and by the crate's label, so it goes back a step if she undoes her work.
+- Whenever the text under the map doesn't fit, while she's walking or looking, its last row says that Space shows the rest. Space then shows all of it, and takes no time. The arrows scroll it, and any key but those that walk goes back to just where she was. While the text fits, Space is like any key that has no job.
+- While she's walking, the to-do line is always part of that text. It goes by where she last saw the crate or the piano, and by the crate's label, so it goes back a step if she undoes her work.
 - Once the machine is mended she lives through Mondays, and on those the clock runs by itself. Mending it in Sunday's last minute is in time, and goes straight to the page about Monday.

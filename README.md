@@ -15,6 +15,7 @@ It looks best at 80 by 24 or larger, in 256 colors. A game is played in one sitt
 | `n` | pin a note, or take one down |
 | `z` | let the rest of the week go by |
 | `x`, Tab | look over your map, or go through what has changed since Sunday |
+| Space | show the rest of the text under the map, if it doesn't fit |
 | `f` | pick out one worker's footprints |
 | `j` | read your journal, which sorts the slips that you've read into each worker's day |
 | `h`, `?`, `q` | hint, help, quit |
@@ -40,6 +41,7 @@ The build also refuses code for the screen or for a worker's mind that calls on 
 
 ## What's only tested
 - That the screen draws and describes each square as the map has it, with the right mark, that Tab stops at each bright mark, and that no screen in the attic depends on what Monday did outside it.
+- That all of the text under the map can be read, with Space if need be, on terminals from 30 by 9 up, and that you then come back to just where you were (7).
 - That walking up to a slip shows its words and copies it into the journal, and that the to-do line goes by what you've seen, and goes back if you undo your work.
 - What each worker makes of each note and thing. That he comes on time, gets to the end of his round if he's left alone, stops work only once he's home, and is home by midnight unless you're there to hold him up.
 - That the game can still be won after random meddling (6), and that the built program can be played to its end.

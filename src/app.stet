@@ -11,6 +11,7 @@ import ./words
 pub type Mode =
   | walking
   | looking(Spot)
+  | full_text(Spot?)  // All of the text under the map, and the square that she was looking at.
   | hint(Size)
   | choosing(Menu)
   | reading(Page)
@@ -38,11 +39,15 @@ table direction_of(key: Key) -> Direction? {
 }
 
 pub fn App.press(edit self, key: Key) {
-  @message.clear()
+  // The message is part of the full text, and is still there when she comes back from that.
+  if @mode is not :full_text(_) { @message.clear() }
   (day, mondays_missed) = (@game.day, @game.mondays_missed)
   match @mode {
     :walking => @press_while_walking(key)
     :looking(cursor) => @press_while_looking(cursor, key)
+    :full_text(cursor) => if direction_of(key) is none {
+      @mode = if cursor is some(spot) { :looking(spot) } else { :walking }
+    }
     :choosing(offered) => @press_in_menu(offered, key)
     :reading(_) => if key is :enter | :escape | :char(' ') { @mode = :walking }
     :journal(role) => @mode = turn_page(role, key)
@@ -59,6 +64,18 @@ pub fn App.press(edit self, key: Key) {
   if @game.mondays_missed > mondays_missed { @mode = :reading(story.jump(@game.mondays_missed)) }
   if @game.day is :monday and day is not :monday { @mode = :reading(story.first_monday) }
 }
+
+// The square that she's looking at, if she isn't walking.
+pub fn App.cursor(self) -> Spot? {
+  match @mode {
+    :looking(spot) => spot
+    :full_text(cursor) => cursor
+    else => none
+  }
+}
+
+// What Space does when the text under the map doesn't fit, which only the screen can tell.
+pub fn App.open_full_text(edit self) { @mode = :full_text(@cursor()) }
 
 // Once she gets to see a Monday, it goes by without waiting for her.
 pub fn App.is_clock_running(self) -> Bool { @game.day is :monday and @mode is :walking }

@@ -49,6 +49,7 @@ const keys: List<(Text, Text)> = [
   ("z", "let the rest of the week go by"),
   ("x", "look over your map"),
   ("Tab", "go through what has changed since Sunday"),
+  ("Space", "show the rest of the text under the map, if it doesn't fit"),
   ("f", "pick out one worker's footprints"),
   ("j", "open your journal, which has every slip that you've read"),
   ("h", "get a hint"),

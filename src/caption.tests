@@ -1,8 +1,7 @@
-import ./app { App }
-import ./game { Game }
-import ./grid { Spot }
+import ./goals
 import ./player { Meddling }
 import ./sitting { Sitting, joined, under_map }
+import ./things
 
 const to_dump = "asssss" + "d".repeat(31)
 
@@ -87,4 +86,43 @@ test "on any terminal, she can read all the text, and come back to just where sh
       }
     }
   }
+}
+
+test "a long text scrolls, by the row or by the page" {
+  var game = Game.new()
+  for x in 5..13 { player.pin(edit game, Spot(x, 6), :this_way(:east)) }
+  game.sleep()
+  player.walk_to(edit game, street_end)
+
+  var seat = Sitting(App { game })
+  expect not seat.press(" ").text().contains("To do")
+  expect seat.press(each("\x1b[B".repeat(40), "\x1b[6~\x1b[6~")).text().contains("To do")
+  _ = seat.press("\x1b[5~\x1b[5~")
+  expect seat.read_panel() == whole_text(App { game })
+}
+
+test "while the text fits, Space is like any key that has no job" {
+  var seat = Sitting(App { game: Game.new() })
+  walking = seat.press("").text()
+  expect seat.press(each(" ", "x ")).text() == walking
+}
+
+test "every hint and menu fits under the map, since Space doesn't help with those" {
+  for goal in goals.Goal.all {
+    for hint in goal.hints() {
+      expect tui.wrap(headed("Hint 1 of 4", key_style, hint), 80).size <= 5
+    }
+  }
+
+  var game = Game.new()
+  player.solve_week(edit game, 0)
+  for kind in things.Kind.all.filter(light => not light.is_heavy) {
+    player.move(edit game, kind, Spot(34, 3))
+  }
+
+  var seat = Sitting(App { game })
+  (keys, last_choice) =
+    each(("e", "5 the claim ticket"), ("l", "6 DUMP"), ("n1n", "7 take the nearest down"))
+  text = under_map(seat.press(keys))
+  expect text.ends_with(last_choice) and not text.contains("…")
 }

@@ -257,8 +257,12 @@ test "from the attic, no screen gives away what Monday has done, or is doing" {
   idle = Game { ..busy, town: sunday }
   expect idle.town != busy.town
   for spot in grid.all_spots {
-    expect (spot, screen(busy, :looking(spot))) == (spot, screen(idle, :looking(spot)))
+    for mode in [Mode.looking(spot), :full_text(spot)] {
+      expect (mode, screen(busy, mode)) == (mode, screen(idle, mode))
+    }
   }
+
+  expect screen(busy, :full_text(none)) == screen(idle, :full_text(none))
 
   for typed in ["", "e", "l", "n", "n1", "\t", "f", "h", "j", "jd", "jdd", "ja", "a", "sd"] {
     expect (typed, screen(busy, :walking, typed)) == (typed, screen(idle, :walking, typed))

@@ -1,5 +1,4 @@
 // The look of the text around the map.
-import extra/term_ui as ui
 import extra/tui { Run, Style }
 import ./map_view
 import ./people { Role }
@@ -12,6 +11,10 @@ pub fn role_style(role: Role) -> Style {
   Style { color: :numbered(map_view.role_color(role)), bold: true }
 }
 
-pub fn entry(heading: Str, style: Style, text: Str) {
-  ui.styled_text([Run { text: "{heading}: ", style }, Run { text }])
+pub type Paragraph = List<Run>
+
+pub fn plain(text: Str) -> Paragraph { [Run { text }] }
+
+pub fn headed(heading: Str, style: Style, text: Str) -> Paragraph {
+  [Run { text: "{heading}: ", style }, Run { text }]
 }

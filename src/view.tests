@@ -1,5 +1,7 @@
+import ./grid { Spot }
 import ./plan
 import ./player
+import ./sight
 import ./things
 import ./tile
 
@@ -126,6 +128,7 @@ fn well_traveled() -> App {
   player.walk_to(edit game, Spot(3, 10))
   player.solve_week(edit game, 0)
   for spot in [Spot(34, 2), Spot(33, 11), Spot(24, 14)] { player.walk_to(edit game, spot) }
+
   App { game }
 }
 
@@ -215,6 +218,7 @@ test "a slip can be seen from two squares away, but read only from one" {
 }
 
 test "the help fits on the screen" {
+  expect screen_after("?").contains("Space   show the rest")
   expect screen_after("?").contains("from inside") and not screen_after("?").contains("…")
 }
 

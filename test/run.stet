@@ -22,7 +22,8 @@ fn walkthrough() -> List<(Text, Text)> {
     (" asssssdddde" + "d".repeat(27) + "n1", "your note (LEAVE GATE OPEN)"),
     ("{dump_to_park}dddddn2z1", "1 Monday missed"),
     (" sddeaaw{to_dump}", "Wedged it open"),
-    ("wwwe1sss{dump_to_park}sssez1", "2 Mondays missed"),
+    (" ", "footprints (collector, clerk, movers)"),
+    (" wwwe1sss{dump_to_park}sssez1", "2 Mondays missed"),
     (" {to_dump}wwwl1esss", "Carrying the hatbox"),
     (dump_to_park + "d".repeat(9) + "l1", "the crate (to No. 9, ATTIC)"),
     ("a".repeat(9) + "{park_to_garden}en3wwwn5aaan2z1 ", "Delivered the crate"),

@@ -1,0 +1,99 @@
+// The text under the map while she's walking or looking, which can be longer than its room.
+import extra/term_ui as ui
+import extra/tui { Run }
+import ./app { App }
+import ./game { Game }
+import ./grid { Spot }
+import ./sight
+import ./styles { Paragraph, headed, key_style, plain, role_style, strong }
+import ./words
+
+// `footer` goes at the bottom, if there's room to spare.
+pub type Caption { body: List<Paragraph>, footer: List<Paragraph> }
+
+const earshot = 6
+
+pub fn Caption.new(app: App) -> Caption {
+  var body = List<Paragraph>()
+  if not app.message.is_empty() { body.push([Run { text: app.message, style: strong }]) }
+  if app.cursor() is some(spot) {
+    return Caption { body: body + comparison(app.game, spot), footer: [] }
+  }
+
+  to_do = headed("To do", key_style, app.game.goal().wording)
+  Caption { body: body + surroundings(app.game), footer: [to_do] }
+}
+
+// Draws as much as there's room for, and returns whether that was all of it.
+pub fn Caption.draw(self, columns: Size, rows: Size) -> Bool {
+  (body, footer) = (wrapped(@body, columns), wrapped(@footer, columns))
+  fits = body.size + footer.size <= rows
+  if fits {
+    draw_rows(body)
+    ui.spacer()
+    draw_rows(footer)
+  } else {
+    draw_rows((body + footer).first_items(max(rows - 1, 0)))
+    ui.label("… Space shows the rest", style: key_style)
+  }
+
+  fits
+}
+
+// Draws all of it, in place of the map.
+pub fn Caption.draw_in_full(self) {
+  ui.panel("In full", height: :fill, padding: (1, 0), () => ui.scroll("caption", () => {
+    for paragraph in @body + @footer { ui.styled_text(paragraph) }
+  }))
+}
+
+fn wrapped(paragraphs: [Paragraph], columns: Size) -> List<List<Run>> {
+  var rows = paragraphs.flat_map(paragraph => tui.wrap(paragraph, columns))
+  for edit row in rows { tui.trim_row_end(edit row) }
+  rows
+}
+
+fn draw_rows(rows: [List<Run>]) {
+  for row in rows { ui.styled_text(row, wraps: false) }
+}
+
+fn surroundings(game: Game) -> List<Paragraph> {
+  var text = List<Paragraph>()
+  for (role, spot) in game.passers_by() {
+    if game.here().distance(spot) <= earshot {
+      text.push(headed(role.name, role_style(role), words.greeting(role)))
+    }
+  }
+
+  at_hand = game.at_hand()
+  for slip in at_hand.flat_map(((_, tile)) => tile.slips) {
+    text.push(headed(slip.heading(), role_style(slip.author), slip.wording()))
+  }
+
+  var sights = at_hand.flat_map(((spot, tile)) => words.sights(spot, tile))
+  (_, underfoot) = at_hand[0]
+  if words.footprints(underfoot) is some(prints) { sights.push(prints) }
+  if not sights.is_empty() { text.push(plain("Within reach: {sights.join(", ")}.")) }
+  text
+}
+
+fn comparison(game: Game, spot: Spot) -> List<Paragraph> {
+  tile = game.chart.last_seen(spot) else return [plain("You haven't seen this part of town.")]
+  var text = List<Paragraph>()
+  if game.chart.is_marked(spot) and game.chart.on_sunday(spot) is some(before) {
+    text.push(headed("Sunday's map", key_style, words.square(spot, before)))
+  }
+
+  heading = if sight.can_see(game.here(), spot) { "Now" } else { "Last seen" }
+  text.push(headed(heading, key_style, words.square(spot, tile)))
+
+  // Both of those give only a slip's heading, so they'd look the same.
+  before = game.chart.on_sunday(spot) else return text
+  for slip in tile.slips {
+    if before.slips.any(other => other.looks_like(slip) and other.is_told_from(slip)) {
+      text.push(headed("Reworded", key_style, "the slip ({slip.heading()})"))
+    }
+  }
+
+  text
+}
