@@ -1,8 +1,14 @@
 import ./app { App }
 import ./game { Game }
 import ./grid { Spot }
+import ./people { Role }
+import ./plan { Address }
 import ./player
+import ./sight
 import ./sitting { Sitting, under_map }
+import ./things { Kind }
+import ./tile { Note, Tile }
+import ./words
 
 test "on the second Tuesday, the dump gate has lost one slip and gained another" {
   to_dump = "asssss" + "d".repeat(31)
@@ -47,4 +53,108 @@ test "things that only lie in another order aren't gone or new" {
   var seat = Sitting(App { game })
   expect under_map(seat.press("\t"))
     == "Reordered: the things here lie in another order Now in sight. Unchanged: the old boot, the brick"
+}
+
+// What follows is a plain model of the text for a marked square, which works on the words alone.
+
+fn contents(spot: Spot, tile: Tile) -> List<Text> {
+  var found = tile.things.map(thing => words.thing(thing))
+  if tile.note is some(note) { found.push("your note ({words.note(note)})") }
+  if tile.has_brambles { found.push("brambles") }
+  if plan.gate_at(spot) is some(gate) {
+    is_open = tile.is_wedged or tile.things.size > 0
+    found.push("{gate.title} ({if is_open { "propped open" } else { "locked" }})")
+  }
+
+  if tile.is_wedged { found.push("a wedge") }
+  found
+    + tile.slips.map(slip => "a slip ({slip.heading()})")
+    + tile.walkers().map(role => Text(role.name))
+}
+
+fn paragraph(heading: Str, items: [Text]) -> List<Text> {
+  if items.is_empty() { return [] }
+  walkers = items.filter(item => Role.from_name(item) is not none)
+  var parts = items.filter(item => not walkers.has(item))
+  if not walkers.is_empty() { parts.push("footprints ({walkers.join(", ")})") }
+  ["{heading}: {parts.join(", ")}"]
+}
+
+fn differences(spot: Spot, before: Tile, now: Tile) -> (List<Text>, List<Text>) {
+  (had, has) = (contents(spot, before), contents(spot, now))
+  var reworded = List<Text>(), kept = has.filter(item => had.has(item))
+  is_reordered = kept != had.filter(item => has.has(item))
+  for slip in now.slips {
+    for was in before.slips {
+      are_read = was.remark is not :unread and slip.remark is not :unread
+      if are_read and was.heading() == slip.heading() and was != slip {
+        reworded.push("Reworded: the slip ({slip.heading()})")
+        kept.retain(item => item != "a slip ({slip.heading()})")
+      }
+    }
+  }
+
+  var text = paragraph("Gone", had.filter(item => not has.has(item)))
+    + paragraph("New", has.filter(item => not had.has(item)))
+    + reworded
+  if is_reordered { text.push("Reordered: the things here lie in another order") }
+  (text, paragraph("Unchanged", kept))
+}
+
+// She meddles in few places, so that changes pile up. The last is on nobody's round.
+table Place   | spot: Spot {
+  dump_gate   | plan.Gate.dump.spot
+  by_dump     | Spot(34, 6)
+  garden_gate | plan.Gate.garden.spot
+  by_brambles | Spot(28, 11)
+  depot       | Spot(3, 10)
+  attic       | Spot(2, 2)
+}
+
+type Light = Kind where not it.is_heavy
+type Step = move(Light, Place) | pin(Place, Note) | relabel(Address) | visit(Place) | sleep
+type Steps = List<Step> where it.size <= 12
+
+fn take_step(edit game: Game, step: Step) {
+  match step {
+    :move(kind, place) => player.meddle(edit game, :move(kind, place.spot))
+    :pin(place, note) => player.meddle(edit game, :pin(place.spot, note))
+    :relabel(address) => player.meddle(edit game, :relabel(:hatbox, address))
+    :visit(place) => player.walk_to(edit game, place.spot)
+    :sleep => game.sleep()
+  }
+}
+
+test "a marked square gives every difference on her map, at least one, and no others" (
+  has_a_heap: Bool,
+  last_week: Steps,
+  this_week: Steps,
+) {
+  set_time_limit(120s)
+  var game = Game.new()
+  if has_a_heap {
+    player.solve_week(edit game, 0)
+    for kind in [Kind.brick, :hatbox, :ticket] { player.move(edit game, kind, Place.attic.spot) }
+  }
+
+  for step in last_week + [Step.sleep] + this_week { take_step(edit game, step) }
+
+  var seat = Sitting(App { game }, (80, 60))
+  chart = game.chart
+  quiet = chart.marks().filter(spot => not chart.differs_beyond_footprints(spot))
+  for spot in chart.notable_marks() + quiet.last_items(3) {
+    (some(before), some(now)) =
+      (chart.on_sunday(spot), chart.last_seen(spot)) else panic("it's marked")
+    (changed, unchanged) = differences(spot, before, now)
+    expect not changed.is_empty()
+
+    when: Text = if sight.can_see(game.here(), spot) {
+      "Now in sight."
+    } else {
+      "Last seen earlier."
+    }
+
+    seat.app.mode = :looking(spot)
+    expect under_map(seat.press("")) == (changed + [when] + unchanged).join(" ")
+  }
 }
