@@ -14,11 +14,13 @@
 5. Monday is played out in full, and comes out the same whether or not I'm there to watch.
 6. No mistake is final: whatever I've done, I can still get the part delivered.
 7. At 80 by 24 I can read all of the text under the map, and it never tells me anything that I haven't seen.
+8. A marked square always tells me at least one difference. It lists every difference that my map has there, and nothing else as one.
 
 ## Other rules
 - Every action takes a minute, and one that's refused takes none. A day runs from 06:00 to midnight. The game starts on a Sunday at 15:00.
 - The jump always lands her in the attic, with whatever she's carrying.
 - She sees about six squares, through fences, gates and windows, but not walls, hedges or the attic's hatch. She has to be within reach of a slip to read it. From further off she makes out only who left it and when, and its wording counts as a change only once she has read both the old slip and the new.
+- On a marked square, Tab and `x` give what's gone and then what's new. Within each, things come first, then notes, brambles and gates, then slips, then footprints. A relabeled box is gone with its old label and new with its new one, and so is a gate that was locked and is now propped. Next come any reworded slip, and whether the things that were there both times lie in another order. Last, they say whether the square is in sight, and what didn't change.
 - A gate opens for its key holder, for anyone coming from inside, and for everyone while a thing or a wedge is in it.
 - Everyone carries one thing at a time. Only workers can lift the crate, the trunk or the piano, and those won't go up the ladder. People and things never block the way.
 - Workers know the street plan, but learn of a locked gate or brambles only by meeting it, and forget by the next Monday.

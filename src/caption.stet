@@ -2,10 +2,12 @@
 import extra/term_ui as ui
 import extra/tui { Run }
 import ./app { App }
+import ./changes { Changes }
+import ./details { Detail }
 import ./game { Game }
 import ./grid { Spot }
 import ./sight
-import ./styles { Paragraph, headed, key_style, plain, role_style, strong }
+import ./styles { Paragraph, faint, headed, key_style, plain, role_style, strong }
 import ./words
 
 // `footer` goes at the bottom, if there's room to spare.
@@ -17,7 +19,7 @@ pub fn Caption.new(app: App) -> Caption {
   var body = List<Paragraph>()
   if not app.message.is_empty() { body.push([Run { text: app.message, style: strong }]) }
   if app.cursor() is some(spot) {
-    return Caption { body: body + comparison(app.game, spot), footer: [] }
+    return Caption { body: body + description(app.game, spot), footer: [] }
   }
 
   to_do = headed("To do", key_style, app.game.goal().wording)
@@ -70,30 +72,42 @@ fn surroundings(game: Game) -> List<Paragraph> {
     text.push(headed(slip.heading(), role_style(slip.author), slip.wording()))
   }
 
-  var sights = at_hand.flat_map(((spot, tile)) => words.sights(spot, tile))
+  sights = at_hand.flat_map(((spot, tile)) => {
+    details.on(spot, tile).filter(detail => detail is not :wedge | :slip(_) | :footprints(_))
+  })
+
   (_, underfoot) = at_hand[0]
-  if words.footprints(underfoot) is some(prints) { sights.push(prints) }
-  if not sights.is_empty() { text.push(plain("Within reach: {sights.join(", ")}.")) }
+  found = sights + underfoot.walkers().map(role => Detail.footprints(role))
+  if not found.is_empty() { text.push(plain("Within reach: {words.list(found)}.")) }
   text
 }
 
-fn comparison(game: Game, spot: Spot) -> List<Paragraph> {
+fn description(game: Game, spot: Spot) -> List<Paragraph> {
   tile = game.chart.last_seen(spot) else return [plain("You haven't seen this part of town.")]
-  var text = List<Paragraph>()
+  is_in_sight = sight.can_see(game.here(), spot)
   if game.chart.is_marked(spot) and game.chart.on_sunday(spot) is some(before) {
-    text.push(headed("Sunday's map", key_style, words.square(spot, before)))
+    return comparison(changes.between(spot, before, tile), is_in_sight)
   }
 
-  heading = if sight.can_see(game.here(), spot) { "Now" } else { "Last seen" }
-  text.push(headed(heading, key_style, words.square(spot, tile)))
+  [headed(if is_in_sight { "Now" } else { "Last seen" }, key_style, words.square(spot, tile))]
+}
 
-  // Both of those give only a slip's heading, so they'd look the same.
-  before = game.chart.on_sunday(spot) else return text
-  for slip in tile.slips {
-    if before.slips.any(other => other.looks_like(slip) and other.is_told_from(slip)) {
-      text.push(headed("Reworded", key_style, "the slip ({slip.heading()})"))
-    }
+fn comparison(found: Changes, is_in_sight: Bool) -> List<Paragraph> {
+  var text = List<Paragraph>()
+  if not found.gone.is_empty() { text.push(headed("Gone", key_style, words.list(found.gone))) }
+  if not found.added.is_empty() { text.push(headed("New", key_style, words.list(found.added))) }
+  for slip in found.reworded {
+    text.push(headed("Reworded", key_style, "the slip ({slip.heading()})"))
   }
 
-  text
+  if found.is_reordered {
+    text.push(headed("Reordered", key_style, "the things here lie in another order"))
+  }
+
+  var rest = plain(if is_in_sight { "Now in sight. " } else { "Last seen earlier. " })
+  if not found.unchanged.is_empty() {
+    rest += headed("Unchanged", faint, words.list(found.unchanged))
+  }
+
+  text + [rest]
 }

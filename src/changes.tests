@@ -1,14 +1,12 @@
 import ./app { App }
 import ./game { Game }
-import ./grid { Spot }
-import ./people { Role }
+import ./model
 import ./plan { Address }
 import ./player
 import ./sight
 import ./sitting { Sitting, under_map }
 import ./things { Kind }
-import ./tile { Note, Tile }
-import ./words
+import ./tile { Note }
 
 test "on the second Tuesday, the dump gate has lost one slip and gained another" {
   to_dump = "asssss" + "d".repeat(31)
@@ -55,50 +53,15 @@ test "things that only lie in another order aren't gone or new" {
     == "Reordered: the things here lie in another order Now in sight. Unchanged: the old boot, the brick"
 }
 
-// What follows is a plain model of the text for a marked square, which works on the words alone.
+test "a relabeled box is gone with its old label, and new with its new one" {
+  var game = Game.new()
+  player.walk_to(edit game, player.whereabouts(game, :piano))
+  game.sleep()
+  player.relabel(edit game, :piano, :bandstand)
 
-fn contents(spot: Spot, tile: Tile) -> List<Text> {
-  var found = tile.things.map(thing => words.thing(thing))
-  if tile.note is some(note) { found.push("your note ({words.note(note)})") }
-  if tile.has_brambles { found.push("brambles") }
-  if plan.gate_at(spot) is some(gate) {
-    is_open = tile.is_wedged or tile.things.size > 0
-    found.push("{gate.title} ({if is_open { "propped open" } else { "locked" }})")
-  }
-
-  if tile.is_wedged { found.push("a wedge") }
-  found
-    + tile.slips.map(slip => "a slip ({slip.heading()})")
-    + tile.walkers().map(role => Text(role.name))
-}
-
-fn paragraph(heading: Str, items: [Text]) -> List<Text> {
-  if items.is_empty() { return [] }
-  walkers = items.filter(item => Role.from_name(item) is not none)
-  var parts = items.filter(item => not walkers.has(item))
-  if not walkers.is_empty() { parts.push("footprints ({walkers.join(", ")})") }
-  ["{heading}: {parts.join(", ")}"]
-}
-
-fn differences(spot: Spot, before: Tile, now: Tile) -> (List<Text>, List<Text>) {
-  (had, has) = (contents(spot, before), contents(spot, now))
-  var reworded = List<Text>(), kept = has.filter(item => had.has(item))
-  is_reordered = kept != had.filter(item => has.has(item))
-  for slip in now.slips {
-    for was in before.slips {
-      are_read = was.remark is not :unread and slip.remark is not :unread
-      if are_read and was.heading() == slip.heading() and was != slip {
-        reworded.push("Reworded: the slip ({slip.heading()})")
-        kept.retain(item => item != "a slip ({slip.heading()})")
-      }
-    }
-  }
-
-  var text = paragraph("Gone", had.filter(item => not has.has(item)))
-    + paragraph("New", has.filter(item => not had.has(item)))
-    + reworded
-  if is_reordered { text.push("Reordered: the things here lie in another order") }
-  (text, paragraph("Unchanged", kept))
+  var seat = Sitting(App { game })
+  expect under_map(seat.press("x"))
+    == "Gone: the piano (to DEPOT) New: the piano (to BANDSTAND) Now in sight."
 }
 
 // She meddles in few places, so that changes pile up. The last is on nobody's round.
@@ -145,16 +108,8 @@ test "a marked square gives every difference on her map, at least one, and no ot
   for spot in chart.notable_marks() + quiet.last_items(3) {
     (some(before), some(now)) =
       (chart.on_sunday(spot), chart.last_seen(spot)) else panic("it's marked")
-    (changed, unchanged) = differences(spot, before, now)
-    expect not changed.is_empty()
-
-    when: Text = if sight.can_see(game.here(), spot) {
-      "Now in sight."
-    } else {
-      "Last seen earlier."
-    }
-
     seat.app.mode = :looking(spot)
-    expect under_map(seat.press("")) == (changed + [when] + unchanged).join(" ")
+    expect under_map(seat.press(""))
+      == model.comparison(spot, before, now, sight.can_see(game.here(), spot))
   }
 }

@@ -116,7 +116,7 @@ fn recalled(slip: Slip, known: Tile?) -> Slip {
     return same
   }
 
-  Slip { ..slip, remark: :unread }
+  slip.unread()
 }
 
 // What a map that has `known` for a square should have, once she has looked round `town`.

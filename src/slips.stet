@@ -25,6 +25,8 @@ pub fn Slip.looks_like(self, other: Slip) -> Bool {
   @author == other.author and @minute == other.minute
 }
 
+pub fn Slip.unread(self) -> Slip { Slip { ..self, remark: :unread } }
+
 // Whether she can tell that two slips on her map aren't the same.
 pub fn Slip.is_told_from(self, other: Slip) -> Bool {
   not @looks_like(other)

@@ -1,4 +1,5 @@
 import ./grid { Spot }
+import ./model
 import ./plan
 import ./player
 import ./sight
@@ -98,13 +99,11 @@ test "n pins a note, and takes it down again" {
   expect not screen_after("n3an7").contains("your note")
 }
 
-test "Tab goes through the changes, and shows each beside Sunday's map" {
+test "Tab goes through the changes, and says what's gone and what's new" {
   tuesday = "{to_street}z1 {to_street}"
   screens = [1, 2, 3, 4, 5].map(presses => screen_after(tuesday + "\t".repeat(presses)))
-  expect screens.any(
-    screen => screen.contains("Sunday's map: the trunk (to No. 6)\nNow: a slip (movers")
-  )
-  expect screens.any(screen => screen.contains("Sunday's map: the brick\nNow: a slip (collector"))
+  expect screens.any(screen => screen.contains("Gone: the trunk (to No. 6)\nNew: a slip (movers"))
+  expect screens.any(screen => screen.contains("Gone: the brick\nNew: a slip (collector"))
 }
 
 test "cut brambles and a wedged gate get the bright mark, and Tab stops at each bright mark" {
@@ -155,27 +154,24 @@ test "every square is drawn as her map has it" {
   }
 }
 
-test "every square is described as her map has it, and beside Sunday's map if it's marked" {
+test "every square is described as her map has it, or compared with Sunday's if it's marked" {
   set_time_limit(120s)
   var app = well_traveled()
   chart = copy app.game.chart
   for spot in grid.all_spots {
-    var expected = List<Text>()
-    if chart.last_seen(spot) is some(tile) {
-      if chart.on_sunday(spot) is some(before) and before != tile {
-        expected.push("Sunday's map: {words.square(spot, before)}")
-      }
-
-      heading = if sight.can_see(app.game.here(), spot) { "Now" } else { "Last seen" }
-      expected.push("{heading}: {words.square(spot, tile)}")
-    } else {
-      expected.push("You haven't seen this part of town.")
+    is_in_sight = sight.can_see(app.game.here(), spot)
+    expected = match (chart.on_sunday(spot), chart.last_seen(spot)) {
+      (some(before), some(tile)) if before != tile =>
+        model.comparison(spot, before, tile, is_in_sight)
+      (_, some(tile)) =>
+        "{if is_in_sight { "Now" } else { "Last seen" }}: {words.square(spot, tile)}"
+      (_, none) => "You haven't seen this part of town."
     }
 
     app.mode = :looking(spot)
     screen = frame_after(edit app, "").text()
     caption = screen.lines()[grid.rows + 1..23].filter(line => not line.is_blank())
-    expect (spot, caption.map(line => line.trim()).join(" ")) == (spot, expected.join(" "))
+    expect (spot, caption.map(line => line.trim()).join(" ")) == (spot, expected)
   }
 }
 

@@ -1,4 +1,5 @@
 // Puts what's in the town into words.
+import ./details { Detail }
 import ./grid { Direction, Spot }
 import ./plan
 import ./things { Thing }
@@ -54,30 +55,30 @@ pub table arrow(direction: Direction) -> Str {
   :east  => "→"
 }
 
-// All that's worth mentioning on a square.
-pub fn sights(spot: Spot, tile: Tile) -> List<Text> {
-  var found = tile.things.map(item => thing(item))
-  if tile.note is some(pinned) { found.push("your note ({note(pinned)})") }
-  if tile.has_brambles { found.push("brambles") }
-  if plan.gate_at(spot) is some(gate) {
-    found.push(
-      if tile.is_propped() { "{gate.title} (propped open)" } else { "{gate.title} (locked)" }
-    )
+// Everyone's footprints are given together, at the end.
+pub fn list(found: [Detail]) -> Text {
+  var parts = List<Text>(), walkers = List<Text>()
+  for detail in found {
+    match detail {
+      :thing(item) => parts.push(thing(item))
+      :note(pinned) => parts.push("your note ({note(pinned)})")
+      :brambles => parts.push("brambles")
+      :gate(gate, true) => parts.push("{gate.title} (propped open)")
+      :gate(gate, false) => parts.push("{gate.title} (locked)")
+      :wedge => parts.push("a wedge")
+      :slip(slip) => parts.push("a slip ({slip.heading()})")
+      :footprints(role) => walkers.push(role.name)
+    }
   }
 
-  found
+  if not walkers.is_empty() { parts.push("footprints ({walkers.join(", ")})") }
+  parts.join(", ")
 }
 
-pub fn footprints(tile: Tile) -> Text? {
-  walkers = tile.walkers().map(role => role.name)
-  if walkers.is_empty() { none } else { "footprints ({walkers.join(", ")})" }
-}
-
-// A square as it looks from too far away to read a slip.
+// A square as it looks from too far away to read a slip. A wedge goes without saying.
 pub fn square(spot: Spot, tile: Tile) -> Text {
-  var found = sights(spot, tile) + tile.slips.map(slip => "a slip ({slip.heading()})")
-  if footprints(tile) is some(prints) { found.push(prints) }
-  if found.is_empty() { plan.terrain(spot).title } else { found.join(", ") }
+  found = details.on(spot, tile).filter(detail => detail is not :wedge)
+  if found.is_empty() { plan.terrain(spot).title } else { list(found) }
 }
 
 pub table greeting(role: Role) -> Str {
