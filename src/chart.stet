@@ -176,7 +176,7 @@ pub fn Chart.close_week(edit self) {
 }
 
 // Whether two squares differ in nothing but what their slips say.
-spec fn look_alike(one: Tile, other: Tile) -> Bool {
+pub spec fn look_alike(one: Tile, other: Tile) -> Bool {
   Tile { ..one, slips: other.slips } == other
     and one.slips.size == other.slips.size
     and every index in 0..one.slips.size {

@@ -1,4 +1,5 @@
 // What she can tell about a square without reading its slips, one item at a time.
+import ./chart { look_alike }
 import ./grid { Spot }
 import ./people { Role }
 import ./plan { Gate }
@@ -15,8 +16,39 @@ pub type Detail =
   | slip(Slip)
   | footprints(Role)
 
+pub spec fn is_on(detail: Detail, spot: Spot, tile: Tile) -> Bool {
+  match detail {
+    :thing(thing) => tile.things.has(thing)
+    :note(note) => tile.note == note
+    :brambles => tile.has_brambles
+    :gate(gate, is_propped) =>
+      gate.spot == spot and is_propped == (tile.is_wedged or tile.things.size > 0)
+    :wedge => tile.is_wedged
+    :slip(slip) => slip.remark is :unread
+      and any other in tile.slips { other.author == slip.author and other.minute == slip.minute }
+    :footprints(role) => tile.footprints[Int(role)]
+  }
+}
+
 // In the order that she's told of them.
 pub fn on(spot: Spot, tile: Tile) -> List<Detail> {
+  claim every detail: Detail { result.has(detail) == is_on(detail, spot, tile) }
+
+  // Things come first, and slips just before the footprints, each in the order that they lie in.
+  claim result.size >= tile.things.size + tile.slips.size + tile.walkers().size
+  claim every index, detail in result {
+    first_slip = result.size - tile.walkers().size - tile.slips.size
+    if index < tile.things.size {
+      detail == :thing(tile.things[index])
+    } else if index < first_slip {
+      detail is :note(_) | :brambles | :gate(_, _) | :wedge
+    } else if index < first_slip + tile.slips.size {
+      detail == :slip(tile.slips[index - first_slip].unread())
+    } else {
+      detail is :footprints(_)
+    }
+  }
+
   var found = tile.things.map(thing => Detail.thing(thing))
   if tile.note is some(note) { found.push(:note(note)) }
   if tile.has_brambles { found.push(:brambles) }
@@ -25,4 +57,42 @@ pub fn on(spot: Spot, tile: Tile) -> List<Detail> {
   found
     + tile.slips.map(slip => Detail.slip(slip.unread()))
     + tile.walkers().map(role => Detail.footprints(role))
+}
+
+// The details leave out nothing but what the slips say.
+pub proof fn are_complete(spot: Spot, one: Tile, other: Tile) {
+  require on(spot, one) == on(spot, other)
+  claim look_alike(one, other)
+
+  (these, those) = (on(spot, one), on(spot, other))
+  prove every detail: Detail { is_on(detail, spot, one) == is_on(detail, spot, other) }
+  prove is_on(:brambles, spot, one) == is_on(:brambles, spot, other)
+  prove is_on(:wedge, spot, one) == is_on(:wedge, spot, other)
+  prove every note: Note {
+    is_on(:note(note), spot, one) == is_on(:note(note), spot, other)
+  }
+
+  prove one.note == other.note
+  prove every role in Role.all {
+    is_on(:footprints(role), spot, one) == is_on(:footprints(role), spot, other)
+  }
+
+  prove one.footprints == other.footprints
+  prove one.things.size == other.things.size by {
+    prove if one.things.size < other.things.size { those[one.things.size] is :thing(_) }
+    prove if other.things.size < one.things.size { these[other.things.size] is :thing(_) }
+  }
+
+  prove every index in 0..one.things.size { these[index] == :thing(one.things[index]) }
+  prove one.things == other.things
+  slips_end = these.size - one.walkers().size
+  prove one.slips.size == other.slips.size by {
+    prove if one.slips.size < other.slips.size { those[slips_end - other.slips.size] is :slip(_) }
+    prove if other.slips.size < one.slips.size { these[slips_end - one.slips.size] is :slip(_) }
+  }
+
+  prove every index in 0..one.slips.size {
+    these[slips_end - one.slips.size + index] == :slip(one.slips[index].unread())
+      and those[slips_end - one.slips.size + index] == :slip(other.slips[index].unread())
+  }
 }
