@@ -382,3 +382,43 @@ test "a slip's wording isn't a change if she never read last week's" {
 
   expect not game.chart.is_marked(hedge)
 }
+
+// A Monday that she watches from the front doorway, holding the brick, a minute before the movers
+// start. The hatbox is in their way, labeled for the attic, and the garden gate is shut.
+fn in_the_doorway() -> Game {
+  var game = Game.new()
+  player.solve_week(edit game, 0)
+  for spot in [Spot(34, 6), Spot(28, 11)] {
+    player.walk_to(edit game, spot)
+    game.play(:unpin(spot))
+  }
+
+  player.relabel(edit game, :hatbox, :attic)
+  player.move(edit game, :hatbox, Spot(1, 7))
+  player.move(edit game, :brick, plan.Gate.front.spot)
+  game.play(:pick_up(plan.Gate.front.spot, :brick))
+  game.is_mended = true
+  game.sleep()
+  player.wait_until(edit game, 13 * 60 + 59)
+  game
+}
+
+test "the movers give up on a door that keeps opening and shutting, and go home" {
+  var game = in_the_doorway()
+  while game.day is :monday { player.use_prop(edit game, :brick) }
+
+  expect game.town.body(:worker(:movers)) == Body { spot: plan.entrance(:movers) }
+  expect player.remarks_at(game, Spot(1, 7)).has(:took(:hatbox))
+  expect player.remarks_at(game, Spot(10, 6)) == [:no_way(:hatbox)]
+  expect player.is_at(game, :hatbox, :depot)
+}
+
+test "the movers use a door that they found shut, if they next find it propped" {
+  var game = in_the_doorway()
+  player.wait_until(edit game, 14 * 60 + 6)
+  player.use_prop(edit game, :brick)
+  player.wait_until(edit game, 23 * 60 + 59)
+  expect player.is_at(game, :hatbox, :attic)
+  expect game.town.at(plan.Address.attic.spot).slips
+    == [slips.Slip { author: :movers, minute: 14 * 60 + 12, remark: :delivered(:hatbox) }]
+}

@@ -1,4 +1,5 @@
 // A scripted player, who can do only what someone at the keyboard can.
+import ./calendar { Minute }
 import ./game { Game }
 import ./grid { Spot }
 import ./plan { Address }
@@ -6,6 +7,7 @@ import ./route
 import ./slips { Remark }
 import ./things { Kind }
 import ./tile { Note }
+import ./town { Action }
 
 pub fn walk_to(edit game: Game, goal: Spot) {
   whole_town = Map.of(grid.all_spots, spot => (spot, copy game.town.at(spot)))
@@ -44,6 +46,16 @@ pub fn pin(edit game: Game, spot: Spot, note: Note) {
   walk_to(edit game, spot)
   expect game.here() == spot
   game.play(:pin(note))
+}
+
+pub fn wait_until(edit game: Game, minute: Minute) {
+  while game.minute < minute { game.play(:wait) }
+}
+
+// Puts it down where she stands, or picks it up again. She waits if it has been taken.
+pub fn use_prop(edit game: Game, kind: Kind) {
+  action: Action = if game.load() is none { :pick_up(game.here(), kind) } else { :put_down(game.here()) }
+  game.play(action) catch :not_there { game.play(:wait) }
 }
 
 // What a player might try. A spot stands for the nearest one that she can walk to.
