@@ -7,6 +7,7 @@ import ./plan
 import ./player { Meddling }
 import ./slips
 import ./story
+import ./things
 import ./view
 
 fn Game.walk(edit self, direction: grid.Direction, steps: Int) {
@@ -421,4 +422,54 @@ test "the movers use a door that they found shut, if they next find it propped" 
   expect player.is_at(game, :hatbox, :attic)
   expect game.town.at(plan.Address.attic.spot).slips
     == [slips.Slip { author: :movers, minute: 14 * 60 + 12, remark: :delivered(:hatbox) }]
+}
+
+type OwnGate = plan.Gate where it.key_holder is :lodger
+type Pause = Int where 1 <= it <= 12
+
+// What she might do to a worker while she's there to do it.
+type Tease = use_prop | wait(Pause) | go_to(OwnGate) | pin(tile.Note) | relabel(plan.Address)
+type FewMeddlings = List<Meddling> where it.size <= 4
+type Teases = List<Tease> where it.size <= 6
+
+fn Game.tease(edit self, tease: Tease) {
+  match tease {
+    :use_prop => player.use_prop(edit self, :brick)
+    :wait(minutes) => for _ in 0..minutes { @play(:wait) }
+    :go_to(gate) => player.walk_to(edit self, gate.spot)
+    :pin(note) => @play(:pin(note))
+    :relabel(address) => for (spot, near) in @at_hand() {
+      for thing in near.things {
+        @play(:relabel(spot, thing.kind, address)) catch :not_there {}
+      }
+    }
+  }
+}
+
+test "whatever she keeps doing on a Monday, everyone is home by midnight with empty hands" (
+  post: OwnGate,
+  delay: Pause,
+  teases: Teases,
+  meddlings: FewMeddlings,
+  is_pruned: Bool,
+) {
+  set_time_limit(120s)
+  var game = Game.new()
+  for week in 0..if is_pruned { 3 } else { 1 } { player.solve_week(edit game, week) }
+  for kind in [things.Kind.hatbox, :trunk, :crate] {
+    player.meddle(edit game, :relabel(kind, :attic))
+  }
+
+  player.move(edit game, :hatbox, Spot(1, 7))
+  for meddling in meddlings { player.meddle(edit game, meddling) }
+  player.meddle(edit game, :prop(:brick, post))
+  game.is_mended = true
+  game.sleep()
+
+  game.tease(:wait(delay))
+  while game.day is :monday {
+    for tease in [Tease.use_prop] + teases { game.tease(tease) }
+  }
+
+  expect game.is_everyone_home()
 }
