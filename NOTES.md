@@ -3,7 +3,6 @@
 ## Open questions
 - **What is a difference "since Sunday" measured against?** We compare her map as it stood on Sunday night with her map now. So a place that she sees for the first time isn't marked, a place that she last saw weeks ago is compared with how it looked then, and her own changes since Sunday are marked like anyone else's.
 - **What does a worker "encounter"?** We take it to be whatever is on his square or the eight around it, so that his footprints show exactly where a note would reach him.
-- **Should a worker give up on a gate that keeps opening and shutting?** He doesn't. On a Monday that she watches, she can keep the movers dithering until midnight by propping and unpropping the front door on alternate minutes. They then vanish with their load for the week, and carry on from that square next Monday. The alternative is that he tries each gate once a day.
 - **Who is locked out of the attic?** We take it that she has the key and the workers don't.
 
 ## Rules that must always hold
@@ -15,6 +14,7 @@
 6. No mistake is final: whatever I've done, I can still get the part delivered.
 7. At 80 by 24 I can read all of the text under the map, and it never tells me anything that I haven't seen.
 8. A marked square always tells me at least one difference. It lists every difference that my map has there, and nothing else as one.
+9. Whatever I do on a Monday, every worker is home by midnight with empty hands.
 
 ## Other rules
 - Every action takes a minute, and one that's refused takes none. A day runs from 06:00 to midnight. The game starts on a Sunday at 15:00.
@@ -24,6 +24,7 @@
 - A gate opens for its key holder, for anyone coming from inside, and for everyone while a thing or a wedge is in it.
 - Everyone carries one thing at a time. Only workers can lift the crate, the trunk or the piano, and those won't go up the ladder. People and things never block the way.
 - Workers know the street plan, but learn of a locked gate or brambles only by meeting it, and forget by the next Monday.
+- Once a worker has found a gate propped, and later that day finds it shut, he takes it as locked until next Monday, even if it's propped again, and even if he took the prop himself. It still opens to his own key and from inside. If he has only found it shut so far, and next finds it propped, he uses it.
 - The collector starts at 06:00, and takes loose trash, the ticket and boxes labeled DUMP. The gardener starts at 09:00, and takes the gnome home. The clerk starts at 10:00, and redeems the ticket. The movers start at 14:00, and take any box to its label. What can't be delivered goes to the depot.
 - Everyone follows an arrow until something stops him. Only the gardener prunes, and only the collector wedges a gate, and only the dump's. Pruning and wedging last for good.
 - A worker deals with each note and each thing once a day. He delivers what he's holding, then sees to notes, the latest first, then things, then his round. From 19:00 he takes on nothing more, except that the clerk still redeems the ticket.

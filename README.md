@@ -25,6 +25,7 @@ The numbers are those of the rules in NOTES.md.
 
 - **Moving (1).** Any step, by you or a worker, goes one square, and never through a wall, brambles or a gate that's locked against the walker. Every step that the rule allows is accepted. Each of your actions takes one minute, and one that's refused changes nothing. Each worker who's in town takes one action a minute on Monday, and none on other days.
 - **Workers (2).** If two towns are alike within a worker's reach, his turn goes the same in both: he remembers the same, and changes the same things. A minute's work is the four turns in a fixed order, and nothing else.
+- **Gates that swing shut.** A worker's memory gives up on a gate exactly when he finds it shut, having last found it propped. Such a gate then seems open to him only if he has its key or comes from inside. That his routes and arrows go by this, and that he forgets it by next Monday, is only tested.
 - **Sight (3).** You see just what you can reach, the squares in range that have a clear straight line to you, and the faces of walls and hedges behind those.
 - **The map (3).** After any action or sleep, including Sunday's last minute and a Monday that you watch, the map has each square in sight as you see it, and marks it exactly if it differs from Sunday's map. A slip's wording goes on the map only from within reach, and counts as a change only if you've read both the old slip and the new. Out of sight the map stays as you last saw it, and so do the marks until Sunday night clears them. A square that you've never seen stays blank. A change counts as worth the bright mark exactly if it's to more than footprints. The workers who are handed to the screen are exactly those in town and in sight.
 - **What changed (8).** Comparing a square with Sunday's gives as gone exactly what was there and isn't, as new exactly what's there and wasn't, and as reworded exactly the slips that you read both times with different words. For a marked square it always finds one of those, or that things lie in another order.
@@ -45,5 +46,5 @@ The build also refuses code for the screen or for a worker's mind that calls on 
 - That Tab and `x` put that comparison into the right words, in the right order, and say that things lie in another order exactly when they do (8).
 - That all of the text under the map can be read, with Space if need be, on terminals from 30 by 9 up, and that you then come back to just where you were (7).
 - That walking up to a slip shows its words and copies it into the journal, and that the to-do line goes by what you've seen, and goes back if you undo your work.
-- What each worker makes of each note and thing. That he comes on time, gets to the end of his round if he's left alone, stops work only once he's home, and is home by midnight unless you're there to hold him up.
+- What each worker makes of each note and thing. That he comes on time, gets to the end of his round if he's left alone, stops work only once he's home, and is home by midnight with empty hands, whatever you keep doing to hold him up (9).
 - That the game can still be won after random meddling (6), and that the built program can be played to its end.

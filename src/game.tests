@@ -473,3 +473,27 @@ test "whatever she keeps doing on a Monday, everyone is home by midnight with em
 
   expect game.is_everyone_home()
 }
+
+test "an arrow doesn't take a worker through a gate that he has seen swing shut, until next Monday" {
+  (gate, doorstep) = (plan.Gate.front.spot, Spot(3, 6))
+  var game = Game { ..Game.new(), is_mended: true }
+  player.pin(edit game, doorstep, :this_way(:north))
+  player.pin(edit game, Spot(2, 6), :prune)
+  player.move(edit game, :gnome, gate)
+  game.sleep()
+
+  // The collector has no use for the gnome. While he answers the other note, she puts it back.
+  while not game.town.body(:worker(:collector)).spot.reaches(gate) { game.play(:wait) }
+  game.play(:wait)
+  for _ in 0..2 { player.use_prop(edit game, :gnome) }
+  player.wait_until(edit game, 8 * 60)
+  expect game.town.at(gate).is_propped() and game.town.at(gate).walkers().is_empty()
+  expect player.remarks_at(game, doorstep).has(:followed_arrow)
+
+  // She keeps it from the gardener, and props the door again next Monday.
+  player.use_prop(edit game, :gnome)
+  game.sleep()
+  player.use_prop(edit game, :gnome)
+  player.wait_until(edit game, 8 * 60)
+  expect game.town.at(gate).walkers() == [:collector]
+}

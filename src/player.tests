@@ -10,7 +10,8 @@ import ./tile { Note }
 import ./town { Action }
 
 pub fn walk_to(edit game: Game, goal: Spot) {
-  whole_town = Map.of(grid.all_spots, spot => (spot, copy game.town.at(spot)))
+  var whole_town = route.Memory.new()
+  for spot in grid.all_spots { whole_town.record(spot, game.town.at(spot)) }
   while route.first_step(:lodger, game.town.body(:lodger), goal, whole_town) is some(direction) {
     game.play(:step(direction))
   }
@@ -54,7 +55,12 @@ pub fn wait_until(edit game: Game, minute: Minute) {
 
 // Puts it down where she stands, or picks it up again. She waits if it has been taken.
 pub fn use_prop(edit game: Game, kind: Kind) {
-  action: Action = if game.load() is none { :pick_up(game.here(), kind) } else { :put_down(game.here()) }
+  action: Action = if game.load() is none {
+    :pick_up(game.here(), kind)
+  } else {
+    :put_down(game.here())
+  }
+
   game.play(action) catch :not_there { game.play(:wait) }
 }
 

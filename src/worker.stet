@@ -16,7 +16,7 @@ type Urgency = errand | round
 // He starts afresh each Monday, and remembers nothing of the last.
 pub type Worker {
   pub readonly role: Role,
-  memory: Memory = Map(),
+  memory: Memory = Memory.new(),
   // What he has yet to do, in order: the errands that he has come across, and then his round.
   agenda: List<(Urgency, Task)>,
   // He deals with each thing only once a day, so nothing can keep him going round in circles.
@@ -41,7 +41,7 @@ pub fn Worker.is_in_town(self, minute: Minute) -> Bool {
 pub fn Worker.decide(edit self, senses: Senses, minute: Minute) -> Action {
   for (spot, tile) in senses.nearby {
     if tile.note is some(note) { @notice_note(spot, note) }
-    @memory[spot] = tile
+    @memory.record(spot, tile)
     for thing in tile.things { @notice_thing(spot, thing) }
   }
 
@@ -62,7 +62,7 @@ pub fn Worker.decide(edit self, senses: Senses, minute: Minute) -> Action {
 
 // He sees to a note the first time that he meets it, as soon as his hands are free.
 fn Worker.notice_note(edit self, spot: Spot, note: Note) {
-  if @memory.get(spot) is some(known) and known.note == note { return }
+  if @memory.squares.get(spot) is some(known) and known.note == note { return }
   @agenda.insert(0, (:errand, routines.response(@role, note, spot)))
 }
 
@@ -124,8 +124,7 @@ fn Worker.pursue(edit self, task: Task, body: Body, minute: Minute) -> (Action, 
 
 // He walks straight on until something stops him.
 fn Worker.follow_arrow(self, body: Body, direction: Direction) -> (Action, Task?) {
-  if body.spot.next(direction) is some(to)
-      and movement.obstacle(:worker(@role), body, to, @memory[to]) is none {
+  if body.spot.next(direction) is some(to) and @memory.seems_open(:worker(@role), body, to) {
     return (:step(direction), :follow(to, direction))
   }
 
@@ -133,7 +132,7 @@ fn Worker.follow_arrow(self, body: Body, direction: Direction) -> (Action, Task?
 }
 
 fn Worker.prune_beside(self, spot: Spot) -> (Action, Task?) {
-  brambles = spot.within_reach().first_where(near => @memory[near].has_brambles)
+  brambles = spot.within_reach().first_where(near => @memory.squares[near].has_brambles)
     else return (:wait, :report(spot, :puzzled))
   (:prune(brambles), :report(spot, :pruned))
 }
@@ -145,7 +144,7 @@ fn wedge_beside(spot: Spot) -> (Action, Task?) {
 
 // Someone else may have taken it or relabeled it since he noticed it.
 fn Worker.lift(edit self, spot: Spot, kind: Kind) -> Action {
-  thing = @memory[spot].things.first_where(lying => lying.kind == kind) else return :wait
+  thing = @memory.squares[spot].things.first_where(lying => lying.kind == kind) else return :wait
   if routines.destination(@role, thing, @handled) is none { return :wait }
   @handled.push(kind)
   @remark = :took(kind)
