@@ -29,7 +29,7 @@ The numbers are those of the rules in NOTES.md.
 - **Sight (3).** You see just what you can reach, the squares in range that have a clear straight line to you, and the faces of walls and hedges behind those.
 - **The map (3).** After any action or sleep, including Sunday's last minute and a Monday that you watch, the map has each square in sight as you see it, and marks it exactly if it differs from Sunday's map. A slip's wording goes on the map only from within reach, and counts as a change only if you've read both the old slip and the new. Out of sight the map stays as you last saw it, and so do the marks until Sunday night clears them. A square that you've never seen stays blank. A change counts as worth the bright mark exactly if it's to more than footprints. The workers who are handed to the screen are exactly those in town and in sight.
 - **What changed (8).** Comparing a square with Sunday's gives as gone exactly what was there and isn't, as new exactly what's there and wasn't, and as reworded exactly the slips that you read both times with different words. For a marked square it always finds one of those, or that things lie in another order.
-- **The journal.** Reading the slips within your reach adds them all to the journal, adds no others and loses none. Each worker's page has exactly his.
+- **The journal.** Reading the slips within your reach adds them all to the journal, adds no others and loses none. Each worker's page has exactly his, in the order of his day, with the latest Monday first.
 - **Things (4).** Each thing is always in exactly one place, and keeps its label until someone relabels it. An action is refused exactly when the rules forbid it. Otherwise it does what it says and no more, and changes nothing out of reach. Sunday's rain removes only footprints and slips, and the jump moves only you and what you're carrying.
 - **Monday (5).** The workers get every minute from 06:00 to midnight, and the town comes out the same whether you skip the day, sleep through the rest of it or stand and watch, apart from where you are. Acting or sleeping never lands you on a Monday until the machine is mended.
 - **Mending.** You can mend the machine exactly when it's broken and the crate is in the attic and within your reach. It takes a minute.

@@ -54,6 +54,12 @@ pub fn Journal.page(self, role: Role) -> List<Entry> {
     result.has(entry) == (@entries.has(entry) and entry.slip.author == role)
   }
 
+  claim every index in 1..result.size {
+    (above, below) = (result[index - 1], result[index])
+    above.monday > below.monday
+      or (above.monday == below.monday and above.slip.minute <= below.slip.minute)
+  }
+
   @entries
     .filter(entry => entry.slip.author == role)
     .sorted_by(entry => (-entry.monday, entry.slip.minute))

@@ -198,6 +198,12 @@ test "the journal has both slips, if a worker leaves the same words twice on one
   expect screen.contains("06:49 the street") and screen.contains("07:13 the street")
 }
 
+test "the journal lists a worker's slips in the order of his day" {
+  to_dump = to_street + "d".repeat(31)
+  page = screen_after("{to_dump}n1z1 {to_dump}j")
+  expect page.words().filter(word => word.starts_with("06:")) == ["06:07", "06:15", "06:44"]
+}
+
 test "a slip can be seen from two squares away, but read only from one" {
   var app = App { game: Game.new() }
   app.game.sleep()
