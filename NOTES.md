@@ -33,4 +33,4 @@
 - The journal keeps every slip that she has read. One that turns up again with the same square, minute and words is listed once, under the latest Monday.
 - Whenever the text under the map doesn't fit, while she's walking or looking, its last row says that Space shows the rest. Space then shows all of it, and takes no time. The arrows scroll it, and any key but those that walk goes back to just where she was. While the text fits, Space is like any key that has no job.
 - While she's walking, the to-do line is always part of that text. It goes by where she last saw the crate or the piano, and by the crate's label, so it goes back a step if she undoes her work.
-- Once the machine is mended she lives through Mondays, and on those the clock runs by itself. Mending it in Sunday's last minute is in time, and goes straight to the page about Monday.
+- Once the machine is mended she lives through Mondays, and on those the clock runs by itself while she's walking, and waits while she reads or chooses. Mending it in Sunday's last minute is in time, and goes straight to the page about Monday.

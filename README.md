@@ -47,4 +47,5 @@ The build also refuses code for the screen or for a worker's mind that calls on 
 - That all of the text under the map can be read, with Space if need be, on terminals from 30 by 9 up, and that you then come back to just where you were (7).
 - That walking up to a slip shows its words and copies it into the journal, and that the to-do line goes by what you've seen, and goes back if you undo your work.
 - What each worker makes of each note and thing. That he comes on time, gets to the end of his round if he's left alone, stops work only once he's home, and is home by midnight with empty hands, whatever you keep doing to hold him up (9).
+- That a Monday that you watch waits while you read or choose.
 - That the game can still be won after random meddling (6), and that the built program can be played to its end.

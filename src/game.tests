@@ -5,6 +5,7 @@ import ./movement { Body }
 import ./people { Role }
 import ./plan
 import ./player { Meddling }
+import ./sitting { Sitting }
 import ./slips
 import ./story
 import ./things
@@ -496,4 +497,39 @@ test "an arrow doesn't take a worker through a gate that he has seen swing shut,
   player.use_prop(edit game, :gnome)
   player.wait_until(edit game, 8 * 60)
   expect game.town.at(gate).walkers() == [:collector]
+}
+
+// Lets two seconds go by, and returns how far the town's clock moved.
+fn minutes_in_two_seconds(edit seat: Sitting) -> Int {
+  start = seat.app.game.minute
+  for _ in 0..40 {
+    seat.session.advance(50ms)
+    _ = seat.press("")
+  }
+
+  seat.app.game.minute - start
+}
+
+test "a Monday that she watches waits while she reads or chooses" {
+  var game = Game { ..Game.new(), is_mended: true }
+  player.pin(edit game, Spot(34, 6), :leave_open)
+  game.sleep()
+  player.wait_until(edit game, 15 * 60)
+
+  var seat = Sitting(App { game, mode: :reading(story.first_monday) })
+  for (key, sign) in [
+    ("", "You've won"),
+    ("j", "Journal"),
+    ("?", "Help"),
+    ("h", "Hint 1"),
+    ("n", "Pin which note"),
+    ("x", "Tab next change"),
+    (" ", "In full"),
+    ("q", "Leave town?"),
+  ] {
+    expect seat.press(key).text().contains(sign)
+    expect (sign, minutes_in_two_seconds(edit seat)) == (sign, 0)
+    expect seat.press("\r").text().contains("arrows walk")
+    expect (sign, minutes_in_two_seconds(edit seat)) == (sign, 13)
+  }
 }
