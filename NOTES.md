@@ -1,9 +1,7 @@
 # Notes
 
 ## Open questions
-- **What is a difference "since Sunday" measured against?** We compare her map as it stood on Sunday night with her map now. So a place that she sees for the first time isn't marked, a place that she last saw weeks ago is compared with how it looked then, and her own changes since Sunday are marked like anyone else's.
-- **What does a worker "encounter"?** We take it to be whatever is on his square or the eight around it, so that his footprints show exactly where a note would reach him.
-- **Who is locked out of the attic?** We take it that she has the key and the workers don't.
+None.
 
 ## Rules that must always hold
 1. Everyone moves by the same rules, on Monday as on any other day: one square a minute, and never through a wall, brambles or a gate that's locked against them.
@@ -20,8 +18,11 @@
 - Every action takes a minute, and one that's refused takes none. A day runs from 06:00 to midnight. The game starts on a Sunday at 15:00.
 - The jump always lands her in the attic, with whatever she's carrying.
 - She sees about six squares, through fences, gates and windows, but not walls, hedges or the attic's hatch. She has to be within reach of a slip to read it. From further off she makes out only who left it and when, and its wording counts as a change only once she has read both the old slip and the new.
+- Marks compare her map with her map as it stood on Sunday night, however long ago she saw the place, and her own changes count like anyone else's. A place that she sees for the first time isn't marked.
 - On a marked square, Tab and `x` give what's gone and then what's new. Within each, things come first, then notes, brambles and gates, then slips, then footprints. A relabeled box is gone with its old label and new with its new one, and so is a gate that was locked and is now propped. Next come any reworded slip, and whether the things that were there both times lie in another order. Last, they say whether the square is in sight, and what didn't change.
 - A gate opens for its key holder, for anyone coming from inside, and for everyone while a thing or a wedge is in it.
+- She has the key to the attic, and the workers don't.
+- A worker encounters what's on his square and the eight around it, so his footprints show exactly where a note would reach him.
 - Everyone carries one thing at a time. Only workers can lift the crate, the trunk or the piano, and those won't go up the ladder. People and things never block the way.
 - Workers know the street plan, but learn of a locked gate or brambles only by meeting it, and forget by the next Monday.
 - Once a worker has found a gate propped, and later that day finds it shut, he takes it as locked until next Monday, even if it's propped again, and even if he took the prop himself. It still opens to his own key and from inside. If he has only found it shut so far, and next finds it propped, he uses it.
