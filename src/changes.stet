@@ -15,6 +15,7 @@ pub data Changes {
 }
 
 pub fn between(spot: Spot, before: Tile, now: Tile) -> Changes {
+  // What's gone and what's new are exactly that.
   claim every detail: Detail {
     (was_there, is_there) = (is_on(detail, spot, before), is_on(detail, spot, now))
     result.gone.has(detail) == (was_there and not is_there)
@@ -43,22 +44,14 @@ pub fn between(spot: Spot, before: Tile, now: Tile) -> Changes {
     before.slips.any(was => was.looks_like(slip) and was.is_told_from(slip))
   })
 
-  gone = had.filter(detail => not has.has(detail))
-  added = has.filter(detail => not had.has(detail))
-  is_reordered = kept != had.filter(detail => has.has(detail))
-  prove if gone.is_empty() and added.is_empty() and not is_reordered { had == has } by {
-    prove every detail in had { has.has(detail) }
-    prove every detail in has { had.has(detail) }
-    prove kept == has
-  }
-
+  // If no detail differs, then only a slip's wording can.
   prove if had == has { look_alike(before, now) } by { details.are_complete(spot, before, now) }
 
   Changes {
-    gone,
-    added,
+    gone: had.filter(detail => not has.has(detail)),
+    added: has.filter(detail => not had.has(detail)),
     reworded,
-    is_reordered,
+    is_reordered: kept != had.filter(detail => has.has(detail)),
     unchanged: kept.filter(detail => not reworded.any(slip => detail == :slip(slip.unread()))),
   }
 }

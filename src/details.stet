@@ -64,8 +64,6 @@ pub proof fn are_complete(spot: Spot, one: Tile, other: Tile) {
   require on(spot, one) == on(spot, other)
   claim look_alike(one, other)
 
-  (these, those) = (on(spot, one), on(spot, other))
-  prove every detail: Detail { is_on(detail, spot, one) == is_on(detail, spot, other) }
   prove is_on(:brambles, spot, one) == is_on(:brambles, spot, other)
   prove is_on(:wedge, spot, one) == is_on(:wedge, spot, other)
   prove every note: Note {
@@ -78,21 +76,5 @@ pub proof fn are_complete(spot: Spot, one: Tile, other: Tile) {
   }
 
   prove one.footprints == other.footprints
-  prove one.things.size == other.things.size by {
-    prove if one.things.size < other.things.size { those[one.things.size] is :thing(_) }
-    prove if other.things.size < one.things.size { these[other.things.size] is :thing(_) }
-  }
-
-  prove every index in 0..one.things.size { these[index] == :thing(one.things[index]) }
-  prove one.things == other.things
-  slips_end = these.size - one.walkers().size
-  prove one.slips.size == other.slips.size by {
-    prove if one.slips.size < other.slips.size { those[slips_end - other.slips.size] is :slip(_) }
-    prove if other.slips.size < one.slips.size { these[slips_end - one.slips.size] is :slip(_) }
-  }
-
-  prove every index in 0..one.slips.size {
-    these[slips_end - one.slips.size + index] == :slip(one.slips[index].unread())
-      and those[slips_end - one.slips.size + index] == :slip(other.slips[index].unread())
-  }
+  prove one.things.size == other.things.size
 }
