@@ -13,11 +13,16 @@ pub type Memory {
   // opened, she could keep him dithering until midnight.
   distrusted: List<Gate> = [],
 }
+  claim every gate in @distrusted { @squares.has(gate.spot) }
 
 pub fn Memory.new() -> Memory { Memory {} }
 
 pub fn Memory.record(edit self, spot: Spot, tile: Tile) {
   claim @squares.get(spot) == tile
+  claim every other: Spot {
+    other == spot or @squares.get(other) == (old @squares).get(other)
+  }
+
   claim every gate: Gate {
     was_propped = (old @squares).get(gate.spot) is some(known) and known.is_propped()
     @distrusted.has(gate)
@@ -39,8 +44,10 @@ pub fn Memory.record(edit self, spot: Spot, tile: Tile) {
 pub fn Memory.seems_open(self, person: Person, body: Body, to: Spot) -> Bool {
   // A gate that he distrusts is no way through, except with his key or from inside.
   claim every gate in @distrusted {
-    if gate.spot == to and @squares.get(to) is some(ahead) and not ahead.has_brambles {
-      result == (gate.key_holder == person or gate.inside == body.spot)
+    if gate.spot == to {
+      result
+        == (not @squares[to].has_brambles
+          and (gate.key_holder == person or gate.inside == body.spot))
     }
   }
 
