@@ -43,7 +43,7 @@ The build also refuses code for the screen or for a worker's mind that calls on 
 
 ## What's only tested
 - That the screen draws and describes each square as the map has it, with the right mark, that Tab stops at each bright mark, and that no screen in the attic depends on what Monday did outside it.
-- That Tab and `x` put that comparison into the right words, in the right order, and say that things lie in another order exactly when they do (8).
+- That Tab and `x` put what changed on a square into the right words, in the right order, and say that things lie in another order exactly when they do (8).
 - That all of the text under the map can be read, with Space if need be, on terminals from 30 by 9 up, and that you then come back to just where you were (7).
 - That walking up to a slip shows its words and copies it into the journal, and that the to-do line goes by what you've seen, and goes back if you undo your work.
 - What each worker makes of each note and thing. That he comes on time, gets to the end of his round if he's left alone, stops work only once he's home, and is home by midnight with empty hands, whatever you keep doing to hold him up (9).
