@@ -13,6 +13,8 @@ None.
 7. At 80 by 24 I can read all of the text under the map, and it never tells me anything that I haven't seen.
 8. A marked square always tells me at least one difference. It lists every difference that my map has there, and nothing else as one.
 9. Whatever I do on a Monday, every worker is home by midnight with empty hands.
+10. A game that I resume, or go back in, is exactly the game that I had at that moment. The same moves from there give the same town, map and journal.
+11. A saved game is never left half written, and never replaced by a new game without my `y`.
 
 ## Other rules
 - Every action takes a minute, and one that's refused takes none. A day runs from 06:00 to midnight. The game starts on a Sunday at 15:00.
@@ -35,3 +37,11 @@ None.
 - Whenever the text under the map doesn't fit, while she's walking or looking, its last row says that Space shows the rest. Space then shows all of it, and takes no time. The arrows scroll it, and any key but those that walk goes back to just where she was. While the text fits, Space is like any key that has no job.
 - While she's walking, the to-do line is always part of that text. It goes by where she last saw the crate or the piano, and by the crate's label, so it goes back a step if she undoes her work.
 - Once the machine is mended she lives through Mondays, and on those the clock runs by itself while she's walking, and waits while she reads or chooses. Mending it in Sunday's last minute is in time, and goes straight to the page about Monday.
+- On a square with the bright mark, her `@` has a color of its own, and the other half of the square keeps the mark.
+- `u` offers the latest Monday that has begun, missed or watched, and names the day and time that she'd return to. She comes back walking, to the moment before she chose to sleep, or before her action in Sunday's last minute, even if that was mending the machine. Going back is saved, and there's no redo. It doesn't change whose footprints `f` has picked out.
+- The opening page of a kept game takes only Space and `n`. She comes back walking, with everyone's footprints showing, and without the last message under the map.
+- Quitting, Ctrl-C and closing the terminal lose nothing, and a kill loses at most two seconds of play.
+- The game is written once as the program starts, to find out whether it can be. So a new game is kept from its first minute.
+- A save that fails is tried again twice a second, when she presses `q` and as the program ends. If that last try fails, the program says why on standard error, and quitting exits with 1.
+- A link to the save file counts as the same file, so a second copy can't use that either.
+- After 200 Mondays, starting and going back each take under a second, and walking keeps up with a held key.
