@@ -29,6 +29,14 @@ const bright_mark = Style {
 
 const quiet_mark: u8 = 58
 
+// Her `@` takes only half of its square, so the other half can keep the bright mark.
+const lodger_on_mark = Style {
+  color: :numbered(231),
+  background: :numbered(21),
+  bold: true,
+  underline: true,
+}
+
 const cursor_style = Style { color: :numbered(16), background: :numbered(51), bold: true }
 
 // The text, its color, and the color behind it while it's in sight.
@@ -195,12 +203,15 @@ pub fn draw(edit frame: Frame, chart: Chart, overlay: Overlay) {
       ("  ", Style { background: :numbered(unexplored) })
     }
 
-    frame.put(
-      2 * (spot.x - left),
-      spot.y - top,
-      text,
-      if spot == cursor { cursor_style } else { marked(style, chart, spot) },
-    )
-    if spot == cursor { frame.cursor = (2 * (spot.x - left), spot.y - top) }
+    (column, row) = (2 * (spot.x - left), spot.y - top)
+    if spot == cursor {
+      frame.put(column, row, text, cursor_style)
+      frame.cursor = (column, row)
+    } else {
+      frame.put(column, row, text, marked(style, chart, spot))
+      if spot == here and chart.differs_beyond_footprints(spot) {
+        frame.put(column, row, "@", lodger_on_mark)
+      }
+    }
   }
 }

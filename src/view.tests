@@ -69,9 +69,14 @@ test "a key that isn't on the menu cancels it" {
   expect screen_after(to_street + "dl" + each("0", "7", "q")).contains("the trunk (to No. 6)")
 }
 
+fn cell_styles(frame: tui.Frame) -> List<List<Style>> {
+  frame.runs().map(line => line.flat_map(run => run.text.char_list().map(_ => run.style)))
+}
+
+// This goes by each square's right half, since her `@` has a style of its own.
 fn squares_styled(frame: tui.Frame, matches: fn(Style) -> Bool) -> List<Spot> {
-  styles = frame.runs().map(line => line.flat_map(run => run.text.char_list().map(_ => run.style)))
-  grid.all_spots.filter(spot => matches(styles[spot.y + 1][2 * spot.x]))
+  styles = cell_styles(frame)
+  grid.all_spots.filter(spot => matches(styles[spot.y + 1][2 * spot.x + 1]))
 }
 
 // The squares of the map that are drawn with either kind of mark.
@@ -117,6 +122,25 @@ test "cut brambles and a wedged gate get the bright mark, and Tab stops at each 
   for spot in bright + [bright[0]] {
     app.press(:tab)
     expect app.mode == :looking(spot)
+  }
+}
+
+test "her @ stands out among the bright marks, and her square is still marked" {
+  (here, gate) = (Spot(34, 6), plan.Gate.dump.spot)
+  var app = App { game: Game.new() }
+  player.solve_week(edit app.game, 0)
+  player.walk_to(edit app.game, here)
+  frame = frame_after(edit app, "")
+  styles = cell_styles(frame)
+  (figure, mark) = (styles[here.y + 1][2 * here.x], styles[gate.y + 1][2 * gate.x])
+  expect frame.text().lines()[here.y + 1].char_list()[2 * here.x] == '@'
+  expect mark.reverse and not figure.reverse and figure.color != mark.color
+  expect styles[here.y + 1][2 * here.x + 1] == mark
+
+  // Every other square has one style for both halves.
+  for spot in grid.all_spots {
+    row = styles[spot.y + 1]
+    expect (spot, row[2 * spot.x] == row[2 * spot.x + 1]) == (spot, spot != here)
   }
 }
 
