@@ -1,4 +1,5 @@
 // The lodger's map: each square as she last saw it, and as the map had it on Sunday night.
+import bytes { Bytes }
 import ./grid { Spot }
 import ./sight
 import ./slips { Slip }
@@ -11,6 +12,8 @@ type Sheet = List<Tile?> where it.size == grid.area
 pub type Chart { latest: Sheet, sunday: Sheet }
   // The map never forgets a square.
   claim every index in 0..grid.area { @sunday[index] is none or @latest[index] is not none }
+
+pub Chart is Bytes
 
 pub fn Chart.new() -> Chart {
   claim every spot: Spot {

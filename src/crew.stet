@@ -1,4 +1,5 @@
 // Monday's four workers, and how a minute passes for them.
+import bytes { Bytes }
 import ./calendar { Minute }
 import ./grid { Spot }
 import ./people { Person, Role }
@@ -10,6 +11,8 @@ import ./worker { Worker }
 
 pub type Crew { workers: [Worker; 4] }
   claim every index in 0..4 { Int(@workers[index].role) == index }
+
+pub Crew is Bytes
 
 pub fn Crew.new() -> Crew {
   Crew { workers: [Worker(:collector), Worker(:gardener), Worker(:clerk), Worker(:movers)] }

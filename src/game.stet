@@ -1,4 +1,5 @@
 // One playing of the game: the town, the time, and what the lodger knows.
+import bytes { Bytes }
 import ./calendar { Day, Minute }
 import ./chart { Chart, after_look, is_seen_to_differ }
 import ./crew { Crew, after_minute, at_midnight }
@@ -24,6 +25,11 @@ pub type Game {
   progress: Progress = Progress.new(),
   crew: Crew = Crew.new(),
 }
+
+pub Game is Bytes { is_saved = true }
+
+// Nothing is left out, down to what each worker has in mind.
+claim every game: Game { bytes.try_decode<Game>(bytes.encode(game)) == game }
 
 pub fn Game.new() -> Game {
   claim result.day is :sunday and not result.is_mended

@@ -533,3 +533,31 @@ test "a Monday that she watches waits while she reads or chooses" {
     expect (sign, minutes_in_two_seconds(edit seat)) == (sign, 13)
   }
 }
+
+type MinutesWatched = Int where 0 <= it <= 12 * 60
+
+test "a game that's read back in the middle of a Monday goes on just as it would have" (
+  progress: WeeksSolved,
+  meddlings: FewMeddlings,
+  minutes: MinutesWatched,
+  teases: Teases,
+) {
+  set_time_limit(120s)
+  var game = Game.new()
+  for week in 0..progress { player.solve_week(edit game, week) }
+  for meddling in meddlings { player.meddle(edit game, meddling) }
+  game.is_mended = true
+  game.sleep()
+  player.wait_until(edit game, calendar.dawn + minutes)
+
+  var resumed = bytes.try_decode<Game>(bytes.encode(game)) else panic("it doesn't read back")
+  for tease in teases {
+    game.tease(tease)
+    resumed.tease(tease)
+  }
+
+  expect resumed == game
+  game.sleep()
+  resumed.sleep()
+  expect resumed == game
+}

@@ -1,4 +1,5 @@
 // What the lodger is trying to do next. It goes by her map, so it gives nothing away.
+import bytes { Bytes }
 import ./chart { Chart }
 import ./grid { Spot }
 import ./plan { Address }
@@ -25,6 +26,8 @@ pub type Progress {
   crate: Sighting? = none,
   piano: Sighting? = none,
 }
+
+pub Progress is Bytes
 
 pub fn Progress.new() -> Progress { Progress {} }
 

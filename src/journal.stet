@@ -1,4 +1,5 @@
 // Where the lodger copies out each slip that she reads, and so pieces the routines together.
+import bytes { Bytes }
 import ./chart { Chart }
 import ./grid { Spot }
 import ./people { Role }
@@ -8,6 +9,8 @@ import ./slips { Slip }
 pub data Entry { monday: Int, spot: Spot, slip: Slip }
 
 pub type Journal { entries: List<Entry> = [] }
+
+pub Journal is Bytes
 
 pub fn Journal.new() -> Journal { Journal {} }
 

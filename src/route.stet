@@ -1,5 +1,6 @@
 // How a worker finds his way. He knows the street plan, and expects a gate or a gap to be open
 // until he has come up against it himself.
+import bytes { Bytes }
 import ./grid { Direction, Spot }
 import ./movement { Body }
 import ./people { Person }
@@ -14,6 +15,8 @@ pub type Memory {
   distrusted: List<Gate> = [],
 }
   claim every gate in @distrusted { @squares.has(gate.spot) }
+
+pub Memory is Bytes
 
 pub fn Memory.new() -> Memory { Memory {} }
 

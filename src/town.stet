@@ -1,4 +1,5 @@
 // The town as it really is. The lodger and the workers all change it through `Town.act`.
+import bytes { Bytes }
 import ./grid { Direction, Spot }
 import ./movement { Body, Obstacle }
 import ./people { Person, Role }
@@ -35,12 +36,14 @@ type Tiles = List<Tile> where it.size == grid.area
 
 pub type Town { tiles: Tiles, bodies: [Body; people.head_count] }
   // Nothing is ever lost or duplicated.
-  claim every kind: Kind { lying(@tiles, kind) + carried(@bodies, kind) == 1 }
+  claim every kind in Kind.all { lying(@tiles, kind) + carried(@bodies, kind) == 1 }
 
   // Only relabeling changes a label.
   claim every method except [act, relabel] {
     every thing: Thing { copies(self, thing) == copies(old self, thing) }
   }
+
+pub Town is Bytes
 
 spec fn lying(tiles: [Tile], kind: Kind) -> Int {
   tiles.sum(tile => tile.things.count(thing => thing.kind == kind))

@@ -1,4 +1,5 @@
 // A worker's mind. It's never given the town, only what's within his reach each minute.
+import bytes { Bytes }
 import ./calendar { Minute }
 import ./grid { Direction, Spot }
 import ./movement { Body }
@@ -28,6 +29,8 @@ pub type Worker {
   remark: Remark? = none,
   has_gone_home: Bool = false,
 }
+
+pub Worker is Bytes
 
 pub fn Worker.new(role: Role) -> Worker {
   Worker { role, agenda: routines.round(role).map(task => (Urgency.round, task)) }
