@@ -2,6 +2,7 @@
 import extra/tui { Key }
 import ./game { Game }
 import ./grid { Direction, Spot }
+import ./history { History }
 import ./menu { Effect, Menu }
 import ./people { Role }
 import ./story { Page }
@@ -17,11 +18,13 @@ pub type Mode =
   | reading(Page)
   | journal(Role)
   | help
+  | going_back(Text)  // The day and time that she'd return to.
   | leaving
   | gone
 
 pub data App {
   game: Game,
+  history: History = History.new(),
   mode: Mode = :walking,
   message: Text = "",
   // The worker whose footprints the map picks out.
@@ -41,7 +44,7 @@ table direction_of(key: Key) -> Direction? {
 pub fn App.press(edit self, key: Key) {
   // The message is part of the full text, and is still there when she comes back from that.
   if @mode is not :full_text(_) { @message.clear() }
-  (day, mondays_missed) = (@game.day, @game.mondays_missed)
+  before = copy @game
   match @mode {
     :walking => @press_while_walking(key)
     :looking(cursor) => @press_while_looking(cursor, key)
@@ -57,12 +60,25 @@ pub fn App.press(edit self, key: Key) {
       :walking
     }
     :help => @mode = :walking
+    :going_back(_) => {
+      if key is :char('y') { @game = @history.pop() else panic("it was offered") }
+      @mode = :walking
+    }
     :leaving => @mode = if key is :char('y') { :gone } else { :walking }
     :gone => {}
   }
 
-  if @game.mondays_missed > mondays_missed { @mode = :reading(story.jump(@game.mondays_missed)) }
-  if @game.day is :monday and day is not :monday { @mode = :reading(story.first_monday) }
+  if @game.mondays > before.mondays { @begin_week(before) }
+}
+
+// `before` is the game as it was before the key that ended last week.
+fn App.begin_week(edit self, before: Game) {
+  @history.push(before)
+  if @game.mondays_missed > before.mondays_missed {
+    @mode = :reading(story.jump(@game.mondays_missed))
+  }
+
+  if @game.day is :monday and before.day is not :monday { @mode = :reading(story.first_monday) }
 }
 
 // The square that she's looking at, if she isn't walking.
@@ -95,6 +111,7 @@ fn App.press_while_walking(edit self, key: Key) {
     :char('h') => @mode = :hint(0)
     :char('f') => @follow_next()
     :char('z') => @mode = :choosing(menu.bedtime)
+    :char('u') => @offer_to_go_back()
     :char('q') => @mode = :leaving
     else => {}
   }
@@ -150,6 +167,14 @@ fn App.offer_labels(edit self) {
   }
 
   @offer(menu.boxes_to_label(@game), if_empty)
+}
+
+fn App.offer_to_go_back(edit self) {
+  if @history.latest() is some(earlier) {
+    @mode = :going_back(earlier.day_and_time())
+  } else {
+    @message = "There's no Monday to take back."
+  }
 }
 
 fn App.follow_next(edit self) {

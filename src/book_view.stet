@@ -47,6 +47,7 @@ const keys: List<(Text, Text)> = [
   ("l", "relabel a box"),
   ("n", "pin a note where you stand, or take one down"),
   ("z", "let the rest of the week go by"),
+  ("u", "take back the latest Monday"),
   ("x", "look over your map"),
   ("Tab", "go through what has changed since Sunday"),
   ("Space", "show the rest of the text under the map, if it doesn't fit"),

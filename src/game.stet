@@ -21,7 +21,8 @@ pub type Game {
   pub readonly minute: Minute = 15 * 60,
   pub readonly mondays_missed: Int = 0,
   pub readonly is_mended: Bool = false,
-  mondays: Int = 0,
+  // How many have begun, whether she missed them or watched them.
+  pub readonly mondays: Int = 0,
   progress: Progress = Progress.new(),
   crew: Crew = Crew.new(),
 }
@@ -45,6 +46,8 @@ pub fn Game.new() -> Game {
 pub fn Game.here(self) -> Spot { @town.body(:lodger).spot }
 
 pub fn Game.load(self) -> Thing? { @town.body(:lodger).load }
+
+pub fn Game.day_and_time(self) -> Text { "{@day.title} {calendar.clock_face(@minute)}" }
 
 pub fn Game.goal(self) -> Goal { @progress.goal(@chart, @is_mended) }
 

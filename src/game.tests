@@ -513,10 +513,10 @@ fn minutes_in_two_seconds(edit seat: Sitting) -> Int {
 test "a Monday that she watches waits while she reads or chooses" {
   var game = Game { ..Game.new(), is_mended: true }
   player.pin(edit game, Spot(34, 6), :leave_open)
-  game.sleep()
-  player.wait_until(edit game, 15 * 60)
+  var seat = Sitting(App { game })
+  _ = seat.press("z1")
+  player.wait_until(edit seat.app.game, 15 * 60)
 
-  var seat = Sitting(App { game, mode: :reading(story.first_monday) })
   for (key, sign) in [
     ("", "You've won"),
     ("j", "Journal"),
@@ -525,6 +525,7 @@ test "a Monday that she watches waits while she reads or chooses" {
     ("n", "Pin which note"),
     ("x", "Tab next change"),
     (" ", "In full"),
+    ("u", "return to Sunday"),
     ("q", "Leave town?"),
   ] {
     expect seat.press(key).text().contains(sign)

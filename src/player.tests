@@ -117,6 +117,11 @@ pub const weeks_in_solution = 4
 
 // One week of a plan that delivers the crate, whatever state the town starts in.
 pub fn solve_week(edit game: Game, week: Int) {
+  prepare_week(edit game, week)
+  game.sleep()
+}
+
+pub fn prepare_week(edit game: Game, week: Int) {
   take_down_notes(edit game)
   match week {
     0 => {
@@ -140,6 +145,4 @@ pub fn solve_week(edit game: Game, week: Int) {
       move(edit game, :brick, plan.Gate.attic.spot)
     }
   }
-
-  game.sleep()
 }

@@ -11,7 +11,7 @@ pub const opening = Page {
   ],
 }
 
-const first_waking = "Monday has been and gone. As you walk, your map marks in yellow whatever you see that has changed since Sunday. A worker notices only what's on or beside his footprints."
+const first_waking = "Monday has been and gone. As you walk, your map marks in yellow whatever you see that has changed since Sunday, and Tab goes through it. A worker notices only what's on or beside his footprints. If you guessed wrong, press u to take the Monday back."
 
 const jumps = [
   "Midnight. The machine clears its throat, and the ceiling turns inside out.",

@@ -3,7 +3,6 @@ import extra/term_ui as ui
 import extra/tui { Run, Style }
 import ./app { App, Mode }
 import ./book_view
-import ./calendar
 import ./caption { Caption }
 import ./game { Game }
 import ./grid
@@ -79,7 +78,7 @@ fn town_screen(edit app: App, rows: Size) {
 
 fn status_line(game: Game) {
   ui.row(gap: 2, () => {
-    ui.label("{game.day.title} {calendar.clock_face(game.minute)}", style: strong)
+    ui.label(game.day_and_time(), style: strong)
     if game.load() is some(thing) { ui.label("Carrying {words.thing(thing)}") }
     ui.spacer()
     if game.mondays_missed > 0 {
@@ -98,6 +97,7 @@ fn under_map(edit app: App, columns: Size, rows: Size) {
     :choosing(offered) => choices(offered)
     :reading(_) => ui.text(app.message, style: strong)
     :full_text(_) | :journal(_) | :help => {}
+    :going_back(moment) => ui.text("Take back a Monday, and return to {moment}?", style: strong)
     :leaving | :gone => ui.text("Leave town? The game isn't saved.", style: strong)
   }
 }
@@ -136,5 +136,6 @@ table keys(mode: Mode) -> Str {
   :full_text(_)     => "up and down scroll  Space or Esc back"
   :reading(_)       => ""
   :choosing(_)      => "a number chooses  any other key cancels"
+  :going_back(_)    => "y go back, and forget all since  any other key stays"
   :leaving or :gone => "y quit  any other key stays"
 }

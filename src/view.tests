@@ -3,6 +3,7 @@ import ./model
 import ./plan
 import ./player
 import ./sight
+import ./sitting
 import ./things
 import ./tile
 
@@ -90,6 +91,11 @@ test "z skips to Tuesday, where the screen marks what the map does" {
   expect marked_on(frame_after(edit app, " ")).is_empty()
   frame = frame_after(edit app, to_street)
   expect marked_on(frame) == app.game.chart.marks() and marked_on(frame).size > 10
+}
+
+test "the page after her first jump names Tab and u" {
+  page = sitting.joined(screen_after("z1").lines())
+  expect page.contains("Tab goes") and page.contains("press u") and page.contains("Press Space")
 }
 
 test "f picks out one worker's footprints" {
@@ -245,6 +251,7 @@ test "a slip can be seen from two squares away, but read only from one" {
 
 test "the help fits on the screen" {
   expect screen_after("?").contains("Space   show the rest")
+  expect screen_after("?").contains("u       take back")
   expect screen_after("?").contains("from inside") and not screen_after("?").contains("…")
 }
 
@@ -280,7 +287,7 @@ test "every slip at a busy note can be read on an ordinary terminal" {
 type Typing = List<u8> where it.size <= 60
 
 test "any keys can be pressed on a terminal of any size" (typing: Typing, columns: u8, rows: u8) {
-  known = "wasdwasdelnzxfjh?q1234567 \t\r".char_list()
+  known = "wasdwasdelnzxfjhuy?q1234567 \t\r".char_list()
   typed = typing.map(choice => "{known[choice % known.size]}").join("")
   var app = App.new()
   frame = frame_after(edit app, " {to_street}d{typed}", (columns, rows))
