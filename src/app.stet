@@ -5,11 +5,14 @@ import ./grid { Direction, Spot }
 import ./history { History }
 import ./menu { Effect, Menu }
 import ./people { Role }
+import ./saved { Saved }
 import ./story { Page }
 import ./town { Action }
 import ./words
 
 pub type Mode =
+  | resuming  // The page that a kept game opens on.
+  | starting_over
   | walking
   | looking(Spot)
   | full_text(Spot?)  // All of the text under the map, and the square that she was looking at.
@@ -33,6 +36,10 @@ pub data App {
 
 pub fn App.new() -> App { App { game: Game.new(), mode: :reading(story.opening) } }
 
+pub fn App.resume(take kept: Saved) -> App {
+  App { game: kept.game, history: kept.history, mode: :resuming }
+}
+
 table direction_of(key: Key) -> Direction? {
   :up or :char('w')    => :north
   :down or :char('s')  => :south
@@ -46,6 +53,12 @@ pub fn App.press(edit self, key: Key) {
   if @mode is not :full_text(_) { @message.clear() }
   before = copy @game
   match @mode {
+    :resuming => match key {
+      :char(' ') => @mode = :walking
+      :char('n') => @mode = :starting_over
+      else => {}
+    }
+    :starting_over => if key is :char('y') { self = App.new() } else { @mode = :resuming }
     :walking => @press_while_walking(key)
     :looking(cursor) => @press_while_looking(cursor, key)
     :full_text(cursor) => if direction_of(key) is none {

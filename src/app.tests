@@ -80,6 +80,38 @@ test "a flywheel that's fitted in Sunday's last minute is taken back with the Mo
   expect seat.app.game == sunday and not sunday.is_mended
 }
 
+fn Sitting.restart(self) -> Sitting {
+  Sitting(App.resume(Saved { game: @app.game, history: @app.history }))
+}
+
+test "a kept game opens on a page where no time passes, and Space goes on" {
+  var (seat, _) = with_crate_delivered()
+  _ = seat.press("e z1 sssff")
+  var next = seat.restart()
+  page = next.text_after("")
+  expect page.contains("It's Monday 06:03, with 4 Mondays missed.")
+  next.session.advance(5s)
+  expect next.text_after("sezuyq\t") == page
+
+  _ = next.press(" ")
+  expect next.app.game == seat.app.game and next.app.mode is :walking
+  expect next.app.following is none
+}
+
+test "n and then y starts a new game, and n and any other key keeps the old one" {
+  var seat = Sitting(App.new())
+  _ = seat.press(" asz1 ")
+  var next = seat.restart()
+  page = next.text_after("")
+  expect under_map(next.press("n")).starts_with("Start a new game?")
+  expect next.text_after(each("x", " ", "n", "\r")) == page and next.app == seat.restart().app
+
+  screen = sitting.joined(next.text_after("ny").lines())
+  expect screen.contains("cracked flywheel") and screen.contains("Sunday 15:00")
+  expect next.app.game == Game.new()
+  expect next.text_after(" u").contains("no Monday to take back")
+}
+
 type Move = walk(Direction) | use_hands | pin | wait_for_midnight | sleep | go_back
 type Moves = List<Move> where it.size <= 30
 

@@ -11,6 +11,16 @@ pub const opening = Page {
   ],
 }
 
+pub fn welcome_back(day_and_time: Str, mondays_missed: Int) -> Page {
+  Page {
+    title: "Never on a Monday",
+    paragraphs: [
+      "It's {day_and_time}, with {mondays_missed.with_noun("Monday", "Mondays")} missed.",
+      "Space goes on with this game, and n starts a new one.",
+    ],
+  }
+}
+
 const first_waking = "Monday has been and gone. As you walk, your map marks in yellow whatever you see that has changed since Sunday, and Tab goes through it. A worker notices only what's on or beside his footprints. If you guessed wrong, press u to take the Monday back."
 
 const jumps = [

@@ -38,6 +38,9 @@ pub fn show(edit app: App) {
   })
 
   if app.mode is :reading(page) { story_page(page) }
+  if app.mode is :resuming {
+    story_page(story.welcome_back(app.game.day_and_time(), app.game.mondays_missed))
+  }
 
   // This comes last, so that text which doesn't fit gets the first chance at Space.
   ui.intercept_keys(event => {
@@ -96,7 +99,8 @@ fn under_map(edit app: App, columns: Size, rows: Size) {
     }
     :choosing(offered) => choices(offered)
     :reading(_) => ui.text(app.message, style: strong)
-    :full_text(_) | :journal(_) | :help => {}
+    :resuming | :full_text(_) | :journal(_) | :help => {}
+    :starting_over => ui.text("Start a new game? This one would be gone for good.", style: strong)
     :going_back(moment) => ui.text("Take back a Monday, and return to {moment}?", style: strong)
     :leaving | :gone => ui.text("Leave town? The game isn't saved.", style: strong)
   }
@@ -128,6 +132,8 @@ fn choices(offered: Menu) {
 }
 
 table keys(mode: Mode) -> Str {
+  :resuming         => "Space go on  n new game"
+  :starting_over    => "y start a new game  any other key goes back"
   :walking          => "arrows walk  e take/drop  l label  n note  z sleep  j journal  ? more  q quit"
   :journal(_)       => "left and right turn the page  up and down scroll  Esc back"
   :hint(_)          => "h next hint  any other key goes back"
