@@ -25,6 +25,9 @@ pub type Mode =
   | leaving
   | gone
 
+// A game whose save has failed is still due to be saved.
+pub type Saving = done | due | failed
+
 pub data App {
   game: Game,
   history: History = History.new(),
@@ -32,6 +35,7 @@ pub data App {
   message: Text = "",
   // The worker whose footprints the map picks out.
   following: Role? = none,
+  saving: Saving = :done,
 }
 
 pub fn App.new() -> App { App { game: Game.new(), mode: :reading(story.opening) } }
@@ -39,6 +43,8 @@ pub fn App.new() -> App { App { game: Game.new(), mode: :reading(story.opening) 
 pub fn App.resume(take kept: Saved) -> App {
   App { game: kept.game, history: kept.history, mode: :resuming }
 }
+
+pub fn App.to_keep(self) -> Saved { Saved { game: @game, history: @history } }
 
 table direction_of(key: Key) -> Direction? {
   :up or :char('w')    => :north
@@ -58,7 +64,11 @@ pub fn App.press(edit self, key: Key) {
       :char('n') => @mode = :starting_over
       else => {}
     }
-    :starting_over => if key is :char('y') { self = App.new() } else { @mode = :resuming }
+    :starting_over => if key is :char('y') {
+      self = App { ..App.new(), saving: @saving }
+    } else {
+      @mode = :resuming
+    }
     :walking => @press_while_walking(key)
     :looking(cursor) => @press_while_looking(cursor, key)
     :full_text(cursor) => if direction_of(key) is none {
@@ -82,6 +92,11 @@ pub fn App.press(edit self, key: Key) {
   }
 
   if @game.mondays > before.mondays { @begin_week(before) }
+  if @game != before { @note_change() }
+}
+
+fn App.note_change(edit self) {
+  if @saving is :done { @saving = :due }
 }
 
 // `before` is the game as it was before the key that ended last week.
@@ -109,7 +124,10 @@ pub fn App.open_full_text(edit self) { @mode = :full_text(@cursor()) }
 // Once she gets to see a Monday, it goes by without waiting for her.
 pub fn App.is_clock_running(self) -> Bool { @game.day is :monday and @mode is :walking }
 
-pub fn App.tick(edit self) { @game.wait() }
+pub fn App.tick(edit self) {
+  @game.wait()
+  @note_change()
+}
 
 fn App.press_while_walking(edit self, key: Key) {
   if direction_of(key) is some(direction) { return @attempt(:step(direction)) }

@@ -80,9 +80,7 @@ test "a flywheel that's fitted in Sunday's last minute is taken back with the Mo
   expect seat.app.game == sunday and not sunday.is_mended
 }
 
-fn Sitting.restart(self) -> Sitting {
-  Sitting(App.resume(Saved { game: @app.game, history: @app.history }))
-}
+fn Sitting.restart(self) -> Sitting { Sitting(App.resume(@app.to_keep())) }
 
 test "a kept game opens on a page where no time passes, and Space goes on" {
   var (seat, _) = with_crate_delivered()

@@ -102,7 +102,7 @@ fn under_map(edit app: App, columns: Size, rows: Size) {
     :resuming | :full_text(_) | :journal(_) | :help => {}
     :starting_over => ui.text("Start a new game? This one would be gone for good.", style: strong)
     :going_back(moment) => ui.text("Take back a Monday, and return to {moment}?", style: strong)
-    :leaving | :gone => ui.text("Leave town? The game isn't saved.", style: strong)
+    :leaving | :gone => ui.text("Leave town? The game is kept.", style: strong)
   }
 }
 

@@ -1,0 +1,189 @@
+// These run copies of the real main on a simulated machine, which keeps its files between them.
+import extra/tui
+import server/scenarios {
+  HostProcess, becomes_true, read_file_bytes, start_command, wait, write_file,
+}
+import ./main
+
+with scenarios
+
+fn on_machine(scene: fn()) {
+  scenarios.run(
+    main.main,
+    autostart: false,
+    settings: ["HOME=home"],
+    files: [("home/other", "")],
+    scene,
+  )
+}
+
+const usual_file = "home/.never-on-a-monday"
+const to_street = "asssss"
+const to_dump = to_street + "d".repeat(31)
+
+// A terminal with a copy of the program in it.
+type Window { process: HostProcess }
+
+fn Window.frame(self) -> tui.Frame {
+  var pane = tui.Pane.new(80, 24, 0)
+  _ = pane.push(@process.terminal_output().bytes)
+  pane.frame(0)
+}
+
+fn Window.shows(self, text: Str) -> Bool { @frame().text().contains(text) }
+
+// Types the keys, and checks that the screen then has each of these on it.
+fn Window.press(self, keys: Str, expected: [Str]) {
+  @process.type_text(keys)
+  wait(100ms)
+  for text in expected { expect @frame().text().contains(text) }
+}
+
+fn launch(arguments: Str = "") -> Window {
+  window = Window { process: start_command(arguments, has_terminal: true) }
+  expect becomes_true(1s, () => window.shows("Press Space"))
+  window
+}
+
+fn Window.quit(self) {
+  @press("q", ["The game is kept."])
+  @process.type_text("y")
+  expect @process.wait_for_exit(1s) == 0
+}
+
+fn Window.restart(self) -> Window {
+  @quit()
+  next = launch()
+  next.press(" ", ["arrows walk"])
+  next
+}
+
+// Checks that the program won't start, says why, and leaves the file as it was.
+fn expect_refusal(path: Str, reason: Str) {
+  before = read_file_bytes(path)
+  result = scenarios.run_command("--save {path}", has_terminal: true)
+  expect result.exit_code == 1 and read_file_bytes(path) == before
+  expect result.stderr.contains(path) and result.stderr.contains(reason)
+}
+
+test "she comes back to the dump gate as she left it, and takes back both Mondays" {
+  set_time_limit(120s)
+  on_machine(() => {
+    first = launch()
+    first.press(" {to_dump}n1z1 {to_dump}", ["Tuesday 06:37"])
+    tuesday = first.frame().runs()
+    first.quit()
+    expect read_file_bytes(usual_file) is not none
+
+    second = launch()
+    expect second.shows("It's Tuesday 06:37, with 1 Monday missed.")
+    second.press(" ", [])
+    expect second.frame().runs() == tuesday
+    second.press("j", ["06:07", "06:15", "06:44"])
+    second.press(" z1 {to_dump}x", ["Gone: a slip (movers, 14:55)", "New: a slip (movers, 14:47)"])
+
+    second.press(" un", ["Tuesday 06:37", "2 Mondays missed"])
+    second.press("uy", [])
+    expect second.frame().runs() == tuesday
+    second.press("ja", ["14:15", "14:55"])
+    expect not second.shows("14:47")
+    second.press(" ", [])
+
+    third = second.restart()
+    third.press("uy", ["Sunday 15:38", "your note (LEAVE GATE OPEN)", "the dump gate (locked)"])
+    for page in ["j", "d", "d", "d"] { third.press(page, ["Nothing yet"]) }
+    third.press(" u", ["no Monday to take back", "Sunday 15:38"])
+    third.restart().press("u", ["no Monday to take back", "Sunday 15:38"])
+  })
+}
+
+test "a slip that she has only seen from afar is still unread after a restart" {
+  on_machine(() => {
+    first = launch()
+    first.press(" z1 {to_street}", [])
+    second = first.restart()
+    second.press("xss", ["Tuesday 06:06", "a slip (movers, 14:09)"])
+    expect not second.shows("Van out")
+    second.press(" ja", ["Nothing yet"])
+    second.press(" s", ["Van out"])
+    second.press("ja", ["Journal", "Van out"])
+  })
+}
+
+test "a second copy is refused, but one that was killed doesn't count" {
+  on_machine(() => {
+    first = launch("--save game")
+    first.press(" assss", ["Sunday 15:05"])
+    wait(3s)
+    expect_refusal("game", "another running copy")
+    first.press("?", ["Help"])
+    first.process.signal(:kill)
+
+    second = launch("--save game")
+    kept = read_file_bytes("game")
+    second.press("nx", ["It's Sunday 15:05"])
+    wait(3s)
+    expect read_file_bytes("game") == kept and read_file_bytes(usual_file) is none
+    second.press("ny", ["The time machine in your attic", "Sunday 15:00"])
+    second.press(" u", ["no Monday to take back"])
+    second.quit()
+    expect launch("--save game").shows("It's Sunday 15:00")
+  })
+}
+
+test "of copies that start together, just one plays" {
+  on_machine(() => simulate(only: [], () => {
+    copies = [1, 2, 3].map(_ => start_command("", has_terminal: true))
+    wait(30s)
+    expect copies.map(program => program.exit_code() else 0).sorted() == [0, 1, 1]
+  }))
+}
+
+test "Ctrl-C and signals lose nothing, even straight after a step" {
+  on_machine(() => {
+    first = launch()
+    first.press(" ass", [])
+    match each(0..4) {
+      0 => first.process.type_text("\x03")
+      1 => first.process.signal(:hup)
+      2 => first.process.signal(:term)
+      else => first.process.close_input()
+    }
+
+    expect first.process.wait_for_exit(1s) is not none
+    expect launch().shows("It's Sunday 15:03")
+  })
+}
+
+test "a kill loses under two seconds, though she never stops walking" {
+  on_machine(() => {
+    first = launch()
+    first.press(" {to_street}", [])
+    steps = each(20, 23, 27)
+    for _ in 0..steps { first.press("d", []) }  // Each takes a tenth of a second.
+    first.process.signal(:kill)
+    second = launch()
+    expect any lost in 0..20 {
+      second.shows("It's Sunday 15:{(6 + steps - lost).zero_pad(2)}")
+    }
+  })
+}
+
+test "it won't start on a file that isn't a whole game, or where none can be written" {
+  on_machine(() => {
+    first = launch()
+    first.press(" z1 ", [])
+    first.quit()
+    good = read_file_bytes(usual_file) else panic("it wasn't saved")
+    var changed = copy good
+    changed[good.size / 2] ^= 1
+    for contents in [[], copy "hello".bytes, copy good[..good.size / 2], changed] {
+      write_file("game", contents)
+      expect_refusal("game", "isn't a whole saved game")
+    }
+
+    expect_refusal("nowhere/game", "no game can be written there")
+    scenarios.set_disk_fault(:full)
+    for path in [usual_file, "new"] { expect_refusal(path, "no game can be written there") }
+  })
+}
