@@ -3,6 +3,7 @@ import extra/tui
 import server/scenarios {
   HostProcess, becomes_true, read_file_bytes, start_command, wait, write_file,
 }
+import io
 import ./main
 
 with scenarios
@@ -185,5 +186,47 @@ test "it won't start on a file that isn't a whole game, or where none can be wri
     expect_refusal("nowhere/game", "no game can be written there")
     scenarios.set_disk_fault(:full)
     for path in [usual_file, "new"] { expect_refusal(path, "no game can be written there") }
+  })
+}
+
+fn rename_folder(from: Path, to: Path) {
+  scenarios.main_host().run_function(() => io.rename(from, to) catch e { panic("{e}") })
+}
+
+test "while its folder is away, the screen says that the game isn't saved" {
+  on_machine(() => {
+    first = launch()
+    first.press(" a", [])
+    wait(3s)
+    good = read_file_bytes(usual_file)
+    rename_folder("home", "away")
+    first.press("s", [])
+    expect becomes_true(2s, () => first.shows("Not saved"))
+    first.press("q", ["The game isn't saved"])
+    expect not first.shows("kept")
+    first.press("n", ["Not saved"])
+
+    rename_folder("away", "home")
+    expect read_file_bytes(usual_file) == good
+    first.press("s", [])
+    expect becomes_true(1s, () => not first.shows("Not saved"))
+    expect_refusal(usual_file, "another running copy")
+    expect first.restart().shows("Sunday 15:03")
+  })
+}
+
+test "the quit prompt warns her even straight after a step, and quitting tries again" {
+  on_machine(() => {
+    first = launch()
+    is_back = each(false, true)
+    rename_folder("home", "away")
+    first.press(" aq", ["The game isn't saved"])
+    if is_back { rename_folder("away", "home") }
+    first.process.type_text("y")
+    expect first.process.wait_for_exit(1s) == if is_back { 0 } else { 1 }
+    expect first.process.stderr().contains("not saved") != is_back
+
+    if not is_back { rename_folder("away", "home") }
+    expect launch().shows(if is_back { "It's Sunday 15:01" } else { "It's Sunday 15:00" })
   })
 }

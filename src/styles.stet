@@ -5,6 +5,7 @@ import ./people { Role }
 
 pub const strong = Style { bold: true }
 pub const faint = Style { dim: true }
+pub const alarm = Style { color: :red, bold: true }
 pub const key_style = Style { color: :cyan, bold: true }
 
 pub fn role_style(role: Role) -> Style {

@@ -4,18 +4,19 @@ import extra/tui { Run, Style }
 import ./app { App, Mode }
 import ./book_view
 import ./caption { Caption }
-import ./game { Game }
 import ./grid
 import ./map_view
 import ./menu { Menu }
 import ./story { Page }
-import ./styles { faint, headed, key_style, strong }
+import ./styles { alarm, faint, headed, key_style, strong }
 import ./words
 
 // The rows that the map has to leave for the rest of the screen.
 const text_rows = 7
 
 const monday_minute = 150ms
+
+const not_saved = "Not saved"
 
 pub fn show(edit app: App) {
   if app.is_clock_running() and ui.every("minute", monday_minute) { app.tick() }
@@ -27,7 +28,7 @@ pub fn show(edit app: App) {
         :journal(role) => book_view.journal_page(app.game.journal, role)
         :help => book_view.help()
         :full_text(_) => {
-          status_line(app.game)
+          status_line(app)
           Caption(app).draw_in_full()
         }
         else => town_screen(edit app, rows)
@@ -40,6 +41,10 @@ pub fn show(edit app: App) {
   if app.mode is :reading(page) { story_page(page) }
   if app.mode is :resuming {
     story_page(story.welcome_back(app.game.day_and_time(), app.game.mondays_missed))
+  }
+
+  if app.saving is :failed {
+    ui.overlay(:top_right, () => ui.label(not_saved, style: alarm))
   }
 
   // This comes last, so that text which doesn't fit gets the first chance at Space.
@@ -64,7 +69,7 @@ fn story_page(page: Page) {
 
 fn town_screen(edit app: App, rows: Size) {
   game = app.game
-  status_line(game)
+  status_line(app)
   overlay = map_view.Overlay {
     here: game.here(),
     workers: game.passers_by(),
@@ -79,7 +84,8 @@ fn town_screen(edit app: App, rows: Size) {
   ui.with_size((columns, rows_left) => under_map(edit app, columns, rows_left))
 }
 
-fn status_line(game: Game) {
+fn status_line(app: App) {
+  game = app.game
   ui.row(gap: 2, () => {
     ui.label(game.day_and_time(), style: strong)
     if game.load() is some(thing) { ui.label("Carrying {words.thing(thing)}") }
@@ -87,6 +93,9 @@ fn status_line(game: Game) {
     if game.mondays_missed > 0 {
       ui.label("{game.mondays_missed.with_noun("Monday", "Mondays")} missed", style: faint)
     }
+
+    // The warning is drawn over this gap.
+    if app.saving is :failed { ui.label("", width: :fixed(not_saved.size)) }
   })
 }
 
@@ -102,7 +111,11 @@ fn under_map(edit app: App, columns: Size, rows: Size) {
     :resuming | :full_text(_) | :journal(_) | :help => {}
     :starting_over => ui.text("Start a new game? This one would be gone for good.", style: strong)
     :going_back(moment) => ui.text("Take back a Monday, and return to {moment}?", style: strong)
-    :leaving | :gone => ui.text("Leave town? The game is kept.", style: strong)
+    :leaving | :gone => if app.saving is :failed {
+      ui.text("Leave town? The game isn't saved, so you'd lose your latest moves.", style: alarm)
+    } else {
+      ui.text("Leave town? The game is kept.", style: strong)
+    }
   }
 }
 

@@ -1,3 +1,4 @@
+import ./app { Saving }
 import ./grid { Spot }
 import ./model
 import ./plan
@@ -6,6 +7,7 @@ import ./sight
 import ./sitting
 import ./things
 import ./tile
+import ./game { Game }
 
 fn frame_after(edit app: App, typed: Str, size: (Int, Int) = (80, 24)) -> tui.Frame {
   var session = ui.Session.new(size)
@@ -246,6 +248,18 @@ test "a slip can be seen from two squares away, but read only from one" {
 
     expect screens[1].contains("Now: a slip (movers")
     expect screens.map(screen => screen.contains("Van out")) == [is_read, false, is_read]
+  }
+}
+
+test "every screen says so if a save has failed, however full its status line is" {
+  var game = Game.new()
+  player.solve_week(edit game, 0)
+  player.relabel(edit game, :hatbox, :attic)
+  game.play(:pick_up(game.here(), :hatbox))
+  (keys, size) = (each("", "x", " ", "j", "?", "h", "n", "z1", "q"), each((80, 24), (30, 9)))
+  for saving in [Saving.done, :due, :failed] {
+    var app = App { game, saving }
+    expect frame_after(edit app, keys, size).text().contains("Not saved") == (saving is :failed)
   }
 }
 
