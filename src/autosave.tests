@@ -4,7 +4,9 @@ import server/scenarios {
   HostProcess, becomes_true, read_file_bytes, start_command, wait, write_file,
 }
 import io
+import ./game { Game }
 import ./main
+import ./player
 
 with scenarios
 
@@ -167,6 +169,25 @@ test "a kill loses under two seconds, though she never stops walking" {
     expect any lost in 0..20 {
       second.shows("It's Sunday 15:{(6 + steps - lost).zero_pad(2)}")
     }
+  })
+}
+
+test "a Monday that she watches is saved as it goes by, though she presses no key" {
+  var game = Game.new()
+  for week in 0..player.weeks_in_solution { player.solve_week(edit game, week) }
+  on_machine(() => {
+    write_file(usual_file, App { game }.to_keep().encode())
+    first = launch()
+    first.press(" ae z1", ["You've won"])
+    wait(1s)
+    first.press(" ", ["Monday 06:00"])
+    expect becomes_true(10s, () => first.shows("Monday 06:40"))
+    first.process.signal(:kill)
+
+    // Two seconds are thirteen of its minutes.
+    second = launch()
+    wait(5s)
+    expect any minute in 27..=40 { second.shows("It's Monday 06:{minute}") }
   })
 }
 

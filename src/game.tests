@@ -5,6 +5,7 @@ import ./movement { Body }
 import ./people { Role }
 import ./plan
 import ./player { Meddling }
+import ./saved
 import ./sitting { Sitting }
 import ./slips
 import ./story
@@ -423,6 +424,22 @@ test "the movers use a door that they found shut, if they next find it propped" 
   expect player.is_at(game, :hatbox, :attic)
   expect game.town.at(plan.Address.attic.spot).slips
     == [slips.Slip { author: :movers, minute: 14 * 60 + 12, remark: :delivered(:hatbox) }]
+}
+
+test "after a restart, the movers still distrust a door that they saw swing shut" {
+  var before = App { game: in_the_doorway() }
+  while before.game.minute < 14 * 60 + 5 { before.tick() }
+  for _ in 0..2 { player.use_prop(edit before.game, :brick) }
+
+  var app = App.resume(saved.decode(before.to_keep().encode()) else panic("it was refused"))
+  app.press(:char(' '))
+  expect app.game.minute == 14 * 60 + 7 and app.game.passers_by().has((:movers, Spot(4, 6)))
+  app.press(:char('e'))
+  expect app.game.town.at(plan.Gate.front.spot).has(:brick)
+  while app.game.day is :monday { app.tick() }
+  expect app.game.town.at(Spot(10, 6)).slips
+    == [slips.Slip { author: :movers, minute: 14 * 60 + 14, remark: :no_way(:hatbox) }]
+  expect player.whereabouts(app.game, :hatbox) == Spot(3, 9)
 }
 
 type OwnGate = plan.Gate where it.key_holder is :lodger
