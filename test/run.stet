@@ -1,17 +1,5 @@
 // Wins the game in three Mondays, by typing into the built program on a terminal of its own.
-import exec
-import net
-import settings
-import tasks
-import extra/tui
-
-// Plays the program's output on `screen`, which is a terminal emulator, until that shows `text`.
-fn wait_for(terminal: net.Conn, edit screen: tui.Pane, text: Str) {
-  while not screen.frame(0).text().contains(text) {
-    output = tasks.limit_waits(10s, () => terminal.next()) catch _ { none }
-    _ = screen.push(output else panic("it didn't show {text}, but {screen.frame(0).text()}"))
-  }
-}
+import ./window { Window }
 
 // What to type, and what the screen then shows.
 fn walkthrough() -> List<(Text, Text)> {
@@ -33,27 +21,8 @@ fn walkthrough() -> List<(Text, Text)> {
 }
 
 fn main() {
-  program = settings.text("PROGRAM") else panic("PROGRAM isn't set")
-  options = exec.Start {
-    input: :terminal,
-    output: :terminal,
-    rows: 24,
-    columns: 80,
-    input_permit: exec.any_input(),
-  }
-
-  :started(child) = exec.start("{program} --save game", options) else panic("it didn't start")
-  terminal = Exec.stream(child, :input) else panic("it has no terminal")
-  var screen = tui.Pane.new(80, 24, 0)
-  wait_for(terminal, edit screen, "Sunday 15:00")
-  for (keys, outcome) in walkthrough() {
-    terminal.add(keys.bytes)
-    wait_for(terminal, edit screen, outcome)
-  }
-
-  terminal.add("qy".bytes)
-
-  // Read to the end, since it can't end while the terminal's buffer is full.
-  while tasks.limit_waits(10s, () => terminal.next()) is not none {}
-  if not exec.wait_for_end(child) is :exited(0) { panic("it didn't end cleanly") }
+  var game = Window.open()
+  game.wait_for("Sunday 15:00")
+  for (keys, outcome) in walkthrough() { game.press(keys, outcome) }
+  game.quit()
 }
