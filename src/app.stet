@@ -55,6 +55,19 @@ table direction_of(key: Key) -> Direction? {
 }
 
 pub fn App.press(edit self, key: Key) {
+  // Where she's asked to give up a game or a Monday, only y does.
+  claim if key is not :char('y') and old @mode is :resuming | :starting_over | :going_back(_) {
+    @game == old @game and @history == old @history
+  }
+
+  // No other key undoes a Monday, and each Monday that begins leaves one more to take back.
+  claim if key is not :char('y') {
+    0 <= @game.mondays - old @game.mondays == @history.size() - (old @history).size()
+  }
+
+  // Whatever changes the game leaves it due to be saved.
+  claim if @saving is :done { old @saving is :done and @game == old @game }
+
   // The message is part of the full text, and is still there when she comes back from that.
   if @mode is not :full_text(_) { @message.clear() }
   before = copy @game
@@ -129,7 +142,16 @@ pub fn App.tick(edit self) {
   @note_change()
 }
 
+// Whether at most one Monday has begun, and the record of the game has been left to `press`.
+spec fn App.has_only_played_since(self, earlier: App) -> Bool {
+  0 <= @game.mondays - earlier.game.mondays <= 1
+    and @history.size() == earlier.history.size()
+    and @saving == earlier.saving
+}
+
 fn App.press_while_walking(edit self, key: Key) {
+  claim @has_only_played_since(old self)
+
   if direction_of(key) is some(direction) { return @attempt(:step(direction)) }
   match key {
     :char('e') => @use_hands()
@@ -169,6 +191,8 @@ fn App.look_at_next_mark(edit self, cursor: Spot?) {
 }
 
 fn App.press_in_menu(edit self, offered: Menu, key: Key) {
+  claim @has_only_played_since(old self)
+
   @mode = :walking
   :char(typed) = key else return
   number = typed.to_digit(10) else return

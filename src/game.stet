@@ -154,6 +154,7 @@ pub fn Game.play(edit self, action: Action) {
   claim succeeds == is_allowed(old @town, :lodger, action)
   claim if fails { identical(self, old self) }
   claim @is_mended == old @is_mended
+  claim @mondays == old @mondays + if succeeds and (old self).is_week_ending() { 1 } else { 0 }
 
   // An action takes one minute, in which she does that one thing. The workers get the same minute
   // if it's a Monday, and otherwise nothing else happens.
@@ -229,6 +230,7 @@ pub fn Game.play(edit self, action: Action) {
 pub fn Game.sleep(edit self) {
   claim @day == if @is_mended { Day.monday } else { :tuesday }
   claim @is_mended == old @is_mended and @has_monday_after((old self).town_tonight())
+  claim @mondays == old @mondays + 1
 
   // She wakes with the map as she left it, and no marks but for what she can see from where she is.
   claim every spot: Spot {
@@ -249,6 +251,7 @@ pub fn Game.sleep(edit self) {
 fn Game.pass_minute(edit self) {
   claim @is_mended == old @is_mended
   claim @day == if old @minute == calendar.midnight - 1 { (old @day).next() } else { old @day }
+  claim @mondays == old @mondays + if (old self).is_week_ending() { 1 } else { 0 }
   claim identical(@chart, old @chart) or (old @day is :sunday and @day is :monday)
   claim if old @day is :monday { identical(@town_tonight(), (old self).town_tonight()) }
 
@@ -273,6 +276,7 @@ fn Game.begin_monday(edit self) {
 fn Game.finish_monday(edit self) {
   claim @day == if old @day is :monday { Day.tuesday } else { old @day }
   claim identical(@chart, old @chart) and @is_mended == old @is_mended
+  claim @mondays == old @mondays
   claim identical(@town, (old self).town_tonight())
   claim if old @day is :monday { @minute == calendar.dawn }
 

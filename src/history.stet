@@ -11,6 +11,8 @@ pub History is Bytes
 
 pub fn History.new() -> History { History {} }
 
+pub spec fn History.size(self) -> Int { @moments.size }
+
 pub fn History.push(edit self, game: Game) {
   @moments.push(Frozen.of(gzip.compress(bytes.encode(game))))
 }

@@ -19,6 +19,8 @@ pub Problem is Shown {
 
 // Takes the file for this copy, and returns the game that's in it, or none if there's no such file.
 pub fn open(path: Path) -> Saved? fails Problem {
+  claim io.save never called
+
   // This first look is so that a file which isn't a game gets no lock beside it.
   _ = load(path)
   lock(path)
@@ -27,6 +29,9 @@ pub fn open(path: Path) -> Saved? fails Problem {
 
 // If this fails, the file has either the game that it had or this one.
 pub fn write(path: Path, kept: Saved) fails Problem {
+  claim before io.save(_, _, _) { lock returned _ }
+  claim never uses files except [lock, io.save]
+
   lock(path)
   io.save(path, kept.encode()) catch e { fail Problem.unwritable(e) }
 }
