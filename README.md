@@ -5,7 +5,7 @@ A puzzle game for the terminal. Your time machine throws you from Sunday night t
     stet build
     tmp/main
 
-It looks best at 80 by 24 or larger, in 256 colors. A game is played in one sitting, and isn't saved. It can be won in three Mondays.
+It looks best at 80 by 24 or larger, in 256 colors. It can be won in three Mondays.
 
 | Key | |
 |-|-|
@@ -14,11 +14,20 @@ It looks best at 80 by 24 or larger, in 256 colors. A game is played in one sitt
 | `l` | relabel a box |
 | `n` | pin a note, or take one down |
 | `z` | let the rest of the week go by |
+| `u` | take back the latest Monday |
 | `x`, Tab | look over your map, or go through what has changed since Sunday |
 | Space | show the rest of the text under the map, if it doesn't fit |
 | `f` | pick out one worker's footprints |
 | `j` | read your journal, which sorts the slips that you've read into each worker's day |
 | `h`, `?`, `q` | hint, help, quit |
+
+## Keeping the game
+The game saves itself as you play, in `.never-on-a-monday` in your home folder, or in the file that `--save FILE` names. Quitting, Ctrl-C and closing the terminal lose nothing, and a kill loses at most two seconds. The next start gives the day, the time and the Mondays missed. Space goes on from there, and `n` and then `y` starts a new game in its place.
+
+The program won't start if the file isn't a whole saved game, if another running copy is using it, or if it can't be read or written. It then says why, exits with 1 and leaves the file as it was. To keep other copies out, it locks an empty FILE.lock, which stays beside the save. If a save fails while you're playing, the screen says "Not saved" until one works, and the last good save stays whole.
+
+## Taking back a Monday
+`u` and then `y` returns you to the moment before you ended the week: before you chose to sleep, or before your action in Sunday's last minute. Everything is as it was then, including your map and journal, and there's no redo. Do it again to take back the Monday before, and so on to the first, even after a restart.
 
 ## What's proved
 The numbers are those of the rules in NOTES.md.
@@ -33,10 +42,12 @@ The numbers are those of the rules in NOTES.md.
 - **Things (4).** Each thing is always in exactly one place, and keeps its label until someone relabels it. An action is refused exactly when the rules forbid it. Otherwise it does what it says and no more, and changes nothing out of reach. Sunday's rain removes only footprints and slips, and the jump moves only you and what you're carrying.
 - **Monday (5).** The workers get every minute from 06:00 to midnight, and the town comes out the same whether you skip the day, sleep through the rest of it or stand and watch, apart from where you are. Acting or sleeping never lands you on a Monday until the machine is mended.
 - **Mending.** You can mend the machine exactly when it's broken and the crate is in the attic and within your reach. It takes a minute.
+- **Saves (10, 11).** The bytes of a save read back as the same game, including each worker's mind. A good save with any one byte changed is refused. Writing a save touches the file only by the library's all-or-nothing save, and only once the call that takes the lock has succeeded.
+- **Giving up a game (11).** On the opening page, and where you're asked about a new game or about going back, no key but `y` changes the game. No key but `y` undoes a Monday anywhere, and each Monday that another key begins adds one moment to go back to. A key that changes the game always leaves it due to be saved.
 
-The proofs stop at the game's state, and don't cover the keys or the screen. They take the street plan as given, and are about calls that finish, so they don't rule out a panic or a hang.
+The proofs stop at the game's state, and don't cover the screen, or the keys beyond that last point. They take the street plan as given, and are about calls that finish, so they don't rule out a panic or a hang.
 
-The build also refuses code for the screen or for a worker's mind that calls on the real town (package.stet).
+The build also refuses code for the screen or for a worker's mind that calls on the real town (package.stet), and any use of files outside src/save_file.stet.
 
 ## What's checked as it runs
 - That a worker never chooses an action that the town refuses. If he did, the game would panic.
@@ -48,4 +59,8 @@ The build also refuses code for the screen or for a worker's mind that calls on 
 - That walking up to a slip shows its words and copies it into the journal, and that the to-do line goes by what you've seen, and goes back if you undo your work.
 - What each worker makes of each note and thing. That he comes on time, gets to the end of his round if he's left alone, stops work only once he's home, and is home by midnight with empty hands, whatever you keep doing to hold him up (9).
 - That a Monday that you watch waits while you read or choose.
+- That going back gives exactly the game in which you ended that week, and that a game which is read back plays on just as it would have (10).
+- That a save which is due gets written in time, and at a quit, Ctrl-C, a signal or a closed terminal. That a kill, a full disk or a power cut leaves a whole save (11), that a file which is cut short or is something else is refused, and that the lock keeps a second copy out.
+- That "Not saved" and the quit prompt's warning come and go as they should, and that your `@` stands out on a bright mark.
+- That after 200 Mondays, starting and going back take under a second, and walking keeps up with a held key.
 - That the game can still be won after random meddling (6), and that the built program can be played to its end.
