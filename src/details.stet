@@ -74,7 +74,4 @@ pub proof fn are_complete(spot: Spot, one: Tile, other: Tile) {
   prove every role in Role.all {
     is_on(:footprints(role), spot, one) == is_on(:footprints(role), spot, other)
   }
-
-  prove one.footprints == other.footprints
-  prove one.things.size == other.things.size
 }

@@ -281,6 +281,7 @@ fn Game.finish_monday(edit self) {
   claim if old @day is :monday { @minute == calendar.dawn }
 
   while @day is :monday {
+    // No minute that passes changes how the day will come out.
     invariant identical(@town_tonight(), (old self).town_tonight())
 
     @pass_minute()
