@@ -1,7 +1,7 @@
 # Notes
 
 ## Open questions
-None.
+- Is it right that Enter goes by her map, and not by the town as it really is? The ticket asks for the shortest way, but a way through the real town, or "There's no way there.", would tell her from her bed which gates Monday opened, against rules 3 and 7. So Enter finds no way over squares that she has never seen, or through a gate that she last saw locked. And if the way has been shut since she last saw it, she sets out, and stops when she comes up against it.
 
 ## Rules that must always hold
 1. Everyone moves by the same rules, on Monday as on any other day: one square a minute, and never through a wall, brambles or a gate that's locked against them.
@@ -15,6 +15,8 @@ None.
 9. Whatever I do on a Monday, every worker is home by midnight with empty hands.
 10. A game that I resume, or go back in, is exactly the game that I had at that moment. The same moves from there give the same town, map and journal.
 11. A saved game is never left half written, and never replaced by a new game without my `y`.
+12. A walk by Enter leaves my game exactly as taking those same steps by the arrows would.
+13. When my map shows no way, Enter changes nothing in my game.
 
 ## Other rules
 - Every action takes a minute, and one that's refused takes none. A day runs from 06:00 to midnight. The game starts on a Sunday at 15:00.
@@ -22,6 +24,8 @@ None.
 - She sees about six squares, through fences, gates and windows, but not walls, hedges or the attic's hatch. She has to be within reach of a slip to read it. From further off she makes out only who left it and when, and its wording counts as a change only once she has read both the old slip and the new.
 - Marks compare her map with her map as it stood on Sunday night, however long ago she saw the place, and her own changes count like anyone else's. A place that she sees for the first time isn't marked.
 - On a marked square, Tab and `x` give what's gone and then what's new. Within each, things come first, then notes, brambles and gates, then slips, then footprints. A relabeled box is gone with its old label and new with its new one, and so is a gate that was locked and is now propped. Next come any reworded slip, and whether the things that were there both times lie in another order. Last, they say whether the square is in sight, and what didn't change.
+- Enter takes the shortest way on her map, and of those the one that goes north at each step if it can, then south, west and east. The way is settled as she sets out, and what she sees on it doesn't change it. She stops, walking, at a step that's refused, and at the end of the week, even once the machine is mended.
+- Capital W, A, S and D move the look five squares, or to the edge of the map. They have no job while she's walking.
 - A gate opens for its key holder, for anyone coming from inside, and for everyone while a thing or a wedge is in it.
 - She has the key to the attic, and the workers don't.
 - A worker encounters what's on his square and the eight around it, so his footprints show exactly where a note would reach him.
@@ -34,11 +38,11 @@ None.
 - A worker has to stand on a note's square to answer it, so one that's pinned on a gate that's locked against him gets no slip.
 - Notes stay until she takes them down, or pins another on the same square. Footprints and slips wash away on Sunday night, so an unchanged routine leaves no marks in its second week.
 - The journal keeps every slip that she has read. One that turns up again with the same square, minute and words is listed once, under the latest Monday.
-- Whenever the text under the map doesn't fit, while she's walking or looking, its last row says that Space shows the rest. Space then shows all of it, and takes no time. The arrows scroll it, and any key but those that walk goes back to just where she was. While the text fits, Space is like any key that has no job.
+- Whenever the text under the map doesn't fit, while she's walking or looking, its last row says that Space shows the rest. Space then shows all of it, and takes no time. The arrows scroll it, and any other key but `w`, `a`, `s` and `d`, even Enter, goes back to just where she was. While the text fits, Space is like any key that has no job.
 - While she's walking, the to-do line is always part of that text. It goes by where she last saw the crate or the piano, and by the crate's label, so it goes back a step if she undoes her work.
 - Once the machine is mended she lives through Mondays, and on those the clock runs by itself while she's walking, and waits while she reads or chooses. Mending it in Sunday's last minute is in time, and goes straight to the page about Monday.
 - On a square with the bright mark, her `@` has a color of its own, and the other half of the square keeps the mark.
-- `u` offers the latest Monday that has begun, missed or watched, and names the day and time that she'd return to. She comes back walking, to the moment before she chose to sleep, or before her action in Sunday's last minute, even if that was mending the machine. Going back is saved, and there's no redo. It doesn't change whose footprints `f` has picked out.
+- `u` offers the latest Monday that has begun, missed or watched, and names the day and time that she'd return to. She comes back walking, to the moment before she chose to sleep, or before her action in Sunday's last minute, even if that was mending the machine or one step of a walk by Enter. Going back is saved, and there's no redo. It doesn't change whose footprints `f` has picked out.
 - The opening page of a kept game takes only Space and `n`. She comes back walking, with everyone's footprints showing, and without the last message under the map.
 - Quitting, Ctrl-C and closing the terminal lose nothing, and a kill loses at most two seconds of play.
 - The game is written once as the program starts, to find out whether it can be. So a new game is kept from its first minute.
