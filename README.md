@@ -16,6 +16,7 @@ It looks best at 80 by 24 or larger, in 256 colors. It can be won in three Monda
 | `z` | let the rest of the week go by |
 | `u` | take back the latest Monday |
 | `x`, Tab | look over your map, or go through what has changed since Sunday |
+| `W` `A` `S` `D` | while you're looking, move the look five squares |
 | Space | show the rest of the text under the map, if it doesn't fit |
 | `f` | pick out one worker's footprints |
 | `j` | read your journal, which sorts the slips that you've read into each worker's day |

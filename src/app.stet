@@ -54,6 +54,16 @@ table direction_of(key: Key) -> Direction? {
   else                 => none
 }
 
+table leap_of(key: Key) -> Direction? {
+  :char('W') => :north
+  :char('S') => :south
+  :char('A') => :west
+  :char('D') => :east
+  else       => none
+}
+
+const squares_in_leap = 5
+
 pub fn App.press(edit self, key: Key) {
   // Where she's asked to give up a game or a Monday, only y does.
   claim if key is not :char('y') and old @mode is :resuming | :starting_over | :going_back(_) {
@@ -173,6 +183,8 @@ fn App.press_while_walking(edit self, key: Key) {
 fn App.press_while_looking(edit self, cursor: Spot, key: Key) {
   if direction_of(key) is some(direction) {
     if cursor.next(direction) is some(next) { @mode = :looking(next) }
+  } else if leap_of(key) is some(direction) {
+    @mode = :looking(cursor.toward(direction, squares_in_leap))
   } else if key is :tab {
     @look_at_next_mark(cursor)
   } else {

@@ -1,4 +1,5 @@
 import ./calendar
+import ./grid
 import ./plan
 import ./player
 import ./sitting { Sitting, under_map }
@@ -142,4 +143,21 @@ test "whatever she does, going back gives each game that she ended a week in" (m
 
   for game in reverse ended { expect app.history.pop() == game }
   expect app.history.latest() is none
+}
+
+test "a capital moves the look as five of its small letter do, and takes no time" {
+  (game, key) = (Game.new(), each("WASD".char_list()))
+  for spot in grid.all_spots {
+    var by_one = App { game, mode: :looking(spot) }, by_five = App { game, mode: :looking(spot) }
+    for _ in 0..5 { by_one.press(:char(key.lower_ascii())) }
+    by_five.press(:char(key))
+    expect by_five == by_one and by_five.game == game
+  }
+}
+
+test "the capitals are named while she's looking, and do nothing while she's walking" {
+  var seat = Sitting(App { game: Game.new() })
+  walking = seat.text_after("")
+  expect seat.text_after("WASD") == walking
+  expect seat.text_after("xDS").contains("W A S D") and seat.app.mode == :looking(Spot(9, 6))
 }

@@ -45,6 +45,14 @@ pub fn Spot.shifted(self, dx: Int, dy: Int) -> Spot? {
 
 pub fn Spot.next(self, direction: Direction) -> Spot? { @shifted(direction.dx, direction.dy) }
 
+// Stops at the edge of town.
+pub fn Spot.toward(self, direction: Direction, squares: u8) -> Spot {
+  Spot(
+    (@x + direction.dx * squares).clamp(0, columns - 1),
+    (@y + direction.dy * squares).clamp(0, rows - 1),
+  )
+}
+
 // The number of steps between two spots, if nothing is in the way.
 pub fn Spot.distance(self, other: Spot) -> Int { (@x - other.x).abs() + (@y - other.y).abs() }
 

@@ -301,7 +301,7 @@ test "every slip at a busy note can be read on an ordinary terminal" {
 type Typing = List<u8> where it.size <= 60
 
 test "any keys can be pressed on a terminal of any size" (typing: Typing, columns: u8, rows: u8) {
-  known = "wasdwasdelnzxfjhuy?q1234567 \t\r".char_list()
+  known = "wasdwasdWASDelnzxfjhuy?q1234567 \t\r".char_list()
   typed = typing.map(choice => "{known[choice % known.size]}").join("")
   var app = App.new()
   frame = frame_after(edit app, " {to_street}d{typed}", (columns, rows))
