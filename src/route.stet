@@ -66,14 +66,20 @@ pub fn Memory.seems_open(self, person: Person, body: Body, to: Spot) -> Bool {
 
 // The first step of a shortest way to `goal`. Returns none if he's there, or knows of no way.
 pub fn first_step(person: Person, body: Body, goal: Spot, memory: Memory) -> Direction? {
+  search(body.spot, goal, (from, to) => memory.seems_open(person, Body { ..body, spot: from }, to))
+}
+
+// The first step of a shortest way that takes only steps that `is_open` allows. Where several are
+// as short, it prefers north, then south, west and east.
+pub fn search(start: Spot, goal: Spot, is_open: fn(Spot, Spot) -> Bool) -> Direction? {
   var is_reached = [false; grid.area], frontier = Deque<(Spot, Direction?)>()
-  is_reached[body.spot.index()] = true
-  frontier.push_back((body.spot, none))
+  is_reached[start.index()] = true
+  frontier.push_back((start, none))
   while frontier.pop_front() is some((spot, opening)) {
     if spot == goal { return opening }
     for direction in Direction.all {
       to = spot.next(direction) else continue
-      if not is_reached[to.index()] and memory.seems_open(person, Body { ..body, spot }, to) {
+      if not is_reached[to.index()] and is_open(spot, to) {
         is_reached[to.index()] = true
         frontier.push_back((to, opening else direction))
       }
