@@ -17,10 +17,16 @@ It looks best at 80 by 24 or larger, in 256 colors. It can be won in three Monda
 | `u` | take back the latest Monday |
 | `x`, Tab | look over your map, or go through what has changed since Sunday |
 | `W` `A` `S` `D` | while you're looking, move the look five squares |
+| Enter | while you're looking, walk to that square by the shortest way that your map shows |
 | Space | show the rest of the text under the map, if it doesn't fit |
 | `f` | pick out one worker's footprints |
 | `j` | read your journal, which sorts the slips that you've read into each worker's day |
 | `h`, `?`, `q` | hint, help, quit |
+
+## Walking to a square
+Point at a square by `x` or Tab, and press Enter. You walk there at once, and each step is an ordinary one that takes its minute. You stop early if a step is refused, or if the week ends.
+
+The way goes by your map, so it never crosses a square that you haven't seen, or a gate that was locked against you when you last saw it. If your map shows no way, it says "There's no way there." and no time passes.
 
 ## Keeping the game
 The game saves itself as you play, in `.never-on-a-monday` in your home folder, or in the file that `--save FILE` names. Quitting, Ctrl-C and closing the terminal lose nothing, and a kill loses at most two seconds. The next start gives the day, the time and the Mondays missed. Space goes on from there, and `n` and then `y` starts a new game in its place.

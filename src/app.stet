@@ -8,6 +8,7 @@ import ./people { Role }
 import ./saved { Saved }
 import ./story { Page }
 import ./town { Action }
+import ./way
 import ./words
 
 pub type Mode =
@@ -54,6 +55,13 @@ table direction_of(key: Key) -> Direction? {
   else                 => none
 }
 
+table arrow_for(direction: Direction) -> Key {
+  :north => :up
+  :south => :down
+  :west  => :left
+  :east  => :right
+}
+
 table leap_of(key: Key) -> Direction? {
   :char('W') => :north
   :char('S') => :south
@@ -78,6 +86,28 @@ pub fn App.press(edit self, key: Key) {
   // Whatever changes the game leaves it due to be saved.
   claim if @saving is :done { old @saving is :done and @game == old @game }
 
+  if key is :enter and @mode is :looking(goal) { @walk_to(goal) } else { @respond(key) }
+}
+
+// Presses the arrow for each step, so that a week which ends on the way is kept as it was before
+// its last step, and not before the whole walk.
+fn App.walk_to(edit self, goal: Spot) {
+  steps = way.find(@game.chart, @game.body(), goal) else {
+    @message = "There's no way there."
+    return
+  }
+
+  @message.clear()
+  @mode = :walking
+  for direction in steps {
+    (from, week) = (@game.here(), @game.mondays)
+    @respond(arrow_for(direction))
+    if @game.here() == from or @game.mondays != week { return }
+  }
+}
+
+// Any key but the Enter that starts a walk. None of these takes more than one action.
+fn App.respond(edit self, key: Key) {
   // The message is part of the full text, and is still there when she comes back from that.
   if @mode is not :full_text(_) { @message.clear() }
   before = copy @game

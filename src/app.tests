@@ -161,3 +161,100 @@ test "the capitals are named while she's looking, and do nothing while she's wal
   expect seat.text_after("WASD") == walking
   expect seat.text_after("xDS").contains("W A S D") and seat.app.mode == :looking(Spot(9, 6))
 }
+
+const to_street = "asssss"
+const to_dump = to_street + "d".repeat(31)
+const no_way = "There's no way there."
+
+fn Sitting.enter_on(edit self, spot: Spot) -> Text {
+  @app.mode = :looking(spot)
+  @text_after("\r")
+}
+
+fn Sitting.is_walking_at(self, spot: Spot, day_and_time: Str) -> Bool {
+  @app.mode is :walking and @app.game.here() == spot and @app.game.day_and_time() == day_and_time
+}
+
+fn after_typing(keys: Str) -> Sitting {
+  var seat = Sitting(App { game: Game.new() })
+  _ = seat.press(keys)
+  seat
+}
+
+test "Enter walks her home from the dump" {
+  var seat = after_typing(to_dump)
+  expect seat.text_after("xAAAAAAW").contains("15:37") and seat.app.mode == :looking(Spot(4, 1))
+  expect under_map(seat.press("\r")).starts_with("To do: ")
+  expect seat.is_walking_at(Spot(4, 1), "Sunday 16:14")
+  expect seat.text_after("xWA").contains("16:14") and seat.app.mode == :looking(Spot(0, 0))
+}
+
+test "a slip that she passes on the way goes into her journal" {
+  var seat = after_typing("z1 {to_street}")
+  expect seat.text_after("ja").contains("Nothing yet")
+  _ = seat.press(" xDs\r")
+  expect seat.is_walking_at(Spot(8, 7), "Tuesday 06:12")
+  page = seat.text_after("ja")
+  expect page.contains("14:09") and page.contains("Van out")
+}
+
+test "Enter takes her through the wedged gate to a change that Tab shows" {
+  var seat = after_typing("{to_dump}n1z1 {to_dump}")
+  expect seat.text_after("\t").contains("New: the brick") and seat.app.mode == :looking(Spot(34, 1))
+  screen = seat.text_after("\r")
+  expect seat.is_walking_at(Spot(34, 1), "Tuesday 06:42")
+  expect screen.contains("collector, 07:17") and screen.contains("Dumped the brick.")
+}
+
+test "with no way there, she's told so and is still looking, and her own square ends the look" {
+  var seat = after_typing("{to_dump}dddddaaaaa")
+  before = copy seat.app
+  for spot in [Spot(33, 5), Spot(34, 5), Spot(34, 3)] {
+    expect seat.enter_on(spot).contains(no_way)
+    expect seat.app == App { ..before, mode: :looking(spot), message: no_way }
+  }
+
+  expect not seat.enter_on(Spot(34, 6)).contains(no_way) and seat.app == before
+  expect seat.is_walking_at(Spot(34, 6), "Sunday 15:47")
+}
+
+fn at_dump_until(keys: Str, day_and_time: Str) -> Sitting {
+  var seat = after_typing(keys + to_dump)
+  while seat.app.game.day_and_time() != day_and_time { seat.app.tick() }
+  seat
+}
+
+test "a walk ends with the week, and u returns her to before its last step" {
+  var seat = at_dump_until("", "Sunday 23:50")
+  expect seat.enter_on(Spot(3, 6)).contains("Monday has been and gone")
+  _ = seat.press(" ")
+  expect seat.is_walking_at(Spot(4, 1), "Tuesday 06:00")
+  _ = seat.press("uy")
+  expect seat.is_walking_at(Spot(25, 6), "Sunday 23:59")
+}
+
+test "a walk goes on through an ordinary midnight" {
+  var seat = at_dump_until("z1 ", "Tuesday 23:50")
+  _ = seat.enter_on(Spot(3, 6))
+  expect seat.is_walking_at(Spot(3, 6), "Wednesday 06:21")
+}
+
+test "a walk ends with the week even once the machine is mended" {
+  var (seat, _) = with_crate_delivered()
+  _ = seat.press("e ")
+  player.walk_to(edit seat.app.game, Spot(34, 6))
+  while seat.app.game.day_and_time() != "Sunday 23:50" { seat.app.tick() }
+  expect seat.enter_on(Spot(3, 6)).contains("You've won")
+  _ = seat.press(" ")
+  expect seat.is_walking_at(Spot(24, 6), "Monday 06:00")
+}
+
+test "on a Monday that she watches, the workers get each minute of her walk" {
+  var (seat, _) = with_crate_delivered()
+  _ = seat.press("e z1 ")
+  player.walk_to(edit seat.app.game, Spot(3, 6))
+  player.wait_until(edit seat.app.game, 14 * 60)
+  var by_hand = Sitting(seat.app)
+  expect seat.press("xDD\r").runs() == by_hand.press("d".repeat(10)).runs()
+  expect seat.is_walking_at(Spot(13, 6), "Monday 14:10") and seat.app == by_hand.app
+}

@@ -113,6 +113,18 @@ test "a slip that she has only seen from afar is still unread after a restart" {
   })
 }
 
+test "she carries the brick home by Enter, and the game goes on from there after a restart" {
+  on_machine(() => {
+    first = launch()
+    first.press(" {to_street}sddddde", ["Sunday 15:13", "Carrying the brick"])
+    wait(3s)
+    first.press("xWwaaaa\r", ["Sunday 15:25", "Carrying the brick", "arrows walk"])
+    expect first.frame().text().lines()[2].char_list()[8] == '@'
+    home = first.frame().runs()
+    expect first.restart().frame().runs() == home
+  })
+}
+
 test "a second copy is refused, but one that was killed doesn't count" {
   on_machine(() => {
     first = launch("--save game")

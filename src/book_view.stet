@@ -48,7 +48,7 @@ const keys: List<(Text, Text)> = [
   ("n", "pin a note where you stand, or take one down"),
   ("z", "let the rest of the week go by"),
   ("u", "take back the latest Monday"),
-  ("x", "look over your map. W A S D move five squares"),
+  ("x", "look over your map. W A S D move five squares, and Enter walks there"),
   ("Tab", "go through what has changed since Sunday"),
   ("Space", "show the rest of the text under the map, if it doesn't fit"),
   ("f", "pick out one worker's footprints"),

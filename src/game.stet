@@ -6,6 +6,7 @@ import ./crew { Crew, after_minute, at_midnight }
 import ./goals { Goal, Progress }
 import ./grid { Spot }
 import ./journal { Journal }
+import ./movement { Body }
 import ./people { Role }
 import ./plan { Address }
 import ./sight
@@ -42,6 +43,8 @@ pub fn Game.new() -> Game {
   game.look_around()
   game
 }
+
+pub fn Game.body(self) -> Body { @town.body(:lodger) }
 
 pub fn Game.here(self) -> Spot { @town.body(:lodger).spot }
 

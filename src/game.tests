@@ -1,7 +1,6 @@
 import extra/term_ui as ui
 import extra/tui
 import ./app { App, Mode }
-import ./movement { Body }
 import ./people { Role }
 import ./plan
 import ./player { Meddling }

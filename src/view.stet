@@ -151,7 +151,7 @@ table keys(mode: Mode) -> Str {
   :journal(_)       => "left and right turn the page  up and down scroll  Esc back"
   :hint(_)          => "h next hint  any other key goes back"
   :help             => "any key goes back"
-  :looking(_)       => "arrows look around  W A S D by 5  Tab next change  Esc back"
+  :looking(_)       => "arrows look around  W A S D by 5  Enter walk there  Tab next change  Esc back"
   :full_text(_)     => "up and down scroll  Space or Esc back"
   :reading(_)       => ""
   :choosing(_)      => "a number chooses  any other key cancels"

@@ -266,7 +266,13 @@ test "every screen says so if a save has failed, however full its status line is
 test "the help fits on the screen" {
   expect screen_after("?").contains("Space   show the rest")
   expect screen_after("?").contains("u       take back")
+  expect screen_after("?").contains("W A S D move five squares, and Enter walks there")
   expect screen_after("?").contains("from inside") and not screen_after("?").contains("…")
+}
+
+test "the line of keys fits while she's looking" {
+  expect screen_after("x").lines()[23].trim()
+    == "arrows look around  W A S D by 5  Enter walk there  Tab next change  Esc back"
 }
 
 test "with the flywheel fitted, she wakes on a Monday that goes by on its own" {

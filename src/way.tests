@@ -3,9 +3,7 @@ import ./game { Game }
 import ./plan
 import ./player { Meddling }
 
-fn way_to(game: Game, goal: Spot) -> List<Direction>? {
-  find(game.chart, Body { spot: game.here(), load: game.load() }, goal)
-}
+fn way_to(game: Game, goal: Spot) -> List<Direction>? { find(game.chart, game.body(), goal) }
 
 test "where two ways are as short, she goes north or south before west or east" {
   var game = Game.new()
