@@ -258,3 +258,102 @@ test "on a Monday that she watches, the workers get each minute of her walk" {
   expect seat.press("xDD\r").runs() == by_hand.press("d".repeat(10)).runs()
   expect seat.is_walking_at(Spot(13, 6), "Monday 14:10") and seat.app == by_hand.app
 }
+
+const in_the_yard = Spot(34, 9)
+
+// She props the gate of No. 6 from inside, with the brick, which the collector will take.
+fn prop_number_six(edit game: Game) {
+  player.move(edit game, :brick, plan.Gate.number_six.spot)
+  expect game.town.at(plan.Gate.number_six.spot).has(:brick)
+}
+
+test "if a worker shuts the way while she's walking, she stops at the gate and is told why" {
+  gate = plan.Gate.number_six.spot
+  var (seat, _) = with_crate_delivered()
+  _ = seat.press("e ")
+  prop_number_six(edit seat.app.game)
+  player.walk_to(edit seat.app.game, Spot(14, 7))
+  _ = seat.press("z1 ")
+
+  // She sets out ten minutes before he takes it, and has twenty steps to go.
+  var idle = copy seat.app.game
+  while idle.town.at(gate).is_propped() { idle.wait() }
+  player.wait_until(edit seat.app.game, idle.minute - 10)
+
+  var by_hand = Sitting(seat.app)
+  expect seat.enter_on(in_the_yard).contains("You have no key to the gate of No. 6.")
+  expect seat.is_walking_at(Spot(34, 7), "Monday {calendar.clock_face(idle.minute + 10)}")
+  _ = by_hand.press("d".repeat(20) + "s")
+  expect seat.app == by_hand.app
+}
+
+test "she sets out for a gate that she last saw propped, though Monday has shut it" {
+  var seat = Sitting(App { game: Game.new() })
+  player.solve_week(edit seat.app.game, 0)
+  prop_number_six(edit seat.app.game)
+  _ = seat.press("z1 ")
+  expect seat.enter_on(in_the_yard).contains("You have no key to the gate of No. 6.")
+  expect seat.is_walking_at(Spot(34, 7), "Tuesday 06:38")
+
+  // Now that her map has it locked, the way is through the gap in the hedge.
+  _ = seat.enter_on(in_the_yard)
+  expect seat.app.game.here() == in_the_yard
+}
+
+test "Enter doesn't give away that Monday has opened a gate" {
+  var wedged = after_typing("{to_dump}n1z1 "), locked = after_typing("{to_dump}n2z1 ")
+  expect wedged.app.game.town.at(plan.Gate.dump.spot).is_wedged
+  screen = wedged.enter_on(Spot(34, 3))
+  expect screen.contains(no_way) and screen.contains("Tuesday 06:00")
+  expect under_map(wedged.press("")) == under_map(locked.press("x" + "D".repeat(6) + "ss\r"))
+}
+
+test "Enter says the same of every square that she has never seen" {
+  set_time_limit(120s)
+  var seat = after_typing("")
+  before = copy seat.app.game
+  for spot in grid.all_spots.filter(unseen => before.chart.last_seen(unseen) is none) {
+    _ = seat.enter_on(spot)
+    expect under_map(seat.press("")) == "{no_way} You haven't seen this part of town."
+    expect seat.app.game == before
+  }
+}
+
+// Where she points, as a position among the squares on her map, and when.
+data Errand { square: u16, is_at_midnight: Bool }
+type Errands = List<Errand> where it.size <= 8
+
+test "wherever she points, Enter does just what the arrows would" (
+  is_mended: Bool,
+  errands: Errands,
+) {
+  set_time_limit(120s)
+  var app = if is_mended { with_crate_delivered().0.app } else { after_typing(to_dump).app }
+  if is_mended {
+    for key in "e z1 ".chars { app.press(:char(key)) }
+  }
+
+  for errand in errands {
+    while errand.is_at_midnight and app.game.minute < calendar.midnight - 5 { app.tick() }
+    chart = copy app.game.chart
+    seen = grid.all_spots.filter(spot => {
+      chart.last_seen(spot) is not none and plan.terrain(spot).is_walkable
+    })
+
+    goal = seen[errand.square % seen.size]
+    var by_hand = copy app
+    if way.find(chart, app.game.body(), goal) is some(steps) {
+      for direction in steps {
+        by_hand.press(:char(keys_for(:walk(direction)).char_list()[0]))
+        if by_hand.mode is not :walking or not by_hand.message.is_empty() { break }
+      }
+    } else {
+      by_hand = App { ..by_hand, mode: :looking(goal), message: no_way }
+    }
+
+    app.mode = :looking(goal)
+    app.press(:enter)
+    expect app == by_hand
+    app.press(:char(' '))
+  }
+}

@@ -66,6 +66,10 @@ fn time_200_mondays() {
   }
 
   if waited >= repeat * steps { panic("{steps} steps took {waited}") }
+
+  // This is a walk by Enter from the far end of the street to the attic.
+  game.press("sssss" + "d".repeat(36), "Tuesday 07:40")
+  if time_keys(edit game, "xAAAAAAAW\r", "Tuesday 08:22") >= 1s { panic("it was slow to walk") }
   game.quit()
 }
 
