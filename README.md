@@ -48,13 +48,14 @@ The numbers are those of the rules in NOTES.md.
 - **The journal.** Reading the slips within your reach adds them all to the journal, adds no others and loses none. Each worker's page has exactly his, in the order of his day, with the latest Monday first.
 - **Things (4).** Each thing is always in exactly one place, and keeps its label until someone relabels it. An action is refused exactly when the rules forbid it. Otherwise it does what it says and no more, and changes nothing out of reach. Sunday's rain removes only footprints and slips, and the jump moves only you and what you're carrying.
 - **Monday (5).** The workers get every minute from 06:00 to midnight, and the town comes out the same whether you skip the day, sleep through the rest of it or stand and watch, apart from where you are. Acting or sleeping never lands you on a Monday until the machine is mended.
+- **Walking by Enter (12, 13).** A way that's found leads to the square that you chose, over squares that you've seen and that were open to you when you last saw them. Enter leaves the game, and the moments that `u` goes back to, exactly as the arrows would for that way's steps, up to where you stop. You stop short only at a step that doesn't move you, or that ends the week. If no way is found, only the message changes. That a way is found whenever your map has one, and that it's the shortest, is only tested.
 - **Mending.** You can mend the machine exactly when it's broken and the crate is in the attic and within your reach. It takes a minute.
 - **Saves (10, 11).** The bytes of a save read back as the same game, including each worker's mind. A good save with any one byte changed is refused. Writing a save touches the file only by the library's all-or-nothing save, and only once the call that takes the lock has succeeded.
 - **Giving up a game (11).** On the opening page, and where you're asked about a new game or about going back, no key but `y` changes the game. No key but `y` undoes a Monday anywhere, and each Monday that another key begins adds one moment to go back to. A key that changes the game always leaves it due to be saved.
 
-The proofs stop at the game's state, and don't cover the screen, or the keys beyond that last point. They take the street plan as given, and are about calls that finish, so they don't rule out a panic or a hang.
+The proofs stop at the game's state, and don't cover the screen, or the keys beyond what's said above of Enter and `y`. They take the street plan as given, and are about calls that finish, so they don't rule out a panic or a hang.
 
-The build also refuses code for the screen or for a worker's mind that calls on the real town (package.stet), and any use of files outside src/save_file.stet.
+The build also refuses code for the screen, for finding your way or for a worker's mind that calls on the real town (package.stet), and any use of files outside src/save_file.stet.
 
 ## What's checked as it runs
 - That a worker never chooses an action that the town refuses. If he did, the game would panic.
@@ -65,9 +66,10 @@ The build also refuses code for the screen or for a worker's mind that calls on 
 - That all of the text under the map can be read, with Space if need be, on terminals from 30 by 9 up, and that you then come back to just where you were (7).
 - That walking up to a slip shows its words and copies it into the journal, and that the to-do line goes by what you've seen, and goes back if you undo your work.
 - What each worker makes of each note and thing. That he comes on time, gets to the end of his round if he's left alone, stops work only once he's home, and is home by midnight with empty hands, whatever you keep doing to hold him up (9).
+- That Enter finds a way whenever your map has one, and takes the shortest, preferring north, then south, west and east. That the walk does stop at a refused step, with the reason, and at the week's end, and that the capitals move the look five squares.
 - That a Monday that you watch waits while you read or choose.
 - That going back gives exactly the game in which you ended that week, and that a game which is read back plays on just as it would have (10).
 - That a save which is due gets written in time, and at a quit, Ctrl-C, a signal or a closed terminal. That a kill, a full disk or a power cut leaves a whole save (11), that a file which is cut short or is something else is refused, and that the lock keeps a second copy out.
 - That "Not saved" and the quit prompt's warning come and go as they should, and that your `@` stands out on a bright mark.
-- That after 200 Mondays, starting and going back take under a second, and walking keeps up with a held key.
+- That after 200 Mondays, starting and going back take under a second, as does a long walk by Enter, and walking keeps up with a held key.
 - That the game can still be won after random meddling (6), and that the built program can be played to its end.

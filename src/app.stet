@@ -86,12 +86,24 @@ pub fn App.press(edit self, key: Key) {
   // Whatever changes the game leaves it due to be saved.
   claim if @saving is :done { old @saving is :done and @game == old @game }
 
+  // Enter does what the arrows would for the way on her map, and changes nothing if there's none.
+  claim if key is :enter and old @mode is :looking(goal) {
+    @has_walked_to(goal, old self)
+  } else {
+    identical(self, after_key(old self, key))
+  }
+
   if key is :enter and @mode is :looking(goal) { @walk_to(goal) } else { @respond(key) }
 }
 
 // Presses the arrow for each step, so that a week which ends on the way is kept as it was before
 // its last step, and not before the whole walk.
 fn App.walk_to(edit self, goal: Spot) {
+  claim @has_walked_to(goal, old self)
+  claim @game.mondays <= old @game.mondays + 1
+  claim 0 <= @game.mondays - old @game.mondays == @history.size() - (old @history).size()
+  claim if @saving is :done { old @saving is :done and @game == old @game }
+
   steps = way.find(@game.chart, @game.body(), goal) else {
     @message = "There's no way there."
     return
@@ -99,7 +111,12 @@ fn App.walk_to(edit self, goal: Spot) {
 
   @message.clear()
   @mode = :walking
-  for direction in steps {
+  spec start = self
+  for taken, direction in steps {
+    invariant identical(self, after_arrows(start, steps[..taken]))
+    invariant @game.mondays == start.game.mondays and @history.size() == start.history.size()
+    invariant if @saving is :done { start.saving is :done and @game == start.game }
+
     (from, week) = (@game.here(), @game.mondays)
     @respond(arrow_for(direction))
     if @game.here() == from or @game.mondays != week { return }
@@ -300,3 +317,32 @@ fn App.attempt(edit self, action: Action) {
   @message = words.deed(action)
   @game.play(action) catch reason { @message = words.refusal(reason) }
 }
+
+// The rest is only for the claims.
+
+fn after_key(app: App, key: Key) -> App {
+  var next = copy app
+  next.respond(key)
+  next
+}
+
+spec fn after_arrows(app: App, steps: [Direction]) -> App {
+  last = steps.last() else return app
+  after_key(after_arrows(app, steps[..steps.size - 1]), arrow_for(last))
+}
+
+// Whether she has taken the steps of the way in turn, and has stopped short only if one of them
+// left her where she was, or ended the week.
+spec fn App.has_walked_to(self, goal: Spot, before: App) -> Bool {
+  steps = way.find(before.game.chart, before.game.body(), goal)
+    else return identical(self, App { ..before, message: @message })
+  start = App { ..before, mode: :walking, message: "" }
+  any taken in 0..=steps.size {
+    identical(self, after_arrows(start, steps[..taken]))
+      and (taken == steps.size
+        or @game.mondays > before.game.mondays
+        or (taken > 0 and @game.here() == after_arrows(start, steps[..taken - 1]).game.here()))
+  }
+}
+
+claim every direction: Direction { direction_of(arrow_for(direction)) == direction }

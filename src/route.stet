@@ -72,10 +72,20 @@ pub fn first_step(person: Person, body: Body, goal: Spot, memory: Memory) -> Dir
 // The first step of a shortest way that takes only steps that `is_open` allows. Where several are
 // as short, it prefers north, then south, west and east.
 pub fn search(start: Spot, goal: Spot, is_open: fn(Spot, Spot) -> Bool) -> Direction? {
+  claim if result is some(direction) { start.next(direction) is some(to) and is_open(start, to) }
+
   var is_reached = [false; grid.area], frontier = Deque<(Spot, Direction?)>()
   is_reached[start.index()] = true
   frontier.push_back((start, none))
   while frontier.pop_front() is some((spot, opening)) {
+    invariant every (reached, first) in frontier {
+      if first is some(step) {
+        start.next(step) is some(next) and is_open(start, next)
+      } else {
+        reached == start
+      }
+    }
+
     if spot == goal { return opening }
     for direction in Direction.all {
       to = spot.next(direction) else continue

@@ -7,8 +7,12 @@ import ./route
 
 // The steps of the shortest way to `goal`, or none if her map shows no way.
 pub fn find(chart: Chart, body: Body, goal: Spot) -> List<Direction>? {
+  claim if result is some(steps) { end_of(chart, body, steps) == goal }
+
   var steps = List<Direction>(), spot = body.spot
   while spot != goal {
+    invariant end_of(chart, body, steps) == spot
+
     direction = try route.search(spot, goal, (from, to) => {
       looks_open(chart, Body { ..body, spot: from }, to)
     })
@@ -22,4 +26,14 @@ pub fn find(chart: Chart, body: Body, goal: Spot) -> List<Direction>? {
 
 fn looks_open(chart: Chart, body: Body, to: Spot) -> Bool {
   chart.last_seen(to) is some(tile) and movement.obstacle(:lodger, body, to, tile) is none
+}
+
+// Where these steps lead, or none if one of them is onto a square that she has never seen, or that
+// was shut to her when she last saw it.
+spec fn end_of(chart: Chart, body: Body, steps: [Direction]) -> Spot? {
+  last = steps.last() else return body.spot
+  from = try end_of(chart, body, steps[..steps.size - 1])
+  to = try from.next(last)
+  tile = try chart.last_seen(to)
+  if movement.obstacle(:lodger, Body { ..body, spot: from }, to, tile) is none { to } else { none }
 }
