@@ -222,8 +222,12 @@ test "it won't start on a file that isn't a whole game, or where none can be wri
   })
 }
 
-fn rename_folder(from: Path, to: Path) {
+fn rename(from: Path, to: Path) {
   scenarios.main_host().run_function(() => io.rename(from, to) catch e { panic("{e}") })
+}
+
+fn remove(path: Path) {
+  scenarios.main_host().run_function(() => io.remove(path) catch e { panic("{e}") })
 }
 
 test "while its folder is away, the screen says that the game isn't saved" {
@@ -232,14 +236,14 @@ test "while its folder is away, the screen says that the game isn't saved" {
     first.press(" a", [])
     wait(3s)
     good = read_file_bytes(usual_file)
-    rename_folder("home", "away")
+    rename("home", "away")
     first.press("s", [])
     expect becomes_true(2s, () => first.shows("Not saved"))
     first.press("q", ["The game isn't saved"])
     expect not first.shows("kept")
     first.press("n", ["Not saved"])
 
-    rename_folder("away", "home")
+    rename("away", "home")
     expect read_file_bytes(usual_file) == good
     first.press("s", [])
     expect becomes_true(1s, () => not first.shows("Not saved"))
@@ -252,14 +256,82 @@ test "the quit prompt warns her even straight after a step, and quitting tries a
   on_machine(() => {
     first = launch()
     is_back = each(false, true)
-    rename_folder("home", "away")
+    rename("home", "away")
     first.press(" aq", ["The game isn't saved"])
-    if is_back { rename_folder("away", "home") }
+    if is_back { rename("away", "home") }
     first.process.type_text("y")
     expect first.process.wait_for_exit(1s) == if is_back { 0 } else { 1 }
     expect first.process.stderr().contains("not saved") != is_back
 
-    if not is_back { rename_folder("away", "home") }
+    if not is_back { rename("away", "home") }
     expect launch().shows(if is_back { "It's Sunday 15:01" } else { "It's Sunday 15:00" })
+  })
+}
+
+// A game at Tuesday 06:00, with 2 Mondays missed.
+fn older_save() -> List<u8> {
+  var app = App { game: Game.new() }
+  for key in "z1 z1 ".chars { app.press(:char(key)) }
+  app.to_keep().encode()
+}
+
+fn move_in(contents: [u8], path: Path) {
+  write_file("elsewhere", contents)
+  rename("elsewhere", path)
+}
+
+fn copy_in_place(contents: [u8], path: Path) {
+  scenarios.main_host()
+    .run_function(
+      () => {
+        file = io.open_to_write(path)
+        file.resize(0)
+        file.write_at(0, contents)
+      } catch e {
+        panic("{e}")
+      }
+    )
+}
+
+// Checks that she's warned, and that the program then fails and says why.
+fn Window.quit_over_changed_file(self) {
+  @press("q", ["The game isn't saved", "Not saved"])
+  @process.type_text("y")
+  expect @process.wait_for_exit(1s) == 1
+  expect @process.stderr().contains("something else changed the file")
+}
+
+test "a save that's put in the place of a running game's is left alone" {
+  older = older_save()
+  on_machine(() => {
+    is_resumed = each(false, true)
+    if is_resumed {
+      earlier = launch("--save g")
+      earlier.press(" s", [])
+      earlier.quit()
+    }
+
+    first = launch("--save g")
+    first.press(" ", [])
+    if each(false, true) { move_in(older, "g") } else { copy_in_place(older, "g") }
+    first.press("a", [])
+    expect becomes_true(2s, () => first.shows("Not saved"))
+    first.quit_over_changed_file()
+    expect read_file_bytes("g") == older
+  })
+}
+
+test "with the lock file removed, the first copy doesn't save over what a second one played" {
+  on_machine(() => {
+    first = launch("--save g")
+    first.press(" ", [])
+    remove("g.lock")
+    second = launch("--save g")
+    second.press(" z1 z1 z1 ", ["3 Mondays missed"])
+    first.press("a", [])
+    second.quit()
+    wait(2s)
+    first.quit_over_changed_file()
+    expect launch("--save g").shows("It's Tuesday 06:00, with 3 Mondays missed.")
   })
 }
