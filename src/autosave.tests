@@ -7,6 +7,7 @@ import io
 import ./game { Game }
 import ./main
 import ./player
+import ./saved
 
 with scenarios
 
@@ -333,5 +334,63 @@ test "with the lock file removed, the first copy doesn't save over what a second
     wait(2s)
     first.quit_over_changed_file()
     expect launch("--save g").shows("It's Tuesday 06:00, with 3 Mondays missed.")
+  })
+}
+
+// What someone else might leave where the save is.
+type Intrusion =
+  | nothing
+  | no_file
+  | other_game
+  | text(Text)
+  | cut_short(u16)
+  | one_byte_changed(u16)
+  | earlier_save(u8)  // Any that this copy has written, including its latest.
+
+type Intrusions = List<(Intrusion, Bool)> where it.size <= 5
+
+// `saves` has what the running copy has written to `g`, in order.
+fn intrude(intrusion: Intrusion, is_in_place: Bool, saves: [List<u8>]) {
+  var contents = copy saves[saves.size - 1]
+  match intrusion {
+    :nothing => return
+    :no_file => return remove("g")
+    :other_game => contents = older_save()
+    :text(text) => contents = copy text.bytes
+    :cut_short(size) => contents.truncate(size % contents.size)
+    :one_byte_changed(at) => contents[at % contents.size] ^= 1
+    :earlier_save(index) => contents = saves[index % saves.size]
+  }
+
+  if is_in_place { copy_in_place(contents, "g") } else { move_in(contents, "g") }
+}
+
+fn saved_bytes() -> List<u8> { read_file_bytes("g") else panic("there's no save") }
+
+fn saved_minute() -> Int? { saved.decode(try read_file_bytes("g"))?.game.minute }
+
+test "whatever is left in its file, a game saves only over nothing or its own latest save" (
+  intrusions: Intrusions,
+) {
+  set_time_limit(120s)
+  on_machine(() => {
+    window = launch("--save g")
+    window.press(" ", [])
+    var saves: List<List<u8>> = [saved_bytes()]
+    for steps, (intrusion, is_in_place) in intrusions {
+      intrude(intrusion, is_in_place, saves)
+      found = read_file_bytes("g")
+      window.press(if steps % 2 == 0 { "a" } else { "d" }, [])
+      wait(2s)
+
+      is_foreign = found is some(contents) and contents != saves[saves.size - 1]
+      expect window.shows("Not saved") == is_foreign
+      if is_foreign {
+        expect read_file_bytes("g") == found
+      } else {
+        expect saved_minute() == 15 * 60 + steps + 1
+        saves.push(saved_bytes())
+      }
+    }
   })
 }
