@@ -33,6 +33,8 @@ The game saves itself as you play, in `.never-on-a-monday` in your home folder, 
 
 The program won't start if the file isn't a whole saved game, if another running copy is using it, or if it can't be read or written. It then says why, exits with 1 and leaves the file as it was. To keep other copies out, it locks an empty FILE.lock, which stays beside the save. If a save fails while you're playing, the screen says "Not saved" until one works, and the last good save stays whole.
 
+A running game saves only where there's no file, or where the file holds just what this copy last read or wrote. If something else has changed the file, that's left alone, and the save fails. Move the file away, and the game is saved again. A file that arrives in the very instant of a save, between the last look and the rename, can still be lost, so it's safest to quit before you restore one.
+
 ## Taking back a Monday
 `u` and then `y` returns you to the moment before you ended the week: before you chose to sleep, or before your action in Sunday's last minute. Everything is as it was then, including your map and journal, and there's no redo. Do it again to take back the Monday before, and so on to the first, even after a restart.
 
@@ -50,10 +52,8 @@ The numbers are those of the rules in NOTES.md.
 - **Monday (5).** The workers get every minute from 06:00 to midnight, and the town comes out the same whether you skip the day, sleep through the rest of it or stand and watch, apart from where you are. Acting or sleeping never lands you on a Monday until the machine is mended.
 - **Walking by Enter (12, 13).** A way that's found leads to the square that you chose, over squares that you've seen and that were open to you when you last saw them. The steps that Enter takes along it leave the game exactly as the arrows would, including what `u` goes back to. You don't stop short unless a step is refused or the week has ended. If no way is found, only the message changes. Finding the shortest way whenever there is one, and stopping when you should, are only tested.
 - **Mending.** You can mend the machine exactly when it's broken and the crate is in the attic and within your reach. It takes a minute.
-- **Saves (10, 11).** A save reads back as the same game, including each worker's mind. A good save with any one byte changed is refused. A save is written all or nothing, and only after the check for another running copy has passed. The check itself is only tested.
+- **Saves (10, 11, 14).** A save reads back as the same game, including each worker's mind. A good save with any one byte changed is refused. A save is written all or nothing, only after the check for another running copy has passed, and only if the file was just found missing or matched this copy's record of its own save. The check for another copy, and keeping that record, are only tested.
 - **Giving up a game (11).** On the opening page, and where you're asked about a new game or about going back, no key but `y` changes the game. On any screen, no key but `y` takes back a Monday, and each Monday that another key begins gives `u` one more moment to go back to. A key that changes the game always leaves it due to be saved.
-
-It isn't proved that a saved game is never replaced without your `y` (11). A running copy saves over whatever is in the file, even another game that has been put there since it started (REVIEWS.md). So quit before you restore a save or remove FILE.lock.
 
 The proofs stop at the game's state, and don't cover the screen, or the keys beyond what's said above of Enter and `y`. They take the street plan as given, and are about calls that finish, so they don't rule out a panic or a hang.
 
@@ -72,6 +72,7 @@ The build also refuses code for the screen, for finding your way or for a worker
 - That a Monday that you watch waits while you read or choose.
 - That going back gives exactly the game in which you ended that week, that the next start opens your saved game and not a new one, and that it plays on just as it would have (10, 11).
 - That a save which is due gets written in time, and at a quit, Ctrl-C, a signal or a closed terminal. That a kill, a full disk or a power cut leaves a whole save (11), that a file which is cut short or is something else is refused, and that the lock keeps a second copy out.
+- That whatever else is put in the save's place is left alone (11, 14), except in the instant before a save's rename.
 - That "Not saved" and the quit prompt's warning come and go as they should, and that your `@` stands out on a bright mark.
 - That after 200 Mondays, starting and going back take under a second, as does a long walk by Enter, and walking keeps up with a held key.
 - That the game can still be won after random meddling (6), and that the built program can be played to its end.

@@ -4,6 +4,7 @@ import server/scenarios {
   HostProcess, becomes_true, read_file_bytes, start_command, wait, write_file,
 }
 import io
+import sim
 import ./game { Game }
 import ./main
 import ./player
@@ -392,5 +393,33 @@ test "whatever is left in its file, a game saves only over nothing or its own la
         saves.push(saved_bytes())
       }
     }
+  })
+}
+
+test "a file that arrives during a save is left alone, except in the instant before the rename" {
+  set_time_limit(120s)
+  older = older_save()
+  on_machine(() => {
+    window = launch("--save g")
+    var lost = List<Int>()
+    for operation in 1..=40 {
+      (_, arrival) = sim.pause_at_file_operation(
+        operation,
+        1m,
+        () => {
+          window.press(" n{1 + operation % 2}", [])
+          wait(2s)
+        },
+        _ => move_in(older, "g"),
+      )
+      if operation == 40 { expect arrival is none }  // So no operation was left out.
+      if arrival is not none and saved_bytes() != older { lost.push(operation) }
+      remove("g")
+      window.press("n3", [])
+      wait(2s)
+    }
+
+    // These four come between the last look at the file and the rename.
+    expect lost == [0, 1, 2, 3].map(later => lost[0] + later)
   })
 }

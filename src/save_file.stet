@@ -1,16 +1,18 @@
 // The file that the game is kept in, which only one running copy may use at a time.
+import file_changes { Snapshot }
 import file_details
 import io
 import unix { Metadata }
 import ./saved { Saved }
 
-pub type Problem = not_a_game | in_use | unreadable(io.Error) | unwritable(io.Error)
+pub type Problem = not_a_game | in_use | changed | unreadable(io.Error) | unwritable(io.Error)
 
 pub Problem is Shown {
   fn text(self) -> LogLine {
     match self {
       :not_a_game => "it isn't a whole saved game"
       :in_use => "another running copy is using it"
+      :changed => "something else changed the file"
       :unreadable(cause) => "it can't be read ({cause})"
       :unwritable(cause) => "no game can be written there ({cause})"
     }
@@ -19,38 +21,80 @@ pub Problem is Shown {
 
 // Takes the file for this copy, and returns the game that's in it, or none if there's no such file.
 pub fn open(path: Path) -> Saved? fails Problem {
-  claim io.save never called
+  claim never uses files except [files.read, lock]
 
   // This first look is so that a file which isn't a game gets no lock beside it.
   _ = load(path)
   lock(path)
-  load(path)
+  (kept, contents) = try load(path)
+  OwnSave.set(contents)
+  kept
 }
 
-// If this fails, the file has either the game that it had or this one.
+// Saves only where there's no file, or over this copy's own save. If this fails, the file has
+// either what it had or this game.
 pub fn write(path: Path, kept: Saved) fails Problem {
-  claim before io.save(_, _, _) { lock returned _ }
-  claim never uses files except [lock, io.save]
+  claim before Snapshot.replace_if_unchanged(seen, _, _, _) {
+    lock returned _
+      and last read_contents returned found
+      and seen.bytes == found
+      and if found is some(contents) { last OwnSave.matches(contents) returned true }
+  }
+
+  claim never uses files except [files.read, lock, Snapshot.replace_if_unchanged]
+
+  found = read_contents(path) catch e {
+    is_replaced =
+      e is :not_a_game or (e is :unreadable(cause) and cause.reason is :is_folder | :not_file)
+    fail if is_replaced { Problem.changed } else { e }
+  }
+
+  if found is some(contents) {
+    if not OwnSave.matches(contents) { fail Problem.changed }
+    OwnSave.set(contents)
+  }
 
   lock(path)
-  io.save(path, kept.encode()) catch e { fail Problem.unwritable(e) }
+  encoded = kept.encode()
+  OwnSave.attempt(encoded)
+  Snapshot { bytes: found }.replace_if_unchanged(path, encoded) catch e {
+    fail if e.reason is :changed { Problem.changed } else { Problem.unwritable(e) }
+  }
+
+  OwnSave.set(encoded)
 }
 
-fn load(path: Path) -> Saved? fails Problem {
-  contents = read_contents(path) catch io.Error(e) {
+fn load(path: Path) -> (Saved, List<u8>)? fails Problem {
+  contents = try read_contents(path)
+  kept = saved.decode(contents) else fail Problem.not_a_game
+  (kept, contents)
+}
+
+// Returns none if there's no such file. Some other file may be huge, or a pipe that never ends.
+fn read_contents(path: Path) -> List<u8>? fails Problem {
+  {
+    file = file_details.open_regular_file(path)
+    if file.read_exact(0, saved.heading.size) != saved.heading.bytes { fail Problem.not_a_game }
+    file.read_all()
+  } catch io.Error(e) {
     if e.reason is :missing { return none }
     fail Problem.unreadable(e)
   }
-
-  saved.decode(contents) else fail Problem.not_a_game
 }
 
-// Some other file may be huge, or a pipe that never ends.
-fn read_contents(path: Path) -> List<u8> {
-  file = file_details.open_regular_file(path)
-  if file.read_exact(0, saved.heading.size) != saved.heading.bytes { fail Problem.not_a_game }
-  file.read_all()
-}
+// What this copy last read from the file or wrote there.
+pub shared port OwnSave = SaveRecord { matches, set, attempt }
+
+default OwnSave = SaveRecord {}
+
+// A write can fail after it has replaced the file, so what was `attempted` may be there too.
+pub type SaveRecord { known: List<u8>? = none, attempted: List<u8>? = none }
+
+fn SaveRecord.matches(self, contents: [u8]) -> Bool { @known == contents or @attempted == contents }
+
+fn SaveRecord.set(edit self, take contents: List<u8>) { self = SaveRecord { known: contents } }
+
+fn SaveRecord.attempt(edit self, take contents: List<u8>) { @attempted = contents }
 
 // The lock lasts until the program ends, however it ends.
 pub shared port HeldLock = LockHolder { is_on, keep }

@@ -73,5 +73,32 @@ test "a power cut at any point in a save leaves the old game or the new" {
   Disk.power_loss_after = each(0..8)
   write("game", later) catch _ {}
   Disk.restart(each(0..10))
-  expect load("game") is some(kept) and (kept == earlier or kept == later)
+  expect load("game") is some((kept, _)) and (kept == earlier or kept == later)
+}
+
+test "a save that fails at any point isn't taken for someone else's by the next" {
+  write("game", after_sleeping(0))
+  for weeks in [1, 2] {
+    Fs.failing_changes = [Fs.changes_tried + each(0..8)]
+    write("game", after_sleeping(weeks)) catch :unwritable(_) {}
+  }
+
+  Fs.failing_changes = []
+  write("game", after_sleeping(3))
+  expect open("game") == after_sleeping(3)
+}
+
+test "a folder in the save's place is a change like any other" {
+  write("game", after_sleeping(0))
+  io.remove("game")
+  io.make_folders("game")
+  expect write("game", after_sleeping(1)) fails :changed
+}
+
+test "a save by way of a symbolic link goes to the file that it leads to" {
+  file_details.make_symlink("game", "link")
+  for weeks in [0, 1] {
+    write("link", after_sleeping(weeks))
+    expect Fs.files["game"] == after_sleeping(weeks).encode()
+  }
 }
