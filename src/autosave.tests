@@ -423,3 +423,41 @@ test "a file that arrives during a save is left alone, except in the instant bef
     expect lost == [0, 1, 2, 3].map(later => lost[0] + later)
   })
 }
+
+test "q warns her of a replaced save though she hasn't moved, and it's kept once that has gone" {
+  older = older_save()
+  on_machine(() => {
+    first = launch("--save g")
+    first.press(" z1 ", [])
+    wait(2s)
+    move_in(older, "g")
+    first.press("q", ["The game isn't saved"])
+    first.press("n", ["Not saved"])
+    rename("g", "away")
+    expect becomes_true(2s, () => not first.shows("Not saved"))
+
+    move_in(saved_bytes(), "g")
+    first.press("a", [])
+    first.quit()
+    expect launch("--save g").shows("It's Tuesday 06:01, with 1 Monday missed.")
+    expect read_file_bytes("away") == older
+  })
+}
+
+test "a save that was removed is written again as the program ends, though she hasn't moved" {
+  on_machine(() => {
+    first = launch("--save g")
+    first.press(" z1 z1 ", [])
+    wait(2s)
+    remove("g")
+    match each(0..4) {
+      0 => first.quit()
+      1 => first.process.type_text("\x03")
+      2 => first.process.signal(:hup)
+      else => first.process.close_input()
+    }
+
+    expect first.process.wait_for_exit(1s) is not none
+    expect launch("--save g").shows("It's Tuesday 06:00, with 2 Mondays missed.")
+  })
+}
