@@ -461,3 +461,48 @@ test "a save that was removed is written again as the program ends, though she h
     expect launch("--save g").shows("It's Tuesday 06:00, with 2 Mondays missed.")
   })
 }
+
+test "whatever happens to the file, she's told that the game is kept exactly if it's there" (
+  has_just_moved: Bool,
+  before_q: Intrusion,
+  at_prompt: Intrusion,
+  before_y: Intrusion,
+  is_in_place: Bool,
+) {
+  set_time_limit(120s)
+  on_machine(() => {
+    window = launch("--save g")
+    var saves: List<List<u8>> = [saved_bytes()]
+    window.press(" a", [])
+    wait(2s)
+    saves.push(saved_bytes())
+    minute = 15 * 60 + if has_just_moved { 2 } else { 1 }
+
+    // The prompt has to be right as it opens, and to follow the file for as long as it's open.
+    for (intrusion, keys, delay) in [
+      (before_q, if has_just_moved { "dq" } else { "q" }, 0s),
+      (at_prompt, "", 1s),
+      (before_y, "y", 1s),
+    ] {
+      intrude(intrusion, is_in_place, saves)
+      found = read_file_bytes("g")
+      is_foreign = found is some(contents) and contents != saves[saves.size - 1]
+      window.press(keys, [])
+      wait(delay)
+
+      if keys == "y" {
+        expect window.process.exit_code() == if is_foreign { 1 } else { 0 }
+      } else {
+        expect window.shows("The game is kept.") != is_foreign
+        expect window.shows("The game isn't saved") == is_foreign
+      }
+
+      if is_foreign {
+        expect read_file_bytes("g") == found
+      } else {
+        expect saved_minute() == minute
+        saves.push(saved_bytes())
+      }
+    }
+  })
+}
