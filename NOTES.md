@@ -18,6 +18,7 @@
 12. A walk by Enter leaves my game exactly as taking those same steps by the arrows would.
 13. When my map shows no way, Enter changes nothing in my game.
 14. A running game never saves over anything that it didn't read or write.
+15. "The game is kept." is shown only when the file holds this game.
 
 ## Other rules
 - Every action takes a minute, and one that's refused takes none. A day runs from 06:00 to midnight. The game starts on a Sunday at 15:00.
@@ -48,6 +49,7 @@
 - Quitting, Ctrl-C and closing the terminal lose nothing, and a kill loses at most two seconds of play.
 - The game is written once as the program starts, to find out whether it can be. So a new game is kept from its first minute.
 - A running game saves only where there's no file, or where the file has just the bytes that this copy last read or wrote. Anything else there, even one of its own earlier saves or a folder, makes the save fail with "something else changed the file".
+- The file is looked at when she presses `q`, twice a second while that prompt is open, and as the program ends, even if she hasn't moved. A missing save is then written again, and a changed one is a failed save.
 - A save that fails is tried again twice a second, when she presses `q` and as the program ends. If that last try fails, the program says why on standard error, and quitting exits with 1.
 - A link to the save file counts as the same file, so a second copy can't use that either.
 - After 200 Mondays, starting and going back each take under a second, and walking keeps up with a held key.

@@ -33,7 +33,7 @@ The game saves itself as you play, in `.never-on-a-monday` in your home folder, 
 
 The program won't start if the file isn't a whole saved game, if another running copy is using it, or if it can't be read or written. It then says why, exits with 1 and leaves the file as it was. To keep other copies out, it locks an empty FILE.lock, which stays beside the save. If a save fails while you're playing, the screen says "Not saved" until one works, and the last good save stays whole.
 
-A running game saves only where there's no file, or where the file holds just what this copy last read or wrote. If something else has changed the file, that's left alone, and the save fails. Move the file away, and the game is saved again. A file that arrives in the very instant of a save, between the last look and the rename, can still be lost, so it's safest to quit before you restore one.
+A running game saves only where there's no file, or where the file holds just what this copy last read or wrote. If something else has changed the file, that's left alone, and the save fails. Move the file away, and the game is saved again. The file is also looked at when you press `q` and as the program ends, so a save that was removed is written again, and you're warned of one that was replaced. A file that arrives in the very instant of a save, between the last look and the rename, can still be lost, so it's safest to quit before you restore one.
 
 ## Taking back a Monday
 `u` and then `y` returns you to the moment before you ended the week: before you chose to sleep, or before your action in Sunday's last minute. Everything is as it was then, including your map and journal, and there's no redo. Do it again to take back the Monday before, and so on to the first, even after a restart.
@@ -73,6 +73,6 @@ The build also refuses code for the screen, for finding your way or for a worker
 - That going back gives exactly the game in which you ended that week, that the next start opens your saved game and not a new one, and that it plays on just as it would have (10, 11).
 - That a save which is due gets written in time, and at a quit, Ctrl-C, a signal or a closed terminal. That a kill, a full disk or a power cut leaves a whole save (11), that a file which is cut short or is something else is refused, and that the lock keeps a second copy out.
 - That whatever else is put in the save's place is left alone (11, 14), except in the instant before a save's rename.
-- That "Not saved" and the quit prompt's warning come and go as they should, and that your `@` stands out on a bright mark.
+- That "Not saved" and the quit prompt's warning come and go as they should, that the prompt says "The game is kept." only if the file had this game within the last half second (15), and that your `@` stands out on a bright mark.
 - That after 200 Mondays, starting and going back take under a second, as does a long walk by Enter, and walking keeps up with a held key.
 - That the game can still be won after random meddling (6), and that the built program can be played to its end.

@@ -506,3 +506,13 @@ test "whatever happens to the file, she's told that the game is kept exactly if 
     }
   })
 }
+
+test "a game that's already in the file is kept, though the disk is full" {
+  on_machine(() => {
+    first = launch()
+    first.press(" a", [])
+    wait(2s)
+    scenarios.set_disk_fault(:full, optional: true)
+    first.quit()
+  })
+}

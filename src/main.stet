@@ -20,7 +20,7 @@ data Options {
 Options is cli.Cli { save as "--save FILE" }
 
 // Nothing gets around the check of what's in the file before a save.
-claim never uses files except [save_file.open, save_file.write]
+claim never uses files except [files.read, save_file.open, save_file.write]
 
 // How long the program has to finish after a signal such as SIGTERM.
 const time_to_stop = 5s

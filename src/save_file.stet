@@ -64,6 +64,13 @@ pub fn write(path: Path, kept: Saved) fails Problem {
   OwnSave.set(encoded)
 }
 
+// Whether the file can be read, and has just this game.
+pub fn holds(path: Path, kept: Saved) -> Bool {
+  claim never uses files except [files.read]
+
+  (read_contents(path) catch _ { none }) == kept.encode()
+}
+
 fn load(path: Path) -> (Saved, List<u8>)? fails Problem {
   contents = try read_contents(path)
   kept = saved.decode(contents) else fail Problem.not_a_game
