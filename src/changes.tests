@@ -3,6 +3,7 @@ import ./game { Game }
 import ./model
 import ./plan { Address }
 import ./player
+import ./saved
 import ./sight
 import ./sitting { Sitting, under_map }
 import ./things { Kind }
@@ -112,4 +113,51 @@ test "a marked square gives every difference on her map, at least one, and no ot
     expect under_map(seat.press(""))
       == model.comparison(spot, before, now, sight.can_see(game.here(), spot))
   }
+}
+
+const depot = Spot(3, 10)
+const by_depot = Spot(3, 9)
+const street = Spot(3, 7)
+
+// The second Tuesday. She read the movers' answer to one note, and hasn't seen the next.
+fn with_note_swapped() -> Game {
+  var game = Game.new()
+  for note in [Note.prune, :leave_open] {
+    player.pin(edit game, depot, note)
+    game.sleep()
+  }
+
+  game
+}
+
+fn text_at_depot(game: Game) -> Text {
+  var seat = Sitting(App { game, mode: :looking(depot) })
+  under_map(seat.press(""))
+}
+
+test "a slip isn't reworded if she saw last week's only from afar, whatever she read before that" {
+  var game = with_note_swapped()
+  player.walk_to(edit game, street)
+  game.sleep()
+  player.walk_to(edit game, by_depot)
+
+  var seat = Sitting(App { game })
+  expect under_map(seat.press("")).contains("No wedges here.")
+  expect not game.chart.is_marked(depot)
+  expect under_map(seat.press("\t"))
+    .starts_with("Footprints aside, you've seen nothing change since Sunday.")
+}
+
+test "a slip that differs from the one she read on Sunday's map stays reworded as she walks away" {
+  reworded = "Reworded: the slip (movers, 14:06)"
+  var game = with_note_swapped()
+  if each(false, true) { game.sleep() }
+  for spot in [by_depot, street] {
+    player.walk_to(edit game, spot)
+    expect text_at_depot(game).starts_with(reworded)
+  }
+
+  var resumed = (saved.decode(App { game }.to_keep().encode()) else panic("it was refused")).game
+  resumed.wait()
+  expect text_at_depot(resumed).starts_with(reworded)
 }
