@@ -45,9 +45,9 @@ The numbers are those of the rules in NOTES.md.
 - **Workers (2).** If two towns are alike within a worker's reach, his turn goes the same in both: he remembers the same, and changes the same things. A minute's work is the four turns in a fixed order, and nothing else.
 - **Gates that swing shut.** A worker gives up on a gate exactly when he finds it shut, having last found it propped. He then takes it as locked, unless he has its key or comes from inside. That his routes and arrows go by this, and that he forgets it by next Monday, is only tested.
 - **Sight (3).** You see just what you can reach, the squares in range that have a clear straight line to you, and the faces of walls and hedges behind those.
-- **The map (3).** After any action or sleep, including Sunday's last minute and a Monday that you watch, the map has each square in sight as you see it, and marks it exactly if it differs from Sunday's map. A slip's wording goes on the map only from within reach, and counts as a change only if you've read both the old slip and the new. Out of sight the map stays as you last saw it, and so do the marks until Sunday night clears them. A square that you've never seen stays blank. A change counts as worth the bright mark exactly if it's to more than footprints. The workers who are handed to the screen are exactly those in town and in sight.
-- **What changed (8).** Comparing a square with Sunday's gives as gone exactly what was there and isn't, as new exactly what's there and wasn't, and as reworded exactly the slips that you read both times with different words. For a marked square it always finds one of those, or that things lie in another order.
-- **The journal.** Reading the slips within your reach adds them all to the journal, adds no others and loses none. Each worker's page has exactly his, in the order of his day, with the latest Monday first. That a slip is listed just once, and under the right Monday, is only tested.
+- **The map (3, 16).** After any action or sleep, including Sunday's last minute and a Monday that you watch, the map has each square in sight as you see it, and marks it exactly if it differs from Sunday's map. A slip in sight has its wording on the map if it's within reach, and otherwise just as your journal has it under this week's Monday, or not at all. A wording counts as a change only if Sunday's map and today's both have one. Out of sight the map stays as you last saw it, and so do the marks until Sunday night clears them. A square that you've never seen stays blank. A change counts as worth the bright mark exactly if it's to more than footprints. The workers who are handed to the screen are exactly those in town and in sight.
+- **What changed (8).** Comparing a square with Sunday's gives as gone exactly what was there and isn't, as new exactly what's there and wasn't, and as reworded exactly the slips that both maps have with different words. For a marked square it always finds one of those, or that things lie in another order.
+- **The journal.** Reading the slips within your reach adds them all to the journal under this week's Monday, adds no others and loses none. Each worker's page has exactly his, in the order of his day, with the latest Monday first. That a slip is listed just once is only tested.
 - **Things (4).** Each thing is always in exactly one place, and keeps its label until someone relabels it. An action is refused exactly when the rules forbid it. Otherwise it does what it says and no more, and changes nothing out of reach. Sunday's rain removes only footprints and slips, and the jump moves only you and what you're carrying.
 - **Monday (5).** The workers get every minute from 06:00 to midnight, and the town comes out the same whether you skip the day, sleep through the rest of it or stand and watch, apart from where you are. Acting or sleeping never lands you on a Monday until the machine is mended.
 - **Walking by Enter (12, 13).** A way that's found leads to the square that you chose, over squares that you've seen and that were open to you when you last saw them. The steps that Enter takes along it leave the game exactly as the arrows would, including what `u` goes back to. You don't stop short unless a step is refused or the week has ended. If no way is found, only the message changes. Finding the shortest way whenever there is one, and stopping when you should, are only tested.
@@ -64,6 +64,7 @@ The build also refuses code for the screen, for finding your way or for a worker
 
 ## What's only tested
 - That the screen draws and describes each square as the map has it, with the right mark, that Tab stops at each bright mark, and that no screen in the attic depends on what Monday did outside it.
+- That from week to week, the wordings on both maps are those of just the slips that you read (16).
 - That Tab and `x` put what changed on a square into the right words, in the right order, and say that things lie in another order exactly when they do (8).
 - That while you're walking or looking, all of the text under the map can be read, with Space if need be, on terminals from 30 by 9 up, and that you then come back to just where you were (7). That hints and menus fit at 80 by 24. A smaller terminal may cut those off.
 - That walking up to a slip shows its words and copies it into the journal, and that the to-do line goes by what you've seen, and goes back if you undo your work.

@@ -1,6 +1,7 @@
 // The lodger's map: each square as she last saw it, and as the map had it on Sunday night.
 import bytes { Bytes }
 import ./grid { Spot }
+import ./journal { Journal }
 import ./sight
 import ./slips { Slip }
 import ./tile { Tile }
@@ -98,50 +99,49 @@ pub fn Chart.notable_marks(self) -> List<Spot> {
   @marks().filter(spot => @differs_beyond_footprints(spot))
 }
 
-// How a square looks from too far away to read. She takes a slip for the one with that heading on
-// her map, if there is one, so that walking away doesn't make her forget what she has read.
-fn from_afar(tile: Tile, known: Tile?) -> Tile {
+// How a square looks from too far away to read, in the week of `monday`. The wordings come from her
+// journal, since a slip that's already on her map may be an earlier Monday's with the same heading.
+pub fn from_afar(tile: Tile, spot: Spot, journal: Journal, monday: Int) -> Tile {
   claim look_alike(result, tile)
+
+  // Reading one Monday's slip never counts as reading another's, and one that she read stays read.
   claim every slip in result.slips {
-    if known is some(entry) and entry.slips.any(other => other.looks_like(slip)) {
-      entry.slips.has(slip)
+    if journal.has_heading(monday, spot, slip) {
+      journal.lists(monday, spot, slip)
     } else {
       slip.remark is :unread
     }
   }
 
-  Tile { ..tile, slips: tile.slips.map(slip => recalled(slip, known)) }
-}
-
-fn recalled(slip: Slip, known: Tile?) -> Slip {
-  if known is some(entry)
-      and entry.slips.first_where(other => other.looks_like(slip)) is some(same) {
-    return same
-  }
-
-  slip.unread()
+  Tile { ..tile, slips: tile.slips.map(slip => journal.recall(monday, spot, slip)) }
 }
 
 // What a map that has `known` for a square should have, once she has looked round `town`.
-pub spec fn after_look(known: Tile?, town: Town, spot: Spot) -> Tile? {
+pub spec fn after_look(
+  known: Tile?,
+  town: Town,
+  spot: Spot,
+  journal: Journal,
+  monday: Int,
+) -> Tile? {
   here = town.body(:lodger).spot
   if here.reaches(spot) {
     town.at(spot)
   } else if sight.can_see(here, spot) {
-    from_afar(town.at(spot), known)
+    from_afar(town.at(spot), spot, journal, monday)
   } else {
     known
   }
 }
 
 // Copies down what she can see from where she stands.
-pub fn Chart.survey(edit self, town: Town) {
+pub fn Chart.survey(edit self, town: Town, journal: Journal, monday: Int) {
   claim every spot: Spot { @on_sunday(spot) == (old self).on_sunday(spot) }
 
   // A square in sight is marked exactly if it differs from Sunday's map.
   claim every spot: Spot {
     if sight.can_see(town.body(:lodger).spot, spot) {
-      @last_seen(spot) == after_look((old self).last_seen(spot), town, spot)
+      @last_seen(spot) == after_look((old self).last_seen(spot), town, spot, journal, monday)
         and @last_seen(spot) is some(now)
         and look_alike(now, town.at(spot))
         and @is_marked(spot)
@@ -163,7 +163,7 @@ pub fn Chart.survey(edit self, town: Town) {
     if here.reaches(spot) {
       @latest[index] = town.at(spot)
     } else if sight.can_see(here, spot) {
-      @latest[index] = from_afar(town.at(spot), @latest[index])
+      @latest[index] = from_afar(town.at(spot), spot, journal, monday)
     }
   }
 }
@@ -192,6 +192,8 @@ pub spec fn look_alike(one: Tile, other: Tile) -> Bool {
 // claim can't edit, so this surveys copies.
 pub fn shows_only_what_she_can_tell(
   chart: Chart,
+  journal: Journal,
+  monday: Int,
   here: Town,
   there: Town,
   spot: Spot,
@@ -207,8 +209,8 @@ pub fn shows_only_what_she_can_tell(
   claim result
 
   var map_here = copy chart, map_there = copy chart
-  map_here.survey(here)
-  map_there.survey(there)
+  map_here.survey(here, journal, monday)
+  map_there.survey(there, journal, monday)
   proof_only(
     map_here.last_seen(spot) == map_there.last_seen(spot)
       and map_here.is_marked(spot) == map_there.is_marked(spot)
@@ -217,7 +219,7 @@ pub fn shows_only_what_she_can_tell(
 
 test "the map starts blank, and a first look marks nothing" {
   var chart = Chart.new()
-  chart.survey(Town.new())
+  chart.survey(Town.new(), Journal.new(), 0)
   expect chart.last_seen(Spot(2, 2)) is not none and chart.last_seen(Spot(20, 6)) is none
   expect chart.marks().is_empty()
 }

@@ -1,7 +1,7 @@
 // One playing of the game: the town, the time, and what the lodger knows.
 import bytes { Bytes }
 import ./calendar { Day, Minute }
-import ./chart { Chart, after_look, is_seen_to_differ }
+import ./chart { Chart, after_look, from_afar, is_seen_to_differ }
 import ./crew { Crew, after_minute, at_midnight }
 import ./goals { Goal, Progress }
 import ./grid { Spot }
@@ -10,6 +10,7 @@ import ./movement { Body }
 import ./people { Role }
 import ./plan { Address }
 import ./sight
+import ./slips { Slip }
 import ./things { Thing }
 import ./tile { Tile }
 import ./town { Action, Town, is_allowed }
@@ -138,7 +139,7 @@ spec fn is_in_sight(town: Town, spot: Spot) -> Bool { sight.can_see(town.body(:l
 // from Sunday's map. A square that's out of sight has to be as it was `before`, and `was_marked`.
 spec fn Game.has_charted(self, spot: Spot, before: Tile?, was_marked: Bool) -> Bool {
   if is_in_sight(@town, spot) {
-    @chart.last_seen(spot) == after_look(before, @town, spot)
+    @chart.last_seen(spot) == after_look(before, @town, spot, @journal, @mondays)
       and @chart.last_seen(spot) is some(now)
       and @chart.is_marked(spot)
         == (@chart.on_sunday(spot) is some(then) and is_seen_to_differ(then, now))
@@ -184,7 +185,7 @@ pub fn Game.play(edit self, action: Action) {
   claim if succeeds and (old self).is_awake() and not (old self).is_week_ending() {
     acted = after_action(old @town, action)
     every spot: Spot {
-      first_look = after_look((old @chart).last_seen(spot), acted, spot)
+      first_look = after_look((old @chart).last_seen(spot), acted, spot, old @journal, old @mondays)
       @chart.on_sunday(spot) == (old @chart).on_sunday(spot)
         and @has_charted(spot, first_look, (old @chart).is_marked(spot))
     }
@@ -194,7 +195,7 @@ pub fn Game.play(edit self, action: Action) {
   claim if succeeds and (old self).is_week_ending() {
     acted = after_action(old @town, action)
     every spot: Spot {
-      on_sunday = after_look((old @chart).last_seen(spot), acted, spot)
+      on_sunday = after_look((old @chart).last_seen(spot), acted, spot, old @journal, old @mondays)
       @chart.on_sunday(spot) == on_sunday and @has_charted(spot, on_sunday, false)
     }
   }
@@ -300,8 +301,33 @@ fn Game.skip_monday(edit self) {
 }
 
 fn Game.look_around(edit self) {
-  @chart.survey(@town)
+  claim every spot: Spot {
+    known = (old @chart).last_seen(spot)
+    @chart.last_seen(spot) == after_look(known, @town, spot, old @journal, @mondays)
+      and @chart.last_seen(spot) == after_look(known, @town, spot, @journal, @mondays)
+  }
+
+  // The journal has a slip under this Monday only once she has been within reach of that very slip.
+  claim every week: Int, spot: Spot, slip: Slip {
+    @journal.lists(week, spot, slip)
+      == if @here().reaches(spot) and @town.at(spot).slips.has(slip) {
+        week == @mondays
+      } else {
+        (old @journal).lists(week, spot, slip)
+      }
+  }
+
+  @chart.survey(@town, @journal, @mondays)
   @journal.read_slips(@chart, @here(), @mondays)
+
+  // What she has just read is within reach, so it makes no difference to how the rest looks.
+  prove every spot: Spot {
+    if not @here().reaches(spot) {
+      from_afar(@town.at(spot), spot, @journal, @mondays)
+        == from_afar(@town.at(spot), spot, old @journal, @mondays)
+    }
+  }
+
   @progress.update(@chart, @here(), @load())
 }
 

@@ -18,6 +18,28 @@ spec fn Journal.has(self, spot: Spot, slip: Slip) -> Bool {
   any entry in @entries { entry.spot == spot and entry.slip == slip }
 }
 
+pub spec fn Journal.lists(self, monday: Int, spot: Spot, slip: Slip) -> Bool {
+  @entries.has(Entry { monday, spot, slip })
+}
+
+pub spec fn Journal.has_heading(self, monday: Int, spot: Spot, slip: Slip) -> Bool {
+  any entry in @entries {
+    entry.monday == monday
+      and entry.spot == spot
+      and entry.slip.author == slip.author
+      and entry.slip.minute == slip.minute
+  }
+}
+
+// A slip that `monday` left on `spot`, as she knows it from its heading alone.
+pub fn Journal.recall(self, monday: Int, spot: Spot, slip: Slip) -> Slip {
+  entry = @entries.first_where(known => {
+    known.monday == monday and known.spot == spot and known.slip.looks_like(slip)
+  })
+
+  entry?.slip else slip.unread()
+}
+
 pub fn Journal.read_slips(edit self, chart: Chart, here: Spot, monday: Int) {
   // She copies out every slip within reach, loses none that she had, and adds no others.
   claim every spot: Spot, slip: Slip {
@@ -26,8 +48,37 @@ pub fn Journal.read_slips(edit self, chart: Chart, here: Spot, monday: Int) {
         or (here.reaches(spot) and chart.last_seen(spot) is some(tile) and tile.slips.has(slip)))
   }
 
+  // They go under this Monday, and nothing else does.
+  claim every week: Int, spot: Spot, slip: Slip {
+    if here.reaches(spot) and chart.last_seen(spot) is some(tile) and tile.slips.has(slip) {
+      @lists(week, spot, slip) == (week == monday)
+    } else {
+      @lists(week, spot, slip) == (old self).lists(week, spot, slip)
+    }
+  }
+
+  claim every week: Int, spot: Spot, slip: Slip {
+    if not here.reaches(spot) {
+      @recall(week, spot, slip) == (old self).recall(week, spot, slip)
+    }
+  }
+
   nearby = here.within_reach()
   for done, near in nearby {
+    invariant every week: Int, spot: Spot, slip: Slip {
+      if nearby[..done].has(spot) and chart.last_seen(spot) is some(tile) and tile.slips.has(slip) {
+        @lists(week, spot, slip) == (week == monday)
+      } else {
+        @lists(week, spot, slip) == (old self).lists(week, spot, slip)
+      }
+    }
+
+    invariant every week: Int, spot: Spot, slip: Slip {
+      if not here.reaches(spot) {
+        @recall(week, spot, slip) == (old self).recall(week, spot, slip)
+      }
+    }
+
     invariant every spot: Spot, slip: Slip {
       @has(spot, slip)
         == ((old self).has(spot, slip)
@@ -45,6 +96,20 @@ pub fn Journal.read_slips(edit self, chart: Chart, here: Spot, monday: Int) {
 fn Journal.copy_out(edit self, slips: [Slip], place: Spot, monday: Int) {
   claim every spot: Spot, slip: Slip {
     @has(spot, slip) == ((old self).has(spot, slip) or (spot == place and slips.has(slip)))
+  }
+
+  claim every week: Int, spot: Spot, slip: Slip {
+    if spot == place and slips.has(slip) {
+      @lists(week, spot, slip) == (week == monday)
+    } else {
+      @lists(week, spot, slip) == (old self).lists(week, spot, slip)
+    }
+  }
+
+  claim every week: Int, spot: Spot, slip: Slip {
+    if spot != place {
+      @recall(week, spot, slip) == (old self).recall(week, spot, slip)
+    }
   }
 
   @entries.retain(known => not (known.spot == place and slips.has(known.slip)))
