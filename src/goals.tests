@@ -1,6 +1,7 @@
 import ./app { App }
 import ./game { Game }
-import ./player
+import ./people { Role }
+import ./player { Meddling }
 import ./sitting { Sitting, under_map }
 
 const to_the_dump = "Get the claim ticket back from the dump, at the far end of the street."
@@ -53,4 +54,65 @@ test "the clerk's slip on the bench tells her that he has the ticket" {
   expect to_do(game).starts_with("Get the ticket to the bank clerk")
   player.walk_to(edit game, Spot(23, 13))
   expect to_do(game) == find_the_crate
+}
+
+fn places_on_map(game: Game, kind: Kind) -> List<Spot> {
+  grid.all_spots.filter(spot => game.chart.last_seen(spot) is some(tile) and tile.has(kind))
+}
+
+fn is_behind_vault_door(spot: Spot) -> Bool { 23 <= spot.x <= 25 and 1 <= spot.y <= 3 }
+
+// This goes by the words that she has read.
+fn knows_of_redemption(game: Game) -> Bool {
+  wordings = Role.all.flat_map(role => game.journal.page(role).map(entry => entry.slip.wording()))
+  wordings.any(words => words.contains("crate") or words.starts_with("A claim ticket!"))
+    or places_on_map(game, :ticket).any(spot => is_behind_vault_door(spot))
+}
+
+table Lookout | spot: Spot {
+  bank_steps  | Spot(21, 6)
+  window      | Spot(27, 2)
+  bench       | Spot(24, 14)
+  dump        | Spot(34, 2)
+  depot       | Spot(3, 10)
+}
+
+type Opening = arrow | ticket_left_at(Lookout) | gate_open
+type Deed = visit(Lookout) | meddle(Meddling) | sleep
+type Deeds = List<Deed> where it.size <= 8
+
+test "whatever she does, she's sent for the ticket only until she knows that it's redeemed" (
+  opening: Opening,
+  deeds: Deeds,
+) {
+  set_time_limit(120s)
+  var game = if opening is :arrow { with_clerk_sent_to_dump() } else { Game.new() }
+  if opening is not :arrow { player.solve_week(edit game, 0) }
+  if opening is :ticket_left_at(lookout) { player.move(edit game, :ticket, lookout.spot) }
+
+  var knows = false, has_seen_crate = false
+  for deed in [Deed.sleep] + deeds + Lookout.all.map(lookout => Deed.visit(lookout)) {
+    match deed {
+      :visit(lookout) => player.walk_to(edit game, lookout.spot)
+      :meddle(meddling) => player.meddle(edit game, meddling)
+      :sleep => game.sleep()
+    }
+
+    if knows_of_redemption(game) { knows = true }
+    if places_on_map(game, :crate).any(spot => not is_behind_vault_door(spot)) {
+      has_seen_crate = true
+    }
+
+    line = to_do(game)
+    advice = "{line} {game.goal().hints().join(" ")}"
+    expect (line == find_the_crate) == (knows and not has_seen_crate)
+    expect advice.contains("ticket") == not (knows or has_seen_crate)
+
+    // The last hint gives both places where it can be.
+    if line == find_the_crate {
+      expect player.is_at(game, :crate, :number_six) or player.is_at(game, :crate, :bank)
+      answer = game.goal().hints().last() else panic("it has no hints")
+      expect answer.contains("No. 6") and answer.contains("bank steps")
+    }
+  }
 }
