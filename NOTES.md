@@ -44,6 +44,7 @@
 - The journal keeps every slip that she has read. One that turns up again with the same square, minute and words is listed once, under the latest Monday.
 - Whenever the text under the map doesn't fit, while she's walking or looking, its last row says that Space shows the rest. Space then shows all of it, and takes no time. The arrows scroll it, and any other key but `w`, `a`, `s` and `d`, even Enter, goes back to just where she was. While the text fits, Space is like any key that has no job.
 - While she's walking, the to-do line is always part of that text. It goes by where she last saw the crate or the piano, and by the crate's label, so it goes back a step if she undoes her work.
+- Once she has seen the ticket in the vault, or read the clerk's "A claim ticket!" or any slip that names the crate, the to-do line is "Find out where the crate has gone.", and its hints don't mention the ticket. That lasts until she sees the crate outside the vault.
 - Once the machine is mended she lives through Mondays, and on those the clock runs by itself while she's walking, and waits while she reads or chooses. Mending it in Sunday's last minute is in time, and goes straight to the page about Monday.
 - On a square with the bright mark, her `@` has a color of its own, and the other half of the square keeps the mark.
 - `u` offers the latest Monday that has begun, missed or watched, and names the day and time that she'd return to. She comes back walking, to the moment before she chose to sleep, or before her action in Sunday's last minute, even if that was mending the machine or one step of a walk by Enter. Going back is saved, and there's no redo. It doesn't change whose footprints `f` has picked out.

@@ -67,7 +67,7 @@ The build also refuses code for the screen, for finding your way or for a worker
 - That from week to week, the wordings on both maps are those of just the slips that you read (16).
 - That Tab and `x` put what changed on a square into the right words, in the right order, and say that things lie in another order exactly when they do (8).
 - That while you're walking or looking, all of the text under the map can be read, with Space if need be, on terminals from 30 by 9 up, and that you then come back to just where you were (7). That hints and menus fit at 80 by 24. A smaller terminal may cut those off.
-- That walking up to a slip shows its words and copies it into the journal, and that the to-do line goes by what you've seen, and goes back if you undo your work.
+- That walking up to a slip shows its words and copies it into the journal, and that the to-do line goes by what you've seen and read, stops sending you for a ticket that you know is redeemed, and goes back if you undo your work.
 - What each worker makes of each note and thing. That he comes on time, gets to the end of his round if he's left alone, stops work only once he's home, and is home by midnight with empty hands, whatever you keep doing to hold him up (9).
 - That Enter finds a way whenever your map has one, and takes the shortest, preferring north, then south, west and east. That the walk does stop at a refused step, with the reason, and at the week's end, and that the capitals move the look five squares.
 - That a Monday that you watch waits while you read or choose.

@@ -53,7 +53,7 @@ pub fn Game.load(self) -> Thing? { @town.body(:lodger).load }
 
 pub fn Game.day_and_time(self) -> Text { "{@day.title} {calendar.clock_face(@minute)}" }
 
-pub fn Game.goal(self) -> Goal { @progress.goal(@chart, @is_mended) }
+pub fn Game.goal(self) -> Goal { @progress.goal(@chart, @journal, @is_mended) }
 
 // The squares within her reach, nearest first. The screen learns of all the others from her map.
 pub fn Game.at_hand(self) -> List<(Spot, Tile)> {

@@ -1,15 +1,18 @@
-// What the lodger is trying to do next. It goes by her map, so it gives nothing away.
+// What the lodger is trying to do next. It goes by her map and journal, so it gives nothing away.
 import bytes { Bytes }
 import ./chart { Chart }
 import ./grid { Spot }
+import ./journal { Journal }
 import ./plan { Address }
 import ./sight
+import ./slips { Slip }
 import ./things { Kind, Thing }
 
 // In the order that she meets them.
 pub table Goal  | wording: Str {
   get_ticket    | "Get the claim ticket back from the dump, at the far end of the street."
   redeem_ticket | "Get the ticket to the bank clerk, and find out where the crate goes."
+  find_crate    | "Find out where the crate has gone."
   relabel_crate | "Reach the crate, and label it for the attic."
   deliver_crate | "See that the movers can get the crate up to the attic."
   fit_flywheel  | "Stand beside the crate, and press e to fit the flywheel."
@@ -38,7 +41,7 @@ pub fn Progress.update(edit self, chart: Chart, here: Spot, load: Thing?) {
   @piano = in_sight(chart, here, :piano) else @piano
 }
 
-pub fn Progress.goal(self, chart: Chart, is_mended: Bool) -> Goal {
+pub fn Progress.goal(self, chart: Chart, journal: Journal, is_mended: Bool) -> Goal {
   if is_mended {
     is_in_place = @piano is some(piano) and piano.is_still_at(:bandstand, chart)
     return if is_in_place { :rest } else { :move_piano }
@@ -49,7 +52,18 @@ pub fn Progress.goal(self, chart: Chart, is_mended: Bool) -> Goal {
     return if crate.label is some(:attic) { :deliver_crate } else { :relabel_crate }
   }
 
+  if is_ticket_in_vault(chart) or journal.has_any(tells_of_redemption) { return :find_crate }
   if @has_held_ticket { :redeem_ticket } else { :get_ticket }
+}
+
+// Nobody takes the ticket out again, so once her map has it there, it always does.
+fn is_ticket_in_vault(chart: Chart) -> Bool {
+  plan.vault.within_reach().any(spot => chart.last_seen(spot) is some(tile) and tile.has(:ticket))
+}
+
+fn tells_of_redemption(slip: Slip) -> Bool {
+  slip.remark is :took(:crate) | :delivered(:crate) | :no_way(:crate)
+    or (slip.author is :clerk and slip.remark is :took(:ticket))
 }
 
 fn in_sight(chart: Chart, here: Spot, kind: Kind) -> Sighting? {
@@ -79,6 +93,10 @@ pub fn Goal.hints(self) -> List<Text> {
     :redeem_ticket => [
       "The collector sweeps the street before the clerk is up. Where else does the clerk go? Press f to pick out his footprints.",
       "Leave the ticket on the bench in the park. Next Tuesday, look over the fence of No. 6.",
+    ]
+    :find_crate => [
+      "The clerk only puts the crate out. Who would carry it off? Press f to pick out their footprints.",
+      "Look over the fence of No. 6, across the street from the dump. If the movers haven't brought the crate yet, it's on the bank steps.",
     ]
     :relabel_crate => [
       "The gate isn't the only gap in the boundary of No. 6.",

@@ -28,7 +28,7 @@ test "a slip about the crate ends the search for the ticket, and seeing the crat
   for (x, line) in [
     (18, to_the_dump),
     (19, find_the_crate),
-    (28, find_the_crate),
+    (27, find_the_crate),
     (34, "Reach the crate, and label it for the attic."),
   ] {
     player.walk_to(edit game, Spot(x, 6))
@@ -62,10 +62,20 @@ fn places_on_map(game: Game, kind: Kind) -> List<Spot> {
 
 fn is_behind_vault_door(spot: Spot) -> Bool { 23 <= spot.x <= 25 and 1 <= spot.y <= 3 }
 
-// This goes by the words that she has read.
+fn has_telling_words(slip: Slip) -> Bool {
+  slip.wording().contains("crate") or slip.wording().starts_with("A claim ticket!")
+}
+
+test "a slip counts exactly if it names the crate, or is the clerk's about the ticket" (
+  slip: Slip,
+) {
+  // The gardener has the same words for any delivery, but he carries only the gnome.
+  if slip.author is :gardener and slip.remark is :delivered(:crate) { return }
+  expect tells_of_redemption(slip) == has_telling_words(slip)
+}
+
 fn knows_of_redemption(game: Game) -> Bool {
-  wordings = Role.all.flat_map(role => game.journal.page(role).map(entry => entry.slip.wording()))
-  wordings.any(words => words.contains("crate") or words.starts_with("A claim ticket!"))
+  Role.all.any(role => game.journal.page(role).any(entry => has_telling_words(entry.slip)))
     or places_on_map(game, :ticket).any(spot => is_behind_vault_door(spot))
 }
 

@@ -31,6 +31,10 @@ pub spec fn Journal.has_heading(self, monday: Int, spot: Spot, slip: Slip) -> Bo
   }
 }
 
+pub fn Journal.has_any(self, matches: fn(Slip) -> Bool) -> Bool {
+  @entries.any(entry => matches(entry.slip))
+}
+
 // A slip that `monday` left on `spot`, as she knows it from its heading alone.
 pub fn Journal.recall(self, monday: Int, spot: Spot, slip: Slip) -> Slip {
   entry = @entries.first_where(known => {
