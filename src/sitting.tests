@@ -27,9 +27,10 @@ pub fn joined(rows: [Str]) -> Text {
   words.words().list().join(" ")
 }
 
-// Reads the open panel from top to bottom, scrolling down a row at a time.
+// Reads the open panel from top to bottom, scrolling down a row at a time if the screen says to.
 pub fn Sitting.read_panel(edit self) -> Text {
   var rows = panel_rows(@press("")), text = rows.join("\n")
+  if not @press("").text().contains("up and down scroll") { return joined(text.lines()) }
   loop {
     next = panel_rows(@press("\x1b[B"))
     if next == rows { return joined(text.lines()) }

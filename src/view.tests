@@ -4,7 +4,7 @@ import ./model
 import ./plan
 import ./player
 import ./sight
-import ./sitting
+import ./sitting { Sitting }
 import ./things
 import ./tile
 import ./game { Game }
@@ -326,4 +326,45 @@ test "a slip that's marked for its wording alone says so" {
     player.walk_to(edit app.game, spot)
     expect frame_after(edit app, "").text().contains("Reworded: the slip (movers, 14:") == is_read
   }
+}
+
+const smallest = (30, 9)
+
+test "in the smallest window she can tell the notes apart, and pin the one that she means" {
+  var seat = Sitting(App { game: Game.new() }, each(smallest, (36, 9)))
+  screen = seat.press("n").text()
+  for choice in [
+    "1 LEAVE GATE OPEN",
+    "2 PLEASE PRUNE",
+    "3 THIS WAY ↑",
+    "4 THIS WAY ↓",
+    "5 THIS WAY ←",
+    "6 THIS WAY →",
+  ] {
+    expect screen.contains(choice)
+  }
+
+  expect seat.press("5").text().contains("Sunday 15:01")
+  expect seat.app.game.town.at(plan.bedside).note == :this_way(:west)
+}
+
+test "in the smallest window she can read the last hint to its end" {
+  var game = Game.new()
+  for week in 0..2 { player.solve_week(edit game, week) }
+  player.relabel(edit game, :crate, :attic)
+  var seat = Sitting(App { game }, smallest)
+  screen = sitting.joined(seat.press("hhhh").text().lines())
+  expect screen.contains("Hint 4 of 4: Relabel") and screen.contains("take the arrows down.")
+}
+
+fn help_at(size: (Int, Int)) -> Text {
+  var seat = Sitting(App { game: Game.new() }, size)
+  _ = seat.press("?")
+  seat.read_panel()
+}
+
+test "in a small window the help has every word that it has at 80 by 24" {
+  whole = help_at((80, 24))
+  expect whole.starts_with("arrows walk") and whole.ends_with("always open from inside.")
+  expect help_at(each(smallest, (60, 20))) == whole
 }
