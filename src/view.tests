@@ -1,5 +1,7 @@
 import ./app { Saving }
+import ./goals { Goal }
 import ./grid { Spot }
+import ./menu
 import ./model
 import ./plan
 import ./player
@@ -367,4 +369,91 @@ test "in a small window the help has every word that it has at 80 by 24" {
   whole = help_at((80, 24))
   expect whole.starts_with("arrows walk") and whole.ends_with("always open from inside.")
   expect help_at(each(smallest, (60, 20))) == whole
+}
+
+// Every width up to where the margins begin, at heights from the least to where the map is whole.
+fn window_sizes() -> List<(Int, Int)> {
+  List
+    .filled_by(53, extra => 30 + extra)
+    .flat_map(columns => { [9, 10, 12, 20, 23, 24, 25].map(rows => (columns, rows)) })
+}
+
+// The words on the screen, apart from the top line and the line of keys, which may be cut.
+fn body_at(size: (Int, Int), app: App) -> Text {
+  var seat = Sitting(app, size)
+  sitting.joined(seat.press("").text().lines()[1..size.1 - 1])
+}
+
+// A menu to pick up any of these things, which might all lie within her reach.
+fn heap_menu(kinds: [things.Kind]) -> Menu {
+  choices = kinds.map(kind => menu.Choice { text: kind.title, effect: :sleep })
+  Menu { question: "Pick up what?", choices }
+}
+
+test "from 30 by 9 up, each menu has its whole question, and each choice whole with its number" {
+  set_time_limit(120s)
+  game = Game.new()
+  var beside_note = copy game
+  beside_note.play(:pin(:prune))
+  menus = [menu.bedtime, menu.notes(game), menu.notes(beside_note), heap_menu(things.Kind.all)]
+    + [things.Kind.crate, :hatbox].map(kind => menu.labels(plan.bedside, kind))
+  for offered in menus {
+    var whole = copy offered.question
+    for index, choice in offered.choices { whole.add(" {index + 1} {choice.text}") }
+    for size in window_sizes() {
+      expect body_at(size, App { game, mode: :choosing(offered) }).ends_with(whole)
+    }
+  }
+}
+
+// A game at each step of the way to mending the machine, and one just after.
+fn games_by_goal() -> List<Game> {
+  var game = Game.new(), games: List<Game> = [game]
+  for week in 0..player.weeks_in_solution {
+    if week == 2 {
+      player.walk_to(edit game, Spot(21, 6))
+      games.push(game)
+      player.walk_to(edit game, Spot(34, 6))
+      games.push(game)
+    }
+
+    player.prepare_week(edit game, week)
+    games.push(game)
+    game.sleep()
+  }
+
+  games.push(game)
+  player.walk_to(edit game, player.whereabouts(game, :crate))
+  expect game.mend()
+  games + [game]
+}
+
+test "from 30 by 9 up, each hint can be read to its end" {
+  set_time_limit(120s)
+  var unread = Set.of(Goal.all.flat_map(goal => goal.hints()))
+  for game in games_by_goal() {
+    hints = game.goal().hints()
+    for index, hint in hints {
+      if not unread.has(hint) { continue }
+      _ = unread.swap_remove(hint)
+      for size in window_sizes() {
+        expect body_at(size, App { game, mode: :hint(index) })
+          .ends_with("Hint {index + 1} of {hints.size}: {hint}")
+      }
+    }
+  }
+
+  expect unread.is_empty()
+}
+
+test "from 30 by 9 up, all of the help can be read by the keys that it names, and no time passes" {
+  set_time_limit(120s)
+  (game, whole) = (Game.new(), help_at((80, 24)))
+  for size in window_sizes().filter(((_, rows)) => rows is 9 | 24 | 25) {
+    var seat = Sitting(App { game }, size)
+    walking = seat.press("").text()
+    _ = seat.press("?")
+    expect (size, seat.read_panel()) == (size, whole)
+    expect seat.press("q").text() == walking
+  }
 }
