@@ -43,6 +43,7 @@
 - Notes stay until she takes them down, or pins another on the same square. Footprints and slips wash away on Sunday night, so an unchanged routine leaves no marks in its second week.
 - The journal keeps every slip that she has read. One that turns up again with the same square, minute and words is listed once, under the latest Monday.
 - Whenever the text under the map doesn't fit, while she's walking or looking, its last row says that Space shows the rest. Space then shows all of it, and takes no time. The arrows scroll it, and any other key but `w`, `a`, `s` and `d`, even Enter, goes back to just where she was. While the text fits, Space is like any key that has no job.
+- From 30 by 9 up, she can read all of each menu, each hint and the help. A menu or a hint takes the rows that it needs from the map. Help that doesn't fit says that up and down scroll it, which takes no time, and any other key goes back. The top line and the line of keys may be cut.
 - While she's walking, the to-do line is always part of that text. It goes by where she last saw the crate or the piano, and by the crate's label, so it goes back a step if she undoes her work.
 - Once she has seen the ticket in the vault, or read the clerk's "A claim ticket!" or any slip that names the crate, the to-do line is "Find out where the crate has gone.", and its hints don't mention the ticket. That lasts until she sees the crate outside the vault.
 - Once the machine is mended she lives through Mondays, and on those the clock runs by itself while she's walking, and waits while she reads or chooses. Mending it in Sunday's last minute is in time, and goes straight to the page about Monday.

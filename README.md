@@ -5,7 +5,7 @@ A puzzle game for the terminal. Your time machine throws you from Sunday night t
     stet build
     tmp/main
 
-It looks best at 80 by 24 or larger, in 256 colors. It can be won in three Mondays.
+It looks best at 80 by 24 or larger, in 256 colors, and can be played from 30 by 9 up. It can be won in three Mondays.
 
 | Key | |
 |-|-|
@@ -66,7 +66,7 @@ The build also refuses code for the screen, for finding your way or for a worker
 - That the screen draws and describes each square as the map has it, with the right mark, that Tab stops at each bright mark, and that no screen in the attic depends on what Monday did outside it.
 - That from week to week, the wordings on both maps are those of just the slips that you read (16).
 - That Tab and `x` put what changed on a square into the right words, in the right order, and say that things lie in another order exactly when they do (8).
-- That while you're walking or looking, all of the text under the map can be read, with Space if need be, on terminals from 30 by 9 up, and that you then come back to just where you were (7). That hints and menus fit at 80 by 24. A smaller terminal may cut those off.
+- That while you're walking or looking, all of the text under the map can be read, with Space if need be, on terminals from 30 by 9 up, and that you then come back to just where you were (7). That all of each menu, each hint and the help can be read there too, the help by scrolling. A small terminal may cut the top line, the line of keys and the pages of story.
 - That walking up to a slip shows its words and copies it into the journal, and that the to-do line goes by what you've seen and read, stops sending you for a ticket that you know is redeemed, and goes back if you undo your work.
 - What each worker makes of each note and thing. That he comes on time, gets to the end of his round if he's left alone, stops work only once he's home, and is home by midnight with empty hands, whatever you keep doing to hold him up (9).
 - That Enter finds a way whenever your map has one, and takes the shortest, preferring north, then south, west and east. That the walk does stop at a refused step, with the reason, and at the week's end, and that the capitals move the look five squares.

@@ -1,12 +1,13 @@
 // The screens that take the map's place: the journal and the help.
 import extra/term_ui as ui
-import extra/tui { Style }
+import extra/tui { Run, Style }
 import ./calendar
+import ./layout { Row }
 import ./map_view
 import ./journal { Entry, Journal }
 import ./people { Role }
 import ./plan
-import ./styles { faint, key_style, role_style, strong }
+import ./styles { faint, key_style, plain, role_style, strong }
 
 pub fn journal_page(book: Journal, open_at: Role) {
   ui.panel("Journal", height: :fill, gap: 1, padding: (1, 0), () => {
@@ -57,26 +58,54 @@ const keys: List<(Text, Text)> = [
   ("q", "quit"),
 ]
 
-const legend = """
-  @  you       [] box    () hatbox   $ ticket   ▬ brick   L boot   Å gnome
-  ╬╬ gate      && brambles           ! slip     ¶ note    → arrow  ♪♪ piano
-  Footprints:  : collector   " gardener   · clerk   = movers
-  Yellow: changed since Sunday. Underlined: only the footprints have.
-  """
+const key_width = 8
 
-pub fn help() {
-  ui.panel("Help", height: :fill, gap: 1, padding: (1, 0), () => {
-    ui.column(
-      () => for (key, meaning) in keys {
-        ui.row(() => {
-          ui.label(key, style: key_style, width: :fixed(8))
-          ui.label(meaning)
-        })
-      }
-    )
-    ui.text(legend)
-    ui.text(
-      "A worker notices only what's on or beside his own square. Gates lock behind you unless they're propped, but always open from inside."
-    )
-  })
+// Each line is in pieces, so that a narrow window never parts a symbol from its meaning.
+const legend: List<List<Text>> = [
+  [
+    "@  you       ", "[] box    ", "() hatbox   ", "$ ticket   ", "▬ brick   ", "L boot   ",
+    "Å gnome",
+  ],
+  ["╬╬ gate      ", "&& brambles           ", "! slip     ", "¶ note    ", "→ arrow  ", "♪♪ piano"],
+  ["Footprints:  ", ": collector   ", "\" gardener   ", "· clerk   ", "= movers"],
+]
+
+const marks = "Yellow: changed since Sunday. Underlined: only the footprints have."
+
+const advice = "A worker notices only what's on or beside his own square. Gates lock behind you unless they're propped, but always open from inside."
+
+// Draws the help, and returns whether it fits without scrolling.
+pub fn help() -> Bool {
+  var fits = true
+  ui.panel("Help", height: :fill, padding: (1, 0), () => ui.with_size((columns, rows) => {
+    whole = help_rows(columns)
+    fits = whole.size <= rows
+    if fits { return layout.draw(whole) }
+
+    // The scroll bar takes some of the width, and the text keeps a column clear of it.
+    ui.scroll("help", () => ui.with_size(height: :fit, (room, _) => {
+      layout.draw(help_rows(max(room - 1, 0)))
+    }))
+  }))
+
+  fits
+}
+
+fn help_rows(columns: Size) -> List<Row> {
+  var rows = List<Row>()
+  for (key, meaning) in keys {
+    for index, row in layout.wrap([plain(meaning)], max(columns - key_width, 0)) {
+      heading = if index == 0 { key[..] } else { "" }
+      rows.push([Run { text: heading.pad_end(key_width), style: key_style }] + row)
+    }
+  }
+
+  rows.push([])
+  for line in legend {
+    rows += layout.pack(line.map(piece => plain(piece)), columns)
+  }
+
+  rows += layout.wrap([plain(marks)], columns)
+  rows.push([])
+  rows + layout.wrap([plain(advice)], columns)
 }

@@ -6,6 +6,7 @@ import ./changes { Changes }
 import ./details { Detail }
 import ./game { Game }
 import ./grid { Spot }
+import ./layout
 import ./sight
 import ./styles { Paragraph, faint, headed, key_style, plain, role_style, strong }
 import ./words
@@ -28,14 +29,14 @@ pub fn Caption.new(app: App) -> Caption {
 
 // Draws as much as there's room for, and returns whether that was all of it.
 pub fn Caption.draw(self, columns: Size, rows: Size) -> Bool {
-  (body, footer) = (wrapped(@body, columns), wrapped(@footer, columns))
+  (body, footer) = (layout.wrap(@body, columns), layout.wrap(@footer, columns))
   fits = body.size + footer.size <= rows
   if fits {
-    draw_rows(body)
+    layout.draw(body)
     ui.spacer()
-    draw_rows(footer)
+    layout.draw(footer)
   } else {
-    draw_rows((body + footer).first_items(max(rows - 1, 0)))
+    layout.draw((body + footer).first_items(max(rows - 1, 0)))
     ui.label("… Space shows the rest", style: key_style)
   }
 
@@ -47,16 +48,6 @@ pub fn Caption.draw_in_full(self) {
   ui.panel("In full", height: :fill, padding: (1, 0), () => ui.scroll("caption", () => {
     for paragraph in @body + @footer { ui.styled_text(paragraph) }
   }))
-}
-
-fn wrapped(paragraphs: [Paragraph], columns: Size) -> List<List<Run>> {
-  var rows = paragraphs.flat_map(paragraph => tui.wrap(paragraph, columns))
-  for edit row in rows { tui.trim_row_end(edit row) }
-  rows
-}
-
-fn draw_rows(rows: [List<Run>]) {
-  for row in rows { ui.styled_text(row, wraps: false) }
 }
 
 fn surroundings(game: Game) -> List<Paragraph> {

@@ -5,14 +5,18 @@ import ./app { App, Mode }
 import ./book_view
 import ./caption { Caption }
 import ./grid
+import ./layout { Row }
 import ./map_view
 import ./menu { Menu }
 import ./story { Page }
 import ./styles { alarm, faint, headed, key_style, strong }
 import ./words
 
-// The rows that the map has to leave for the rest of the screen.
-const text_rows = 7
+// The top line and the line of keys.
+const edge_rows = 2
+
+// The fewest rows that the map leaves for the text under it.
+const text_rows = 5
 
 const monday_minute = 150ms
 
@@ -21,20 +25,21 @@ const not_saved = "Not saved"
 pub fn show(edit app: App) {
   if app.is_clock_running() and ui.every("minute", monday_minute) { app.tick() }
 
+  var is_help_scrolling = false
   ui.with_size((columns, rows) => {
     margin = max(columns - map_view.width, 0) / 2
     ui.column(height: :fill, padding: (margin, 0), () => {
       match app.mode {
         :journal(role) => book_view.journal_page(app.game.journal, role)
-        :help => book_view.help()
+        :help => is_help_scrolling = not book_view.help()
         :full_text(_) => {
           status_line(app)
           Caption(app).draw_in_full()
         }
-        else => town_screen(edit app, rows)
+        else => town_screen(edit app, columns - 2 * margin, rows)
       }
 
-      ui.label(keys(app.mode), style: faint)
+      ui.label(if is_help_scrolling { scrolling_help_keys } else { keys(app.mode) }, style: faint)
     })
   })
 
@@ -52,8 +57,8 @@ pub fn show(edit app: App) {
     :key(key, :plain) = event else return false
 
     // These pages scroll themselves.
-    is_scrolling = key is :up | :down | :page_up | :page_down
-    if app.mode is :journal(_) | :full_text(_) and is_scrolling { return false }
+    can_scroll = app.mode is :journal(_) | :full_text(_) or is_help_scrolling
+    if can_scroll and key is :up | :down | :page_up | :page_down { return false }
     app.press(key)
     if app.mode is :gone { ui.quit() }
     true
@@ -67,7 +72,7 @@ fn story_page(page: Page) {
   }))
 }
 
-fn town_screen(edit app: App, rows: Size) {
+fn town_screen(edit app: App, columns: Size, rows: Size) {
   game = app.game
   status_line(app)
   overlay = map_view.Overlay {
@@ -77,11 +82,13 @@ fn town_screen(edit app: App, rows: Size) {
     cursor: app.cursor(),
   }
 
-  ui.canvas(height: :fixed((rows - text_rows).clamp(0, grid.rows)), (edit frame) => {
+  // Space can't show the rest of a hint or a menu, so the map gives way to those.
+  rows_under = max(hint_or_menu(app, columns).size, text_rows)
+  ui.canvas(height: :fixed((rows - edge_rows - rows_under).clamp(0, grid.rows)), (edit frame) => {
     map_view.draw(edit frame, game.chart, overlay)
   })
 
-  ui.with_size((columns, rows_left) => under_map(edit app, columns, rows_left))
+  ui.with_size((_, rows_left) => under_map(edit app, columns, rows_left))
 }
 
 fn status_line(app: App) {
@@ -102,11 +109,7 @@ fn status_line(app: App) {
 fn under_map(edit app: App, columns: Size, rows: Size) {
   match app.mode {
     :walking | :looking(_) => if not Caption(app).draw(columns, rows) { offer_full_text(edit app) }
-    :hint(index) => {
-      hints = app.game.goal().hints()
-      ui.styled_text(headed("Hint {index + 1} of {hints.size}", key_style, hints[index]))
-    }
-    :choosing(offered) => choices(offered)
+    :hint(_) | :choosing(_) => layout.draw(hint_or_menu(app, columns))
     :reading(_) => ui.text(app.message, style: strong)
     :resuming | :full_text(_) | :journal(_) | :help => {}
     :starting_over => ui.text("Start a new game? This one would be gone for good.", style: strong)
@@ -127,22 +130,33 @@ fn offer_full_text(edit app: App) {
   })
 }
 
-fn choices(offered: Menu) {
-  ui.label(offered.question, style: strong)
-  var number = 0
-  for line in offered.choices.chunks(3) {
-    ui.row(
-      () => for choice in line {
-        number += 1
-        ui.styled_text(
-          [Run { text: "{number} ", style: key_style }, Run { text: choice.text }],
-          wraps: false,
-          width: :percent(33),
-        )
-      }
-    )
+// There are no rows if neither is open.
+fn hint_or_menu(app: App, columns: Size) -> List<Row> {
+  match app.mode {
+    :hint(index) => {
+      hints = app.game.goal().hints()
+      layout.wrap([headed("Hint {index + 1} of {hints.size}", key_style, hints[index])], columns)
+    }
+    :choosing(offered) => menu_rows(offered, columns)
+    else => []
   }
 }
+
+// The choices go three to a row, where each fits in a third of it.
+fn menu_rows(offered: Menu, columns: Size) -> List<Row> {
+  var items = List<Row>()
+  for index, choice in offered.choices {
+    number = Run { text: "{index + 1} ", style: key_style }
+    width = max(columns * 33 / 100 - number.text.size, 0)
+    items.push([number, Run { text: "{choice.text}  ".pad_end(width) }])
+  }
+
+  layout.wrap([[Run { text: offered.question, style: strong }]], columns)
+    + layout.pack(items, columns)
+}
+
+// This is short enough to be whole at 30 columns.
+const scrolling_help_keys = "up and down scroll  Esc back"
 
 table keys(mode: Mode) -> Str {
   :resuming         => "Space go on  n new game"

@@ -457,3 +457,14 @@ test "from 30 by 9 up, all of the help can be read by the keys that it names, an
     expect seat.press("q").text() == walking
   }
 }
+
+test "at 80 by 24 the choices go three to a row under the whole map, and the help doesn't scroll" {
+  expect screen_after("n").lines()[grid.rows + 1..grid.rows + 4].map(row => row.trim()) == [
+    "Pin which note where you're standing?",
+    "1 LEAVE GATE OPEN         2 PLEASE PRUNE            3 THIS WAY ↑",
+    "4 THIS WAY ↓              5 THIS WAY ←              6 THIS WAY →",
+  ]
+
+  expect screen_after("?").contains("any key goes back")
+  expect screen_after("?\x1b[B") == screen_after("")
+}
