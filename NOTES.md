@@ -1,7 +1,6 @@
 # Notes
 
 ## Open questions
-- Is it right that Enter goes by her map, and not by the town as it really is? The ticket asks for the shortest way, but a way through the real town, or "There's no way there.", would tell her from her bed which gates Monday opened, against rules 3 and 7. So Enter finds no way over squares that she has never seen, or through a gate that she last saw locked. And if the way has been shut since she last saw it, she sets out, and stops when she comes up against it.
 - Is it right that a save from before rule 16 keeps its map as it is? That map may give a slip that she saw only from afar the wording of an earlier Monday's, which the save can't tell from one that she did read. So such a square can be wrongly "Reworded" for one more week. Wiping those wordings would lose true marks too, against rules 3 and 10.
 
 ## Rules that must always hold
@@ -26,8 +25,9 @@
 - Every action takes a minute, and one that's refused takes none. A day runs from 06:00 to midnight. The game starts on a Sunday at 15:00.
 - The jump always lands her in the attic, with whatever she's carrying.
 - She sees about six squares, through fences, gates and windows, but not walls, hedges or the attic's hatch. She has to be within reach of a slip to read it. From further off she makes out only who left it and when, and its wording counts as a change only once she has read both the old slip and the new. Reading one Monday's slip never counts as reading another Monday's, and one that she has read stays read when she walks away.
-- Marks compare her map with her map as it stood on Sunday night, however long ago she saw the place, and her own changes count like anyone else's. A place that she sees for the first time isn't marked.
+- Marks compare her map with her map as it stood on Sunday night, however long ago she saw the place, and her own changes count like anyone else's. A place that she first saw this week isn't marked, even if she then changes it.
 - On a marked square, Tab and `x` give what's gone and then what's new. Within each, things come first, then notes, brambles and gates, then slips, then footprints. A relabeled box is gone with its old label and new with its new one, and so is a gate that was locked and is now propped. Next come any reworded slip, and whether the things that were there both times lie in another order. Last, they say whether the square is in sight, and what didn't change.
+- Enter goes by her map, and not by the town as it really is, so it can't tell her from her bed which gates Monday opened.
 - Enter takes the shortest way on her map, and of those the one that goes north at each step if it can, then south, west and east. The way is settled as she sets out, and what she sees on it doesn't change it. She stops, walking, at a step that's refused, and at the end of the week, even once the machine is mended.
 - Capital W, A, S and D move the look five squares, or to the edge of the map. They have no job while she's walking.
 - A gate opens for its key holder, for anyone coming from inside, and for everyone while a thing or a wedge is in it.
@@ -55,5 +55,5 @@
 - A running game saves only where there's no file, or where the file has just the bytes that this copy last read or wrote. Anything else there, even one of its own earlier saves or a folder, makes the save fail with "something else changed the file".
 - The file is looked at when she presses `q`, twice a second while that prompt is open, and as the program ends, even if she hasn't moved. A missing save is then written again, and a changed one is a failed save.
 - A save that fails is tried again twice a second, when she presses `q` and as the program ends. If that last try fails, the program says why on standard error, and quitting exits with 1.
-- A link to the save file counts as the same file, so a second copy can't use that either.
+- A symbolic link to the save file is the same save, so a second copy can't use that either. A hard link is only a copy.
 - After 200 Mondays, starting and going back each take under a second, and walking keeps up with a held key.

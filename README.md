@@ -5,7 +5,7 @@ A puzzle game for the terminal. Your time machine throws you from Sunday night t
     stet build
     tmp/main
 
-It looks best at 80 by 24 or larger, in 256 colors, and can be played from 30 by 9 up. It can be won in three Mondays.
+It looks best at 80 by 24 or larger, in 256 colors, and can be played from 30 by 9 up. It can be won in two Mondays.
 
 | Key | |
 |-|-|
@@ -31,7 +31,7 @@ The way goes by your map, so it never crosses a square that you haven't seen, or
 ## Keeping the game
 The game saves itself as you play, in `.never-on-a-monday` in your home folder, or in the file that `--save FILE` names. Quitting, Ctrl-C and closing the terminal lose nothing, and a kill loses at most two seconds. The next start gives the day, the time and the Mondays missed. Space goes on from there, and `n` and then `y` starts a new game in its place.
 
-The program won't start if the file isn't a whole saved game, if another running copy is using it, or if it can't be read or written. It then says why, exits with 1 and leaves the file as it was. To keep other copies out, it locks an empty FILE.lock, which stays beside the save. If a save fails while you're playing, the screen says "Not saved" until one works, and the last good save stays whole.
+The program won't start if the file isn't a whole saved game, if another running copy is using it, or if it can't be read or written. It then says why, exits with 1 and leaves the file as it was. To keep other copies out, it locks an empty FILE.lock, which stays beside the save. A symbolic link to the save is the same save, and a hard link is only a copy. If a save fails while you're playing, the screen says "Not saved" until one works, and the last good save stays whole.
 
 A running game saves only where there's no file, or where the file holds just what this copy last read or wrote. If something else has changed the file, that's left alone, and the save fails. Move the file away, and the game is saved again. The file is also looked at when you press `q` and as the program ends, so a save that was removed is written again, and you're warned of one that was replaced. A file that arrives in the very instant of a save, between the last look and the rename, can still be lost, so it's safest to quit before you restore one.
 
@@ -45,7 +45,7 @@ The numbers are those of the rules in NOTES.md.
 - **Workers (2).** If two towns are alike within a worker's reach, his turn goes the same in both: he remembers the same, and changes the same things. A minute's work is the four turns in a fixed order, and nothing else.
 - **Gates that swing shut.** A worker gives up on a gate exactly when he finds it shut, having last found it propped. He then takes it as locked, unless he has its key or comes from inside. That his routes and arrows go by this, and that he forgets it by next Monday, is only tested.
 - **Sight (3).** You see just what you can reach, the squares in range that have a clear straight line to you, and the faces of walls and hedges behind those.
-- **The map (3, 16).** After any action or sleep, including Sunday's last minute and a Monday that you watch, the map has each square in sight as you see it, and marks it exactly if it differs from Sunday's map. A slip in sight has its wording on the map if it's within reach, and otherwise just as your journal has it under this week's Monday, or not at all. A wording counts as a change only if Sunday's map and today's both have one. Out of sight the map stays as you last saw it, and so do the marks until Sunday night clears them. A square that you've never seen stays blank. A change counts as worth the bright mark exactly if it's to more than footprints. The workers who are handed to the screen are exactly those in town and in sight.
+- **The map (3, 16).** After any action or sleep, including Sunday's last minute and a Monday that you watch, the map has each square in sight as you see it, and marks it exactly if it differs from Sunday's map. A slip in sight has its wording on the map if it's within reach, and otherwise just as your journal has it under this week's Monday, or not at all. A wording counts as a change only if Sunday's map and today's both have one. Out of sight the map stays as you last saw it, and so do the marks until Sunday night clears them. A square that you've never seen stays blank, and one that you first saw this week isn't marked, even if you then change it. A change counts as worth the bright mark exactly if it's to more than footprints. The workers who are handed to the screen are exactly those in town and in sight.
 - **What changed (8).** Comparing a square with Sunday's gives as gone exactly what was there and isn't, as new exactly what's there and wasn't, and as reworded exactly the slips that both maps have with different words. For a marked square it always finds one of those, or that things lie in another order.
 - **The journal.** Reading the slips within your reach adds them all to the journal under this week's Monday, adds no others and loses none. Each worker's page has exactly his, in the order of his day, with the latest Monday first. That a slip is listed just once is only tested.
 - **Things (4).** Each thing is always in exactly one place, and keeps its label until someone relabels it. An action is refused exactly when the rules forbid it. Otherwise it does what it says and no more, and changes nothing out of reach. Sunday's rain removes only footprints and slips, and the jump moves only you and what you're carrying.
@@ -76,4 +76,4 @@ The build also refuses code for the screen, for finding your way or for a worker
 - That whatever else is put in the save's place is left alone (11, 14), except in the instant before a save's rename.
 - That "Not saved" and the quit prompt's warning come and go as they should, that the prompt says "The game is kept." only if the file had this game within the last half second (15), and that your `@` stands out on a bright mark.
 - That after 200 Mondays, starting and going back take under a second, as does a long walk by Enter, and walking keeps up with a held key.
-- That the game can still be won after random meddling (6), and that the built program can be played to its end.
+- That the game can still be won after random meddling (6), that two Mondays are enough, and that the built program can be played to its end.

@@ -578,3 +578,26 @@ test "a game that's read back in the middle of a Monday goes on just as it would
   resumed.sleep()
   expect resumed == game
 }
+
+test "the game can be won in two Mondays" {
+  var game = Game.new()
+  player.move(edit game, :gnome, plan.Gate.garden.spot)
+  player.pin(edit game, Spot(11, 6), :this_way(:north))
+  player.pin(edit game, Spot(11, 2), :this_way(:west))
+  player.pin(edit game, Spot(8, 2), :prune)
+  player.pin(edit game, Spot(34, 6), :leave_open)
+  player.pin(edit game, Spot(34, 7), :this_way(:north))
+  player.pin(edit game, Spot(28, 11), :prune)
+  game.sleep()
+  player.solve_week(edit game, player.weeks_in_solution - 1)
+  player.walk_to(edit game, player.whereabouts(game, :crate))
+  expect game.mend() and game.mondays_missed == 2
+}
+
+test "a place that she first saw this week isn't marked, even if she then changes it" {
+  (from, to) = (Spot(20, 15), Spot(21, 15))
+  var game = Game.new()
+  game.sleep()
+  player.move(edit game, :boot, to)
+  expect not game.chart.is_marked(from) and not game.chart.is_marked(to)
+}

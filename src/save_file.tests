@@ -102,3 +102,10 @@ test "a save by way of a symbolic link goes to the file that it leads to" {
     expect Fs.files["game"] == after_sleeping(weeks).encode()
   }
 }
+
+test "a hard link is only a copy, which keeps the game that it had" {
+  write("game", after_sleeping(0))
+  file_details.make_hard_link("game", "link")
+  write("game", after_sleeping(1))
+  with HeldLock = LockHolder {} { expect open("link") == after_sleeping(0) }
+}
