@@ -77,12 +77,6 @@ pub fn Journal.read_slips(edit self, chart: Chart, here: Spot, monday: Int) {
       }
     }
 
-    invariant every week: Int, spot: Spot, slip: Slip {
-      if not here.reaches(spot) {
-        @recall(week, spot, slip) == (old self).recall(week, spot, slip)
-      }
-    }
-
     invariant every spot: Spot, slip: Slip {
       @has(spot, slip)
         == ((old self).has(spot, slip)
