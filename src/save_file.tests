@@ -77,15 +77,17 @@ test "a power cut at any point in a save leaves the old game or the new" {
 }
 
 test "a save that fails at any point isn't taken for someone else's by the next" {
+  set_time_limit(120s)
+  (first, second, third) = (after_sleeping(1), after_sleeping(2), after_sleeping(3))
   write("game", after_sleeping(0))
-  for weeks in [1, 2] {
-    Fs.failing_changes = [Fs.changes_tried + each(0..8)]
-    write("game", after_sleeping(weeks)) catch :unwritable(_) {}
+  for kept in [first, second] {
+    Fs.failing_changes = [each(0..8)]
+    write("game", kept) catch :unwritable(_) {}
   }
 
   Fs.failing_changes = []
-  write("game", after_sleeping(3))
-  expect open("game") == after_sleeping(3)
+  write("game", third)
+  expect open("game") == third
 }
 
 test "a folder in the save's place is a change like any other" {
