@@ -57,7 +57,7 @@ pub fn write(path: Path, kept: Saved) fails Problem {
   lock(path)
   encoded = kept.encode()
   OwnSave.attempt(encoded)
-  Snapshot { bytes: found }.replace_if_unchanged(path, encoded) catch e {
+  Snapshot { bytes: found }.replace_if_unchanged(path, encoded, mode: 0o666) catch e {
     fail if e.reason is :changed { Problem.changed } else { Problem.unwritable(e) }
   }
 

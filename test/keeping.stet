@@ -24,6 +24,14 @@ fn kill_after_five_steps() {
   _ = first.wait_for_end()
 }
 
+// The fake disk doesn't show that a save could be created as private.
+fn compare_permissions() {
+  _ = exec.output("touch usual", timeout: 10s)
+  listing = exec.output("ls -l game usual", timeout: 10s)
+  modes = listing.lines().map(line => line.first_bytes(10))
+  if modes[0] != modes[1] { panic("the save lacks a new file's usual permissions") }
+}
+
 fn close_terminal_after_a_step() {
   var game = resume("It's Sunday 15:05")
   game.press("s", "Sunday 15:06")
@@ -75,6 +83,7 @@ fn time_200_mondays() {
 
 fn main() {
   kill_after_five_steps()
+  compare_permissions()
   close_terminal_after_a_step()
   play_200_mondays()
   time_200_mondays()
