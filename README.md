@@ -45,14 +45,14 @@ The numbers are those of the rules in NOTES.md.
 - **Workers (2).** If two towns are alike within a worker's reach, his turn goes the same in both: he remembers the same, and changes the same things. A minute's work is the four turns in a fixed order, and nothing else.
 - **Gates that swing shut.** A worker gives up on a gate exactly when he finds it shut, having last found it propped. He then takes it as locked, unless he has its key or comes from inside. That his routes and arrows go by this, and that he forgets it by next Monday, is only tested.
 - **Sight (3).** You see just what you can reach, the squares in range that have a clear straight line to you, and the faces of walls and hedges behind those.
-- **The map (3, 16).** After any action or sleep, including Sunday's last minute and a Monday that you watch, the map has each square in sight as you see it, and marks it exactly if it differs from Sunday's map. A slip in sight has its wording on the map if it's within reach, and otherwise just as your journal has it under this week's Monday, or not at all. A wording counts as a change only if Sunday's map and today's both have one. Out of sight the map stays as you last saw it, and so do the marks until Sunday night clears them. A square that you've never seen stays blank, and one that you first saw this week isn't marked, even if you then change it. A change counts as worth the bright mark exactly if it's to more than footprints. The workers who are handed to the screen are exactly those in town and in sight.
+- **The map (3, 8).** After any action or sleep, including Sunday's last minute and a Monday that you watch, the map has each square in sight as you see it, and marks it exactly if it differs from Sunday's map. A slip in sight has its wording on the map if it's within reach, and otherwise just as your journal has it under this week's Monday, or not at all. A wording counts as a change only if Sunday's map and today's both have one. Out of sight the map stays as you last saw it, and so do the marks until Sunday night clears them. A square that you've never seen stays blank, and one that you first saw this week isn't marked, even if you then change it. A change counts as worth the bright mark exactly if it's to more than footprints. The workers who are handed to the screen are exactly those in town and in sight.
 - **What changed (8).** Comparing a square with Sunday's gives as gone exactly what was there and isn't, as new exactly what's there and wasn't, and as reworded exactly the slips that both maps have with different words. For a marked square it always finds one of those, or that things lie in another order.
 - **The journal.** Reading the slips within your reach adds them all to the journal under this week's Monday, adds no others and loses none. Each worker's page has exactly his, in the order of his day, with the latest Monday first. That a slip is listed just once is only tested.
 - **Things (4).** Each thing is always in exactly one place, and keeps its label until someone relabels it. An action is refused exactly when the rules forbid it. Otherwise it does what it says and no more, and changes nothing out of reach. Sunday's rain removes only footprints and slips, and the jump moves only you and what you're carrying.
 - **Monday (5).** The workers get every minute from 06:00 to midnight, and the town comes out the same whether you skip the day, sleep through the rest of it or stand and watch, apart from where you are. Acting or sleeping never lands you on a Monday until the machine is mended.
-- **Walking by Enter (12, 13).** A way that's found leads to the square that you chose, over squares that you've seen and that were open to you when you last saw them. The steps that Enter takes along it leave the game exactly as the arrows would, including what `u` goes back to. You don't stop short unless a step is refused or the week has ended. If no way is found, only the message changes. Finding the shortest way whenever there is one, and stopping when you should, are only tested.
+- **Walking by Enter (12).** A way that's found leads to the square that you chose, over squares that you've seen and that were open to you when you last saw them. The steps that Enter takes along it leave the game exactly as the arrows would, including what `u` goes back to. You don't stop short unless a step is refused or the week has ended. If no way is found, only the message changes. Finding the shortest way whenever there is one, and stopping when you should, are only tested.
 - **Mending.** You can mend the machine exactly when it's broken and the crate is in the attic and within your reach. It takes a minute.
-- **Saves (10, 11, 14).** A save reads back as the same game, including each worker's mind. A good save with any one byte changed is refused. A save is written all or nothing, only after the check for another running copy has passed, and only if the file was just found missing or matched this copy's record of its own save. The check for another copy, and keeping that record, are only tested.
+- **Saves (10, 11).** A save reads back as the same game, including each worker's mind. A good save with any one byte changed is refused. A save is written all or nothing, only after the check for another running copy has passed, and only if the file was just found missing or matched this copy's record of its own save. The check for another copy, and keeping that record, are only tested.
 - **Giving up a game (11).** On the opening page, and where you're asked about a new game or about going back, no key but `y` changes the game. On any screen, no key but `y` takes back a Monday, and each Monday that another key begins gives `u` one more moment to go back to. A key that changes the game always leaves it due to be saved.
 
 The proofs stop at the game's state, and don't cover the screen, or the keys beyond what's said above of Enter and `y`. They take the street plan as given, and are about calls that finish, so they don't rule out a panic or a hang.
@@ -64,7 +64,7 @@ The build also refuses code for the screen, for finding your way or for a worker
 
 ## What's only tested
 - That the screen draws and describes each square as the map has it, with the right mark, that Tab stops at each bright mark, and that no screen in the attic depends on what Monday did outside it.
-- That from week to week, the wordings on both maps are those of just the slips that you read (16).
+- That from week to week, the wordings on both maps are those of just the slips that you read (8).
 - That Tab and `x` put what changed on a square into the right words, in the right order, and say that things lie in another order exactly when they do (8).
 - That while you're walking or looking, all of the text under the map can be read, with Space if need be, on terminals from 30 by 9 up, and that you then come back to just where you were (7). That all of each menu, each hint and the help can be read there too, the help by scrolling. A small terminal may cut the top line, the line of keys and the pages of story.
 - That walking up to a slip shows its words and copies it into the journal, and that the to-do line goes by what you've seen and read, stops sending you for a ticket that you know is redeemed, and goes back if you undo your work.
@@ -73,7 +73,7 @@ The build also refuses code for the screen, for finding your way or for a worker
 - That a Monday that you watch waits while you read or choose.
 - That going back gives exactly the game in which you ended that week, that the next start opens your saved game and not a new one, and that it plays on just as it would have (10, 11).
 - That a save which is due gets written in time, and at a quit, Ctrl-C, a signal or a closed terminal. That a kill, a full disk or a power cut leaves a whole save (11), that a file which is cut short or is something else is refused, and that the lock keeps a second copy out.
-- That whatever else is put in the save's place is left alone (11, 14), except in the instant before a save's rename.
-- That "Not saved" and the quit prompt's warning come and go as they should, that the prompt says "The game is kept." only if the file had this game within the last half second (15), and that your `@` stands out on a bright mark.
+- That whatever else is put in the save's place is left alone (11), except in the instant before a save's rename.
+- That "Not saved" and the quit prompt's warning come and go as they should, that the prompt says "The game is kept." only if the file had this game within the last half second (13), and that your `@` stands out on a bright mark.
 - That after 200 Mondays, starting and going back take under a second, as does a long walk by Enter, and walking keeps up with a held key.
 - That the game can still be won after random meddling (6), that two Mondays are enough, and that the built program can be played to its end.
