@@ -2,9 +2,7 @@ import ./calendar
 import ./grid
 import ./plan
 import ./player
-import ./sitting { Sitting, under_map }
-
-fn Sitting.text_after(edit self, keys: Str) -> Text { @press(keys).text() }
+import ./sitting { Sitting, after_typing, to_dump, to_street, under_map }
 
 test "u names the moment that she'd return to, and any key but y changes nothing" {
   var seat = Sitting(App.new())
@@ -98,8 +96,7 @@ test "a kept game opens on a page where no time passes, and Space goes on" {
 }
 
 test "n and then y starts a new game, and n and any other key keeps the old one" {
-  var seat = Sitting(App.new())
-  _ = seat.press(" asz1 ")
+  var seat = after_typing("asz1 ")
   var next = seat.restart()
   page = next.text_after("")
   expect under_map(next.press("n")).starts_with("Start a new game?")
@@ -162,8 +159,6 @@ test "the capitals are named while she's looking, and do nothing while she's wal
   expect seat.text_after("xDS").contains("W A S D") and seat.app.mode == :looking(Spot(9, 6))
 }
 
-const to_street = "asssss"
-const to_dump = to_street + "d".repeat(31)
 const no_way = "There's no way there."
 
 fn Sitting.enter_on(edit self, spot: Spot) -> Text {
@@ -173,12 +168,6 @@ fn Sitting.enter_on(edit self, spot: Spot) -> Text {
 
 fn Sitting.is_walking_at(self, spot: Spot, day_and_time: Str) -> Bool {
   @app.mode is :walking and @app.game.here() == spot and @app.game.day_and_time() == day_and_time
-}
-
-fn after_typing(keys: Str) -> Sitting {
-  var seat = Sitting(App { game: Game.new() })
-  _ = seat.press(keys)
-  seat
 }
 
 test "Enter walks her home from the dump" {

@@ -9,6 +9,7 @@ import ./game { Game }
 import ./main
 import ./player
 import ./saved
+import ./sitting { to_dump, to_street }
 
 with scenarios
 
@@ -23,8 +24,6 @@ fn on_machine(scene: fn()) {
 }
 
 const usual_file = "home/.never-on-a-monday"
-const to_street = "asssss"
-const to_dump = to_street + "d".repeat(31)
 
 // A terminal with a copy of the program in it.
 type Window { process: HostProcess }

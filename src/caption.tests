@@ -1,25 +1,21 @@
 import ./goals
 import ./player { Meddling }
-import ./sitting { Sitting, joined, under_map }
+import ./sitting { Sitting, after_typing, joined, to_dump, under_map, whole_caption }
 import ./things
-
-const to_dump = "asssss" + "d".repeat(31)
 
 // Her first Tuesday, at the dump gate, if she follows the hints.
 fn at_dump_gate(size: (Int, Int) = (80, 24)) -> Sitting {
-  var seat = Sitting(App.new(), size)
-  _ = seat.press(" {to_dump}n1z1 {to_dump}")
-  seat
+  after_typing("{to_dump}n1z1 {to_dump}", size)
 }
 
 const notice = "Space shows the rest"
 
 test "Space shows all that's at the dump gate on the first Tuesday, and takes no time" {
   var seat = at_dump_gate()
-  on_map = seat.press("").text()
+  on_map = seat.text_after("")
   expect on_map.contains("Tuesday 06:37") and on_map.contains(notice)
 
-  page = joined(seat.press(" ").text().lines())
+  page = joined(seat.text_after(" ").lines())
   for part in [
     "collector, 06:07: Wedged it open for you. Mind the rats.",
     "collector, 06:15: Want something back from the dump? Leave a note by the gate.",
@@ -33,7 +29,7 @@ test "Space shows all that's at the dump gate on the first Tuesday, and takes no
     expect page.contains(part)
   }
 
-  expect seat.press(" ").text() == on_map
+  expect seat.text_after(" ") == on_map
 }
 
 test "a tall terminal has the to-do line, even beside four slips" {
@@ -49,12 +45,6 @@ type Columns = Int where 30 <= it <= 100
 type Rows = Int where 9 <= it <= 32
 
 const street_end = Spot(39, 6)
-
-// The text on a terminal that's far too tall to cut any off.
-fn whole_text(app: App) -> Text {
-  var seat = Sitting(app, (80, 120))
-  under_map(seat.press(""))
-}
 
 test "on any terminal, she can read all the text, and come back to just where she was" (
   arrows: Arrows,
@@ -74,7 +64,7 @@ test "on any terminal, she can read all the text, and come back to just where sh
     for keys in ["", "d", "x", "xa"] {
       var seat = Sitting(App { game }, size)
       before = seat.press(keys)
-      whole = whole_text(seat.app)
+      whole = whole_caption(seat.app)
       expect whole.contains("To do: ") == (seat.app.mode is :walking)
 
       on_screen = joined(before.text().lines())
@@ -95,16 +85,16 @@ test "a long text scrolls, by the row or by the page" {
   player.walk_to(edit game, street_end)
 
   var seat = Sitting(App { game })
-  expect not seat.press(" ").text().contains("To do")
+  expect not seat.text_after(" ").contains("To do")
   expect seat.press(each("\x1b[B".repeat(40), "\x1b[6~\x1b[6~")).text().contains("To do")
   _ = seat.press("\x1b[5~\x1b[5~")
-  expect seat.read_panel() == whole_text(App { game })
+  expect seat.read_panel() == whole_caption(App { game })
 }
 
 test "while the text fits, Space is like any key that has no job" {
   var seat = Sitting(App { game: Game.new() })
-  walking = seat.press("").text()
-  expect seat.press(each(" ", "x ")).text() == walking
+  walking = seat.text_after("")
+  expect seat.text_after(each(" ", "x ")) == walking
 }
 
 test "every hint and menu fits under the map, since Space doesn't help with those" {

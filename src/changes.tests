@@ -5,12 +5,11 @@ import ./plan { Address }
 import ./player
 import ./saved
 import ./sight
-import ./sitting { Sitting, under_map }
+import ./sitting { Sitting, to_dump, under_map }
 import ./things { Kind }
 import ./tile { Note }
 
 test "on the second Tuesday, the dump gate has lost one slip and gained another" {
-  to_dump = "asssss" + "d".repeat(31)
   var seat = Sitting(App.new())
   expect under_map(seat.press(" {to_dump}n1z1 {to_dump}z1 {to_dump}x"))
     == "Gone: a slip (movers, 14:55) New: a slip (movers, 14:47) Now in sight. "
@@ -131,8 +130,7 @@ fn with_note_swapped() -> Game {
 }
 
 fn text_at_depot(game: Game) -> Text {
-  var seat = Sitting(App { game, mode: :looking(depot) })
-  under_map(seat.press(""))
+  under_map(Sitting(App { game, mode: :looking(depot) }).press(""))
 }
 
 test "a slip isn't reworded if she saw last week's only from afar, whatever she read before that" {

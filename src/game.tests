@@ -1,5 +1,3 @@
-import extra/term_ui as ui
-import extra/tui
 import ./app { App, Mode }
 import ./people { Role }
 import ./plan
@@ -9,7 +7,6 @@ import ./sitting { Sitting }
 import ./slips
 import ./story
 import ./things
-import ./view
 
 fn Game.walk(edit self, direction: grid.Direction, steps: Int) {
   for _ in 0..steps { @play(:step(direction)) }
@@ -235,10 +232,9 @@ test "a note pinned in Sunday's last minute isn't a change on Tuesday" {
   expect game.day is :tuesday and game.chart.marks().is_empty()
 }
 
-fn screen(game: Game, mode: Mode, typed: Str = "") -> List<List<tui.Run>> {
-  var app = App { game, mode }, session = ui.Session.new((80, 24))
-  session.send_keys(typed, uses_alt: false)
-  session.render((edit provider) => with ui.View = edit provider { view.show(edit app) }).runs()
+fn expect_same_screen(one: Game, other: Game, mode: Mode, typed: Str = "") {
+  expect (mode, typed, Sitting(App { game: one, mode }).press(typed).runs())
+    == (mode, typed, Sitting(App { game: other, mode }).press(typed).runs())
 }
 
 test "from the attic, no screen gives away what Monday has done, or is doing" {
@@ -259,15 +255,13 @@ test "from the attic, no screen gives away what Monday has done, or is doing" {
   idle = Game { ..busy, town: sunday }
   expect idle.town != busy.town
   for spot in grid.all_spots {
-    for mode in [Mode.looking(spot), :full_text(spot)] {
-      expect (mode, screen(busy, mode)) == (mode, screen(idle, mode))
-    }
+    for mode in [Mode.looking(spot), :full_text(spot)] { expect_same_screen(busy, idle, mode) }
   }
 
-  expect screen(busy, :full_text(none)) == screen(idle, :full_text(none))
+  expect_same_screen(busy, idle, :full_text(none))
 
   for typed in ["", "e", "l", "n", "n1", "\t", "f", "h", "j", "jd", "jdd", "ja", "a", "sd"] {
-    expect (typed, screen(busy, :walking, typed)) == (typed, screen(idle, :walking, typed))
+    expect_same_screen(busy, idle, :walking, typed)
   }
 }
 
@@ -544,9 +538,9 @@ test "a Monday that she watches waits while she reads or chooses" {
     ("u", "return to Sunday"),
     ("q", "Leave town?"),
   ] {
-    expect seat.press(key).text().contains(sign)
+    expect seat.text_after(key).contains(sign)
     expect (sign, minutes_in_two_seconds(edit seat)) == (sign, 0)
-    expect seat.press("\r").text().contains("arrows walk")
+    expect seat.text_after("\r").contains("arrows walk")
     expect (sign, minutes_in_two_seconds(edit seat)) == (sign, 13)
   }
 }

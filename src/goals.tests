@@ -2,16 +2,13 @@ import ./app { App }
 import ./game { Game }
 import ./people { Role }
 import ./player { Meddling }
-import ./sitting { Sitting, under_map }
+import ./sitting
 
 const to_the_dump = "Get the claim ticket back from the dump, at the far end of the street."
 const find_the_crate = "Find out where the crate has gone."
 
-// The to-do line, on a terminal that's too tall to cut it off.
 fn to_do(game: Game) -> Text {
-  var seat = Sitting(App { game }, (80, 120))
-  text = under_map(seat.press(""))
-  text.cut_text("To do: ").1 else panic("there's no to-do line")
+  sitting.whole_caption(App { game }).cut_text("To do: ").1 else panic("there's no to-do line")
 }
 
 // The arrow leads the clerk through the wedged gate to the ticket.

@@ -6,25 +6,10 @@ import ./model
 import ./plan
 import ./player
 import ./sight
-import ./sitting { Sitting }
+import ./sitting { Sitting, screen_after, to_dump, to_street }
 import ./things
 import ./tile
 import ./game { Game }
-
-fn frame_after(edit app: App, typed: Str, size: (Int, Int) = (80, 24)) -> tui.Frame {
-  var session = ui.Session.new(size)
-  session.send_keys(typed, uses_alt: false)
-  session.render((edit provider) => with ui.View = edit provider { show(edit app) })
-}
-
-// The screen after the opening page is closed, and these keys are typed.
-fn screen_after(typed: Str, size: (Int, Int) = (80, 24)) -> Text {
-  var app = App.new()
-  frame_after(edit app, " {typed}", size).text()
-}
-
-// From the bedside, down the ladder and out of the front door.
-const to_street = "asssss"
 
 test "the map fills in as she walks, at a minute a step" {
   expect screen_after("").contains("ATTIC") and not screen_after("").contains("DEPOT")
@@ -55,7 +40,6 @@ test "l relabels the box within reach" {
 }
 
 test "l says to put the hatbox down, if she's carrying it" {
-  to_dump = to_street + "d".repeat(31)
   screen = screen_after("{to_dump}n1z1 {to_dump}wwwe2l")
   expect screen.contains("Carrying the hatbox")
   expect screen.contains("Put the hatbox down to relabel it.")
@@ -67,7 +51,7 @@ test "l says that there's no box exactly if there's none in her hands or beside 
   player.solve_week(edit app.game, 0)
   player.move(edit app.game, kind, plan.bedside)
   if each(false, true) { app.press(:char('e')) }
-  expect frame_after(edit app, "l").text().contains("no box") == (kind is not :hatbox)
+  expect Sitting(app).text_after("l").contains("no box") == (kind is not :hatbox)
 }
 
 test "a key that isn't on the menu cancels it" {
@@ -90,11 +74,11 @@ fn marked_on(frame: tui.Frame) -> List<Spot> {
 }
 
 test "z skips to Tuesday, where the screen marks what the map does" {
-  var app = App.new()
-  expect frame_after(edit app, " {to_street}z1").text().contains("Monday has been and gone")
-  expect marked_on(frame_after(edit app, " ")).is_empty()
-  frame = frame_after(edit app, to_street)
-  expect marked_on(frame) == app.game.chart.marks() and marked_on(frame).size > 10
+  var seat = Sitting(App.new())
+  expect seat.text_after(" {to_street}z1").contains("Monday has been and gone")
+  expect marked_on(seat.press(" ")).is_empty()
+  frame = seat.press(to_street)
+  expect marked_on(frame) == seat.app.game.chart.marks() and marked_on(frame).size > 10
 }
 
 test "the page after her first jump names Tab and u" {
@@ -126,7 +110,7 @@ test "cut brambles and a wedged gate get the bright mark, and Tab stops at each 
   player.solve_week(edit app.game, 0)
   for spot in [Spot(34, 6), Spot(28, 11)] { player.walk_to(edit app.game, spot) }
 
-  bright = squares_styled(frame_after(edit app, ""), style => style.reverse)
+  bright = squares_styled(Sitting(app).press(""), style => style.reverse)
   expect bright.has(plan.hedge_gap) and bright.has(plan.Gate.dump.spot)
   expect not bright.has(Spot(30, 6)) and app.game.chart.is_marked(Spot(30, 6))
   for spot in bright + [bright[0]] {
@@ -140,7 +124,7 @@ test "her @ stands out among the bright marks, and her square is still marked" {
   var app = App { game: Game.new() }
   player.solve_week(edit app.game, 0)
   player.walk_to(edit app.game, here)
-  frame = frame_after(edit app, "")
+  frame = Sitting(app).press("")
   styles = cell_styles(frame)
   (figure, mark) = (styles[here.y + 1][2 * here.x], styles[gate.y + 1][2 * gate.x])
   expect frame.text().lines()[here.y + 1].char_list()[2 * here.x] == '@'
@@ -166,8 +150,8 @@ fn well_traveled() -> App {
 }
 
 test "every square is drawn as her map has it" {
-  var app = well_traveled()
-  frame = frame_after(edit app, "")
+  app = well_traveled()
+  frame = Sitting(app).press("")
   chart = app.game.chart
   expect marked_on(frame) == chart.marks()
 
@@ -203,7 +187,7 @@ test "every square is described as her map has it, or compared with Sunday's if 
     }
 
     app.mode = :looking(spot)
-    screen = frame_after(edit app, "").text()
+    screen = Sitting(app).text_after("")
     caption = screen.lines()[grid.rows + 1..23].filter(line => not line.is_blank())
     expect (spot, caption.map(line => line.trim()).join(" ")) == (spot, expected)
   }
@@ -228,12 +212,11 @@ test "the journal has both slips, if a worker leaves the same words twice on one
   for x in [10, 20] { player.pin(edit app.game, Spot(x, 6), :this_way(:west)) }
   app.game.sleep()
   player.walk_to(edit app.game, Spot(0, 6))
-  screen = frame_after(edit app, "").text()
+  screen = Sitting(app).text_after("")
   expect screen.contains("06:49 the street") and screen.contains("07:13 the street")
 }
 
 test "the journal lists a worker's slips in the order of his day" {
-  to_dump = to_street + "d".repeat(31)
   page = screen_after("{to_dump}n1z1 {to_dump}j")
   expect page.words().filter(word => word.starts_with("06:")) == ["06:07", "06:15", "06:44"]
 }
@@ -245,7 +228,7 @@ test "a slip can be seen from two squares away, but read only from one" {
     player.walk_to(edit app.game, spot)
     screens = [Mode.walking, :looking(Spot(3, 8)), :journal(:movers)].map(mode => {
       app.mode = mode
-      frame_after(edit app, "").text()
+      Sitting(app).text_after("")
     })
 
     expect screens[1].contains("Now: a slip (movers")
@@ -260,8 +243,8 @@ test "every screen says so if a save has failed, however full its status line is
   game.play(:pick_up(game.here(), :hatbox))
   (keys, size) = (each("", "x", " ", "j", "?", "h", "n", "z1", "q"), each((80, 24), (30, 9)))
   for saving in [Saving.done, :due, :failed] {
-    var app = App { game, saving }
-    expect frame_after(edit app, keys, size).text().contains("Not saved") == (saving is :failed)
+    screen = Sitting(App { game, saving }, size).text_after(keys)
+    expect screen.contains("Not saved") == (saving is :failed)
   }
 }
 
@@ -278,18 +261,16 @@ test "the line of keys fits while she's looking" {
 }
 
 test "with the flywheel fitted, she wakes on a Monday that goes by on its own" {
-  var app = App.new()
-  for week in 0..player.weeks_in_solution { player.solve_week(edit app.game, week) }
-  expect frame_after(edit app, " ae").text().contains("in 4 Mondays")
-  expect frame_after(edit app, " z1").text().contains("You've won")
+  var seat = Sitting(App.new())
+  for week in 0..player.weeks_in_solution { player.solve_week(edit seat.app.game, week) }
+  expect seat.text_after(" ae").contains("in 4 Mondays")
+  expect seat.text_after(" z1").contains("You've won")
 
-  var session = ui.Session.new((80, 24)), screen = ""
-  session.send_keys(" sssss")
+  var screen = seat.text_after(" sssss")
   while not screen.contains("the one with the notes") {
-    expect app.game.minute < 8 * 60
-    screen =
-      session.render((edit provider) => with ui.View = edit provider { show(edit app) }).text()
-    session.advance(monday_minute)
+    expect seat.app.game.minute < 8 * 60
+    seat.session.advance(monday_minute)
+    screen = seat.text_after("")
   }
 
   expect screen.contains("@T")
@@ -301,7 +282,6 @@ test "h gives one hint at a time" {
 }
 
 test "every slip at a busy note can be read on an ordinary terminal" {
-  to_dump = to_street + "d".repeat(31)
   screen = screen_after("{to_dump}n1z1 {to_dump}")
   expect screen.contains("Mind the rats.") and screen.count("carries those.") == 2
 }
@@ -311,9 +291,9 @@ type Typing = List<u8> where it.size <= 60
 test "any keys can be pressed on a terminal of any size" (typing: Typing, columns: u8, rows: u8) {
   known = "wasdwasdWASDelnzxfjhuy?q1234567 \t\r".char_list()
   typed = typing.map(choice => "{known[choice % known.size]}").join("")
-  var app = App.new()
-  frame = frame_after(edit app, " {to_street}d{typed}", (columns, rows))
-  expect app.game.day is not :monday and frame.columns == columns
+  var seat = Sitting(App.new(), (columns, rows))
+  frame = seat.press(" {to_street}d{typed}")
+  expect seat.app.game.day is not :monday and frame.columns == columns
 }
 
 test "a slip that's marked for its wording alone says so" {
@@ -326,7 +306,7 @@ test "a slip that's marked for its wording alone says so" {
 
   for (spot, is_read) in [(Spot(3, 7), false), (Spot(3, 9), true)] {
     player.walk_to(edit app.game, spot)
-    expect frame_after(edit app, "").text().contains("Reworded: the slip (movers, 14:") == is_read
+    expect Sitting(app).text_after("").contains("Reworded: the slip (movers, 14:") == is_read
   }
 }
 
@@ -334,7 +314,7 @@ const smallest = (30, 9)
 
 test "in the smallest window she can tell the notes apart, and pin the one that she means" {
   var seat = Sitting(App { game: Game.new() }, each(smallest, (36, 9)))
-  screen = seat.press("n").text()
+  screen = seat.text_after("n")
   for choice in [
     "1 LEAVE GATE OPEN",
     "2 PLEASE PRUNE",
@@ -346,7 +326,7 @@ test "in the smallest window she can tell the notes apart, and pin the one that 
     expect screen.contains(choice)
   }
 
-  expect seat.press("5").text().contains("Sunday 15:01")
+  expect seat.text_after("5").contains("Sunday 15:01")
   expect seat.app.game.town.at(plan.bedside).note == :this_way(:west)
 }
 
@@ -355,15 +335,11 @@ test "in the smallest window she can read the last hint to its end" {
   for week in 0..2 { player.solve_week(edit game, week) }
   player.relabel(edit game, :crate, :attic)
   var seat = Sitting(App { game }, smallest)
-  screen = sitting.joined(seat.press("hhhh").text().lines())
+  screen = sitting.joined(seat.text_after("hhhh").lines())
   expect screen.contains("Hint 4 of 4: Relabel") and screen.contains("take the arrows down.")
 }
 
-fn help_at(size: (Int, Int)) -> Text {
-  var seat = Sitting(App { game: Game.new() }, size)
-  _ = seat.press("?")
-  seat.read_panel()
-}
+fn help_at(size: (Int, Int)) -> Text { sitting.after_typing("?", size).read_panel() }
 
 test "in a small window the help has every word that it has at 80 by 24" {
   whole = help_at((80, 24))
@@ -380,8 +356,7 @@ fn window_sizes() -> List<(Int, Int)> {
 
 // The words on the screen, apart from the top line and the line of keys, which may be cut.
 fn body_at(size: (Int, Int), app: App) -> Text {
-  var seat = Sitting(app, size)
-  sitting.joined(seat.press("").text().lines()[1..size.1 - 1])
+  sitting.joined(Sitting(app, size).text_after("").lines()[1..size.1 - 1])
 }
 
 // A menu to pick up any of these things, which might all lie within her reach.
@@ -451,10 +426,10 @@ test "from 30 by 9 up, all of the help can be read by the keys that it names, an
   (game, whole) = (Game.new(), help_at((80, 24)))
   for size in window_sizes().filter(((_, rows)) => rows is 9 | 24 | 25) {
     var seat = Sitting(App { game }, size)
-    walking = seat.press("").text()
+    walking = seat.text_after("")
     _ = seat.press("?")
     expect (size, seat.read_panel()) == (size, whole)
-    expect seat.press("q").text() == walking
+    expect seat.text_after("q") == walking
   }
 }
 
