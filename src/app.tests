@@ -36,9 +36,8 @@ test "she goes back to before her action in Sunday's last minute" {
 
 // The Tuesday after the crate arrives, and the game as it was before she slept.
 fn with_crate_delivered() -> (Sitting, Game) {
-  var game = Game.new()
   last_week = player.weeks_in_solution - 1
-  for week in 0..last_week { player.solve_week(edit game, week) }
+  var game = player.after_weeks(last_week)
   player.prepare_week(edit game, last_week)
   var seat = Sitting(App { game })
   _ = seat.press("z1 a")
@@ -277,8 +276,7 @@ test "if a worker shuts the way while she's walking, she stops at the gate and i
 }
 
 test "she sets out for a gate that she last saw propped, though Monday has shut it" {
-  var seat = Sitting(App { game: Game.new() })
-  player.solve_week(edit seat.app.game, 0)
+  var seat = Sitting(App { game: player.after_weeks(1) })
   prop_number_six(edit seat.app.game)
   _ = seat.press("z1 ")
   expect seat.enter_on(in_the_yard).contains("You have no key to the gate of No. 6.")

@@ -5,7 +5,6 @@ import server/scenarios {
 }
 import io
 import sim
-import ./game { Game }
 import ./main
 import ./player
 import ./saved
@@ -186,8 +185,7 @@ test "a kill loses under two seconds, though she never stops walking" {
 }
 
 test "a Monday that she watches is saved as it goes by, though she presses no key" {
-  var game = Game.new()
-  for week in 0..player.weeks_in_solution { player.solve_week(edit game, week) }
+  game = player.after_weeks(player.weeks_in_solution)
   on_machine(() => {
     write_file(usual_file, App { game }.to_keep().encode())
     first = launch()
@@ -270,11 +268,7 @@ test "the quit prompt warns her even straight after a step, and quitting tries a
 }
 
 // A game at Tuesday 06:00, with 2 Mondays missed.
-fn older_save() -> List<u8> {
-  var app = App { game: Game.new() }
-  for key in "z1 z1 ".chars { app.press(:char(key)) }
-  app.to_keep().encode()
-}
+fn older_save() -> List<u8> { saved.after_sleeping(2).encode() }
 
 fn move_in(contents: [u8], path: Path) {
   write_file("elsewhere", contents)

@@ -104,8 +104,7 @@ test "every hint and menu fits under the map, since Space doesn't help with thos
     }
   }
 
-  var game = Game.new()
-  player.solve_week(edit game, 0)
+  var game = player.after_weeks(1)
   for kind in things.Kind.all.filter(light => not light.is_heavy) {
     player.move(edit game, kind, Spot(34, 3))
   }

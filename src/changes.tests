@@ -94,9 +94,8 @@ test "a marked square gives every difference on her map, at least one, and no ot
   this_week: Steps,
 ) {
   set_time_limit(120s)
-  var game = Game.new()
+  var game = player.after_weeks(if has_a_heap { 1 } else { 0 })
   if has_a_heap {
-    player.solve_week(edit game, 0)
     for kind in [Kind.brick, :hatbox, :ticket] { player.move(edit game, kind, Place.attic.spot) }
   }
 

@@ -60,29 +60,26 @@ test "whatever she has done, the crate can still be delivered" (
   meddlings: Meddlings,
 ) {
   set_time_limit(120s)
-  var game = Game.new()
-  for week in 0..progress { player.solve_week(edit game, week) }
+  var game = player.after_weeks(progress)
   for meddling in meddlings { player.meddle(edit game, meddling) }
   game.sleep()
   expect game.is_everyone_home()
 
-  for week in 0..player.weeks_in_solution { player.solve_week(edit game, week) }
+  player.solve(edit game)
   expect player.is_at(game, :crate, :attic)
 }
 
 test "the crate can be fetched back from any address" {
-  var game = Game.new()
-  for week in 0..2 { player.solve_week(edit game, week) }
+  var game = player.after_weeks(2)
   player.relabel(edit game, :crate, each(plan.Address.all))
   game.sleep()
-  for week in 2..player.weeks_in_solution { player.solve_week(edit game, week) }
+  player.solve(edit game, 2)
   expect player.is_at(game, :crate, :attic)
 }
 
 test "in a street full of arrows, everyone still gets home and no ticket is half redeemed" {
   set_time_limit(120s)
-  var game = Game.new()
-  player.solve_week(edit game, 0)
+  var game = player.after_weeks(1)
   player.move(edit game, :ticket, Spot(24, 14))
   for x in reverse 0..grid.columns {
     player.pin(edit game, Spot(x, 6), :this_way(if x < 20 { :east } else { :west }))
@@ -127,8 +124,7 @@ test "Monday comes out the same whether or not she's there" (
   meddlings: Meddlings,
 ) {
   set_time_limit(120s)
-  var skipped = Game.new()
-  for week in 0..progress { player.solve_week(edit skipped, week) }
+  var skipped = player.after_weeks(progress)
   for meddling in meddlings { player.meddle(edit skipped, meddling) }
   var watched = Game { ..skipped, is_mended: true }
   whole_day = plain_monday(skipped.town)
@@ -199,8 +195,7 @@ test "the machine can't be mended with the crate anywhere but the attic" {
 }
 
 test "the goal moves on when she sees the crate, and not when it's moved" {
-  var game = Game.new()
-  for week in 0..2 { player.solve_week(edit game, week) }
+  var game = player.after_weeks(2)
   expect player.is_at(game, :crate, :number_six) and game.goal() is :redeem_ticket
   player.walk_to(edit game, Spot(34, 7))
   expect game.goal() is :relabel_crate
@@ -277,15 +272,13 @@ test "on a Monday that she watches, a change is marked only if it happens in sig
 
 // Sunday evening, with the crate in the attic and the lodger beside it.
 fn ready_to_mend() -> Game {
-  var game = Game.new()
-  for week in 0..player.weeks_in_solution { player.solve_week(edit game, week) }
+  var game = player.after_weeks(player.weeks_in_solution)
   player.walk_to(edit game, player.whereabouts(game, :crate))
   Game { ..game, day: :sunday, minute: 20 * 60 }
 }
 
 test "the goal goes back if she gives the crate another label" {
-  var game = Game.new()
-  for week in 0..2 { player.solve_week(edit game, week) }
+  var game = player.after_weeks(2)
   for address in [plan.Address.attic, :depot] { player.relabel(edit game, :crate, address) }
   expect game.goal() is :relabel_crate
 }
@@ -312,9 +305,7 @@ test "wherever she finds the crate, the goal is the step that it needs next" (
   relabelings: Relabelings,
 ) {
   set_time_limit(120s)
-  var game = Game.new()
-  weeks = if is_delivered { player.weeks_in_solution } else { 2 }
-  for week in 0..weeks { player.solve_week(edit game, week) }
+  var game = player.after_weeks(if is_delivered { player.weeks_in_solution } else { 2 })
   for (address, sleeps) in relabelings {
     player.relabel(edit game, :crate, address)
     if sleeps { game.sleep() }
@@ -382,8 +373,7 @@ test "a slip's wording isn't a change if she never read last week's" {
 // A Monday that she watches from the front doorway, holding the brick, a minute before the movers
 // start. The hatbox is in their way, labeled for the attic, and the garden gate is shut.
 fn in_the_doorway() -> Game {
-  var game = Game.new()
-  player.solve_week(edit game, 0)
+  var game = player.after_weeks(1)
   for spot in [Spot(34, 6), Spot(28, 11)] {
     player.walk_to(edit game, spot)
     game.play(:unpin(spot))
@@ -465,8 +455,7 @@ test "whatever she keeps doing on a Monday, everyone is home by midnight with em
   is_pruned: Bool,
 ) {
   set_time_limit(120s)
-  var game = Game.new()
-  for week in 0..if is_pruned { 3 } else { 1 } { player.solve_week(edit game, week) }
+  var game = player.after_weeks(if is_pruned { 3 } else { 1 })
   for kind in [things.Kind.hatbox, :trunk, :crate] {
     player.meddle(edit game, :relabel(kind, :attic))
   }
@@ -554,8 +543,7 @@ test "a game that's read back in the middle of a Monday goes on just as it would
   teases: Teases,
 ) {
   set_time_limit(120s)
-  var game = Game.new()
-  for week in 0..progress { player.solve_week(edit game, week) }
+  var game = player.after_weeks(progress)
   for meddling in meddlings { player.meddle(edit game, meddling) }
   game.is_mended = true
   game.sleep()
@@ -583,7 +571,7 @@ test "the game can be won in two Mondays" {
   player.pin(edit game, Spot(34, 7), :this_way(:north))
   player.pin(edit game, Spot(28, 11), :prune)
   game.sleep()
-  player.solve_week(edit game, player.weeks_in_solution - 1)
+  player.solve(edit game, player.weeks_in_solution - 1)
   player.walk_to(edit game, player.whereabouts(game, :crate))
   expect game.mend() and game.mondays_missed == 2
 }

@@ -45,8 +45,7 @@ test "seeing the ticket in the vault ends the search for it, though she has read
 }
 
 test "the clerk's slip on the bench tells her that he has the ticket" {
-  var game = Game.new()
-  for week in 0..2 { player.solve_week(edit game, week) }
+  var game = player.after_weeks(2)
   player.walk_to(edit game, Spot(14, 10))
   expect to_do(game).starts_with("Get the ticket to the bank clerk")
   player.walk_to(edit game, Spot(23, 13))
@@ -93,8 +92,7 @@ test "whatever she does, she's sent for the ticket only until she knows that it'
   deeds: Deeds,
 ) {
   set_time_limit(120s)
-  var game = if opening is :arrow { with_clerk_sent_to_dump() } else { Game.new() }
-  if opening is not :arrow { player.solve_week(edit game, 0) }
+  var game = if opening is :arrow { with_clerk_sent_to_dump() } else { player.after_weeks(1) }
   if opening is :ticket_left_at(lookout) { player.move(edit game, :ticket, lookout.spot) }
 
   var knows = false, has_seen_crate = false

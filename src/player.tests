@@ -115,6 +115,18 @@ fn take_down_notes(edit game: Game) {
 
 pub const weeks_in_solution = 4
 
+// A new game, once she has played the first `weeks` weeks of the solution.
+pub fn after_weeks(weeks: Int) -> Game {
+  var game = Game.new()
+  for week in 0..weeks { solve_week(edit game, week) }
+  game
+}
+
+// Plays the solution from `first_week` to its end, when the crate is in the attic.
+pub fn solve(edit game: Game, first_week: Int = 0) {
+  for week in first_week..weeks_in_solution { solve_week(edit game, week) }
+}
+
 // One week of a plan that delivers the crate, whatever state the town starts in.
 pub fn solve_week(edit game: Game, week: Int) {
   prepare_week(edit game, week)

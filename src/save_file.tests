@@ -1,18 +1,7 @@
 import system { FakeDisk }
-import ./game { Game }
-import ./history { History }
+import ./saved { after_sleeping }
 
 with Fs, Disk, FileInfo, FileControl = FakeDisk.new()
-
-fn after_sleeping(weeks: Int) -> Saved {
-  var game = Game.new(), history = History.new()
-  for _ in 0..weeks {
-    history.push(game)
-    game.sleep()
-  }
-
-  Saved { game, history }
-}
 
 test "there's no game until one is written" {
   expect open("game") is none and not Fs.files.has("game")

@@ -1,24 +1,28 @@
-fn after_a_monday() -> Saved {
+// The save of a new game in which she has done nothing but sleep.
+pub fn after_sleeping(weeks: Int) -> Saved {
   var game = Game.new(), history = History.new()
-  history.push(game)
-  game.sleep()
+  for _ in 0..weeks {
+    history.push(game)
+    game.sleep()
+  }
+
   Saved { game, history }
 }
 
 test "a save reads back, with the Monday that can be taken back" {
-  saved = decode(after_a_monday().encode()) else panic("it was refused")
-  expect saved == after_a_monday() and saved.history.latest() == Game.new()
+  saved = decode(after_sleeping(1).encode()) else panic("it was refused")
+  expect saved == after_sleeping(1) and saved.history.latest() == Game.new()
 }
 
 test "a save that's cut short anywhere is refused, and so is one with more on the end" {
   set_time_limit(120s)
-  good = after_a_monday().encode()
+  good = after_sleeping(1).encode()
   for size in 0..good.size { expect decode(good[..size]) is none }
   expect decode(good + [0]) is none
 }
 
 test "a save with one byte changed is refused" (place: u32, byte: u8) {
-  var contents = after_a_monday().encode()
+  var contents = after_sleeping(1).encode()
   for at in [place % body_start, place % contents.size] {
     was = replace(edit contents[at], byte)
     expect (decode(contents) is none) == (byte != was)

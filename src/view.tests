@@ -47,8 +47,7 @@ test "l says to put the hatbox down, if she's carrying it" {
 
 test "l says that there's no box exactly if there's none in her hands or beside her" {
   kind = each(things.Kind.all.filter(light => not light.is_heavy))
-  var app = App { game: Game.new() }
-  player.solve_week(edit app.game, 0)
+  var app = App { game: player.after_weeks(1) }
   player.move(edit app.game, kind, plan.bedside)
   if each(false, true) { app.press(:char('e')) }
   expect Sitting(app).text_after("l").contains("no box") == (kind is not :hatbox)
@@ -106,8 +105,7 @@ test "Tab goes through the changes, and says what's gone and what's new" {
 }
 
 test "cut brambles and a wedged gate get the bright mark, and Tab stops at each bright mark" {
-  var app = App { game: Game.new() }
-  player.solve_week(edit app.game, 0)
+  var app = App { game: player.after_weeks(1) }
   for spot in [Spot(34, 6), Spot(28, 11)] { player.walk_to(edit app.game, spot) }
 
   bright = squares_styled(Sitting(app).press(""), style => style.reverse)
@@ -121,8 +119,7 @@ test "cut brambles and a wedged gate get the bright mark, and Tab stops at each 
 
 test "her @ stands out among the bright marks, and her square is still marked" {
   (here, gate) = (Spot(34, 6), plan.Gate.dump.spot)
-  var app = App { game: Game.new() }
-  player.solve_week(edit app.game, 0)
+  var app = App { game: player.after_weeks(1) }
   player.walk_to(edit app.game, here)
   frame = Sitting(app).press("")
   styles = cell_styles(frame)
@@ -237,8 +234,7 @@ test "a slip can be seen from two squares away, but read only from one" {
 }
 
 test "every screen says so if a save has failed, however full its status line is" {
-  var game = Game.new()
-  player.solve_week(edit game, 0)
+  var game = player.after_weeks(1)
   player.relabel(edit game, :hatbox, :attic)
   game.play(:pick_up(game.here(), :hatbox))
   (keys, size) = (each("", "x", " ", "j", "?", "h", "n", "z1", "q"), each((80, 24), (30, 9)))
@@ -262,7 +258,7 @@ test "the line of keys fits while she's looking" {
 
 test "with the flywheel fitted, she wakes on a Monday that goes by on its own" {
   var seat = Sitting(App.new())
-  for week in 0..player.weeks_in_solution { player.solve_week(edit seat.app.game, week) }
+  player.solve(edit seat.app.game)
   expect seat.text_after(" ae").contains("in 4 Mondays")
   expect seat.text_after(" z1").contains("You've won")
 
@@ -331,8 +327,7 @@ test "in the smallest window she can tell the notes apart, and pin the one that 
 }
 
 test "in the smallest window she can read the last hint to its end" {
-  var game = Game.new()
-  for week in 0..2 { player.solve_week(edit game, week) }
+  var game = player.after_weeks(2)
   player.relabel(edit game, :crate, :attic)
   var seat = Sitting(App { game }, smallest)
   screen = sitting.joined(seat.text_after("hhhh").lines())

@@ -82,8 +82,7 @@ test "whatever her map has, the way is the plain model's" (
   seed: u64,
 ) {
   set_time_limit(120s)
-  var game = Game.new(), rng = random.new(seed)
-  for week in 0..progress { player.solve_week(edit game, week) }
+  var game = player.after_weeks(progress), rng = random.new(seed)
   for meddling in meddlings { player.meddle(edit game, meddling) }
   for _ in 0..20 {
     (start, goal) = (ground[rng.below(ground.size)], ground[rng.below(ground.size)])
@@ -93,8 +92,7 @@ test "whatever her map has, the way is the plain model's" (
 
 test "with the town explored, the way to every square is the plain model's" {
   set_time_limit(120s)
-  var game = Game.new()
-  for week in 0..player.weeks_in_solution { player.solve_week(edit game, week) }
+  var game = player.after_weeks(player.weeks_in_solution)
   for spot in [Spot(34, 2), Spot(38, 11), Spot(28, 15), Spot(11, 13), Spot(2, 14), Spot(18, 10)] {
     player.walk_to(edit game, spot)
   }

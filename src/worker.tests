@@ -105,8 +105,7 @@ test "whatever the last hint offers for the attic door is still there when the m
   expect not props.is_empty()
 
   prop = each(props)
-  var game = Game.new()
-  for week in 0..2 { player.solve_week(edit game, week) }
+  var game = player.after_weeks(2)
   for kind in [Kind.crate, :hatbox] { relabel(edit game, kind, :attic) }
   move(edit game, :hatbox, Gate.garden.spot)
   move(edit game, prop, Gate.attic.spot)
