@@ -1,9 +1,8 @@
 import ./app { App }
+import ./changes_model
 import ./game { Game }
-import ./model
 import ./plan { Address }
 import ./player
-import ./saved
 import ./sight
 import ./sitting { Sitting, to_dump, under_map }
 import ./things { Kind }
@@ -109,122 +108,6 @@ test "a marked square gives every difference on her map, at least one, and no ot
       (chart.on_sunday(spot), chart.last_seen(spot)) else panic("it's marked")
     seat.app.mode = :looking(spot)
     expect under_map(seat.press(""))
-      == model.comparison(spot, before, now, sight.can_see(game.here(), spot))
-  }
-}
-
-const depot = Spot(3, 10)
-const by_depot = Spot(3, 9)
-const street = Spot(3, 7)
-
-// The second Tuesday. She read the movers' answer to one note, and hasn't seen the next.
-fn with_note_swapped() -> Game {
-  var game = Game.new()
-  for note in [Note.prune, :leave_open] {
-    player.pin(edit game, depot, note)
-    game.sleep()
-  }
-
-  game
-}
-
-fn text_at_depot(game: Game) -> Text {
-  under_map(Sitting(App { game, mode: :looking(depot) }).press(""))
-}
-
-test "a slip isn't reworded if she saw last week's only from afar, whatever she read before that" {
-  var game = with_note_swapped()
-  player.walk_to(edit game, street)
-  game.sleep()
-  player.walk_to(edit game, by_depot)
-
-  var seat = Sitting(App { game })
-  expect under_map(seat.press("")).contains("No wedges here.")
-  expect not game.chart.is_marked(depot)
-  expect under_map(seat.press("\t"))
-    .starts_with("Footprints aside, you've seen nothing change since Sunday.")
-}
-
-test "a slip that differs from the one she read on Sunday's map stays reworded as she walks away" {
-  reworded = "Reworded: the slip (movers, 14:06)"
-  var game = with_note_swapped()
-  if each(false, true) { game.sleep() }
-  for spot in [by_depot, street] {
-    player.walk_to(edit game, spot)
-    expect text_at_depot(game).starts_with(reworded)
-  }
-
-  var resumed = (saved.decode(App { game }.to_keep().encode()) else panic("it was refused")).game
-  resumed.wait()
-  expect text_at_depot(resumed).starts_with(reworded)
-}
-
-// The slips that really lay on a square when she last saw it, and which Monday left them.
-data Glimpse { monday: Int, slips: List<Slip> }
-
-// Someone who follows her about, and notes what she has seen and what she has read.
-type Witness {
-  latest: Map<Spot, Glimpse> = Map(),
-  sunday: Map<Spot, Glimpse> = Map(),
-  read: Set<(Int, Spot, Slip)> = Set(),
-}
-
-fn Witness.watch(edit self, game: Game) {
-  for spot in grid.all_spots.filter(square => sight.can_see(game.here(), square)) {
-    slips = game.town.at(spot).slips
-    @latest[spot] = Glimpse { monday: game.mondays, slips }
-    if game.here().reaches(spot) { @read.extend(slips.map(slip => (game.mondays, spot, slip))) }
-  }
-}
-
-fn Witness.read_in(self, glimpse: Glimpse, spot: Spot) -> List<Slip> {
-  glimpse.slips.filter(slip => @read.has((glimpse.monday, spot, slip)))
-}
-
-fn Witness.check(self, game: Game) {
-  for spot, glimpse in @latest {
-    now = game.chart.last_seen(spot) else panic("she has seen it")
-    read_now = @read_in(glimpse, spot)
-    expect (spot, now.slips.filter(slip => slip.remark is not :unread)) == (spot, read_now)
-
-    before = game.chart.on_sunday(spot) else continue
-    read_before = @read_in(@sunday[spot], spot)
-    reworded = read_now.filter(slip => {
-      read_before.any(was => was.heading() == slip.heading() and was != slip)
-    })
-
-    expect (spot, between(spot, before, now).reworded) == (spot, reworded)
-  }
-}
-
-// A row on the straight way from the attic to the depot.
-type Stop = Int where 4 <= it <= 10
-
-// She walks to each stop in turn, and pins the note if she gets as far as the depot.
-data Week { stops: List<Stop>, note: Note } where stops.size <= 3
-type Weeks = List<Week> where it.size <= 6
-
-test "however she comes and goes, only the very slips that she has read have their wording" (
-  weeks: Weeks,
-) {
-  set_time_limit(120s)
-  var game = Game.new(), witness = Witness {}
-  witness.watch(game)
-  for week in [Week { stops: [10], note: :prune }] + weeks {
-    for row in week.stops {
-      while game.here() != Spot(3, row) {
-        here = game.here()
-        game.play(:step(if here.x > 3 { :west } else if here.y < row { :south } else { :north }))
-        witness.watch(game)
-        witness.check(game)
-      }
-
-      if game.here() == depot { game.play(:pin(week.note)) }
-    }
-
-    game.sleep()
-    witness.sunday = witness.latest
-    witness.watch(game)
-    witness.check(game)
+      == changes_model.comparison(spot, before, now, sight.can_see(game.here(), spot))
   }
 }

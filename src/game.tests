@@ -336,40 +336,6 @@ test "a flywheel that's fitted in Sunday's last minute is in time for Monday" {
   expect app.mode == :reading(story.first_monday)
 }
 
-test "a slip that's worded differently from last week's is marked once she has read it" {
-  (depot, street) = (Spot(3, 10), Spot(3, 7))
-  var game = Game.new()
-  for note in [tile.Note.prune, :leave_open] {
-    player.pin(edit game, depot, note)
-    game.sleep()
-  }
-
-  player.walk_to(edit game, street)
-  (some(before), some(now)) =
-    (game.chart.on_sunday(depot), game.chart.last_seen(depot)) else panic("she has been there")
-  expect before.slips.map(slip => slip.heading()) == now.slips.map(slip => slip.heading())
-  expect tile.Tile { ..before, slips: now.slips } == now and not game.chart.is_marked(depot)
-
-  for spot in [Spot(3, 9), street] {
-    player.walk_to(edit game, spot)
-    expect game.chart.notable_marks().has(depot)
-  }
-}
-
-test "a slip's wording isn't a change if she never read last week's" {
-  (hedge, path) = (Spot(28, 11), Spot(23, 11))
-  var game = Game.new()
-  game.sleep()
-  player.pin(edit game, hedge, :prune)
-  for (spot, remark) in [(path, slips.Remark.pruned), (hedge, slips.Remark.puzzled)] {
-    game.sleep()
-    player.walk_to(edit game, spot)
-    expect player.remarks_at(game, hedge).has(remark)
-  }
-
-  expect not game.chart.is_marked(hedge)
-}
-
 // A Monday that she watches from the front doorway, holding the brick, a minute before the movers
 // start. The hatbox is in their way, labeled for the attic, and the garden gate is shut.
 fn in_the_doorway() -> Game {

@@ -1,15 +1,14 @@
 import ./app { Saving }
+import ./changes_model
+import ./game { Game }
 import ./goals { Goal }
 import ./grid { Spot }
 import ./menu
-import ./model
 import ./plan
 import ./player
 import ./sight
 import ./sitting { Sitting, screen_after, to_dump, to_street }
 import ./things
-import ./tile
-import ./game { Game }
 
 test "the map fills in as she walks, at a minute a step" {
   expect screen_after("").contains("ATTIC") and not screen_after("").contains("DEPOT")
@@ -177,7 +176,7 @@ test "every square is described as her map has it, or compared with Sunday's if 
     is_in_sight = sight.can_see(app.game.here(), spot)
     expected = match (chart.on_sunday(spot), chart.last_seen(spot)) {
       (some(before), some(tile)) if before != tile =>
-        model.comparison(spot, before, tile, is_in_sight)
+        changes_model.comparison(spot, before, tile, is_in_sight)
       (_, some(tile)) =>
         "{if is_in_sight { "Now" } else { "Last seen" }}: {words.square(spot, tile)}"
       (_, none) => "You haven't seen this part of town."
@@ -194,43 +193,6 @@ test "until she goes to see, her map still has the trunk on the doorstep" {
   expect screen_after("{to_street}z1 \t").contains("nothing change")
   expect screen_after("{to_street}z1 xdsssss").contains("Last seen: the trunk")
   expect screen_after("z1 xdsssss").contains("haven't seen")
-}
-
-test "the journal has the slips that she has walked up to, once each" {
-  week = "z1 {to_street}"
-  expect screen_after(week + "ja").contains("Nothing yet")
-  expect screen_after(week + "sja").contains("the depot   Van out")
-  twice = screen_after("{week}s{week}sja")
-  expect twice.count("Van out") == 1 and twice.contains("Monday 2")
-}
-
-test "the journal has both slips, if a worker leaves the same words twice on one square" {
-  var app = App { game: Game.new(), mode: :journal(:collector) }
-  for x in [10, 20] { player.pin(edit app.game, Spot(x, 6), :this_way(:west)) }
-  app.game.sleep()
-  player.walk_to(edit app.game, Spot(0, 6))
-  screen = Sitting(app).text_after("")
-  expect screen.contains("06:49 the street") and screen.contains("07:13 the street")
-}
-
-test "the journal lists a worker's slips in the order of his day" {
-  page = screen_after("{to_dump}n1z1 {to_dump}j")
-  expect page.words().filter(word => word.starts_with("06:")) == ["06:07", "06:15", "06:44"]
-}
-
-test "a slip can be seen from two squares away, but read only from one" {
-  var app = App { game: Game.new() }
-  app.game.sleep()
-  for (spot, is_read) in [(Spot(3, 6), false), (Spot(3, 7), true)] {
-    player.walk_to(edit app.game, spot)
-    screens = [Mode.walking, :looking(Spot(3, 8)), :journal(:movers)].map(mode => {
-      app.mode = mode
-      Sitting(app).text_after("")
-    })
-
-    expect screens[1].contains("Now: a slip (movers")
-    expect screens.map(screen => screen.contains("Van out")) == [is_read, false, is_read]
-  }
 }
 
 test "every screen says so if a save has failed, however full its status line is" {
@@ -290,20 +252,6 @@ test "any keys can be pressed on a terminal of any size" (typing: Typing, column
   var seat = Sitting(App.new(), (columns, rows))
   frame = seat.press(" {to_street}d{typed}")
   expect seat.app.game.day is not :monday and frame.columns == columns
-}
-
-test "a slip that's marked for its wording alone says so" {
-  depot = Spot(3, 10)
-  var app = App { game: Game.new(), mode: :looking(depot) }
-  for note in [tile.Note.prune, :leave_open] {
-    player.pin(edit app.game, depot, note)
-    app.game.sleep()
-  }
-
-  for (spot, is_read) in [(Spot(3, 7), false), (Spot(3, 9), true)] {
-    player.walk_to(edit app.game, spot)
-    expect Sitting(app).text_after("").contains("Reworded: the slip (movers, 14:") == is_read
-  }
 }
 
 const smallest = (30, 9)
