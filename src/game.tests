@@ -8,6 +8,16 @@ import ./slips
 import ./story
 import ./things
 
+// This game with the machine mended, wherever the crate is, so that she can watch a Monday.
+pub fn mended(game: Game) -> Game { Game { ..game, is_mended: true } }
+
+// A Sunday, with the crate in the attic and the lodger beside it.
+pub fn ready_to_mend(minute: Minute) -> Game {
+  var game = player.after_weeks(player.weeks_in_solution)
+  player.walk_to(edit game, player.whereabouts(game, :crate))
+  Game { ..game, day: :sunday, minute }
+}
+
 fn Game.walk(edit self, direction: grid.Direction, steps: Int) {
   for _ in 0..steps { @play(:step(direction)) }
 }
@@ -126,7 +136,7 @@ test "Monday comes out the same whether or not she's there" (
   set_time_limit(120s)
   var skipped = player.after_weeks(progress)
   for meddling in meddlings { player.meddle(edit skipped, meddling) }
-  var watched = Game { ..skipped, is_mended: true }
+  var watched = mended(skipped)
   whole_day = plain_monday(skipped.town)
 
   skipped.sleep()
@@ -145,7 +155,7 @@ test "Monday comes out the same whether or not she's there" (
 
 test "the workers stay as late as it takes to get home" {
   set_time_limit(120s)
-  var game = Game { ..Game.new(), is_mended: true }
+  var game = mended(Game.new())
   for x in reverse 0..grid.columns {
     player.pin(edit game, Spot(x, 6), :this_way(if x < 20 { :east } else { :west }))
   }
@@ -159,7 +169,7 @@ test "the workers stay as late as it takes to get home" {
 }
 
 test "she can relabel a box under the collector's nose" {
-  var game = Game { ..Game.new(), is_mended: true }
+  var game = mended(Game.new())
   doorstep = player.whereabouts(game, :trunk)
   player.relabel(edit game, :trunk, :dump)
   game.sleep()
@@ -172,7 +182,7 @@ test "she can relabel a box under the collector's nose" {
 test "she can snatch a prop at any moment, and everyone still gets home" (delay: u8) {
   set_time_limit(120s)
   gate = plan.Gate.garden.spot
-  var game = Game { ..Game.new(), is_mended: true }
+  var game = mended(Game.new())
   player.pin(edit game, Spot(11, 6), :this_way(:north))
   player.move(edit game, :gnome, gate)
   game.sleep()
@@ -192,33 +202,6 @@ test "the machine can't be mended with the crate anywhere but the attic" {
 
   player.walk_to(edit game, player.whereabouts(game, :crate))
   expect game.mend()
-}
-
-test "the goal moves on when she sees the crate, and not when it's moved" {
-  var game = player.after_weeks(2)
-  expect player.is_at(game, :crate, :number_six) and game.goal() is :redeem_ticket
-  player.walk_to(edit game, Spot(34, 7))
-  expect game.goal() is :relabel_crate
-  player.relabel(edit game, :crate, :attic)
-  expect game.goal() is :deliver_crate
-}
-
-test "arrows can bring the movers to the piano, and the concert is on for as long as it stays" {
-  var game = Game { ..Game.new(), is_mended: true }
-  player.relabel(edit game, :piano, :bandstand)
-  player.pin(edit game, Spot(8, 7), :this_way(:south))
-  player.pin(edit game, Spot(8, 12), :this_way(:west))
-  player.pin(edit game, Spot(5, 12), :this_way(:south))
-  player.pin(edit game, Spot(5, 15), :this_way(:west))
-  game.sleep()
-  game.sleep()
-  player.walk_to(edit game, plan.Address.bandstand.spot)
-  expect game.goal() is :rest
-
-  player.relabel(edit game, :piano, each(plan.Address.all))
-  game.sleep()
-  player.walk_to(edit game, plan.Address.bandstand.spot)
-  expect game.goal() == if player.is_at(game, :piano, :bandstand) { Goal.rest } else { :move_piano }
 }
 
 test "a note pinned in Sunday's last minute isn't a change on Tuesday" {
@@ -262,7 +245,7 @@ test "from the attic, no screen gives away what Monday has done, or is doing" {
 
 test "on a Monday that she watches, a change is marked only if it happens in sight" {
   (brick, gnome) = (Spot(8, 7), Spot(13, 6))
-  var game = Game { ..Game.new(), is_mended: true }
+  var game = mended(Game.new())
   for spot in [gnome, Spot(3, 6)] { player.walk_to(edit game, spot) }
   game.sleep()
   while game.minute < 12 * 60 { game.play(:wait) }
@@ -270,67 +253,14 @@ test "on a Monday that she watches, a change is marked only if it happens in sig
   expect not game.town.at(gnome).has(:gnome) and not game.chart.is_marked(gnome)
 }
 
-// Sunday evening, with the crate in the attic and the lodger beside it.
-fn ready_to_mend() -> Game {
-  var game = player.after_weeks(player.weeks_in_solution)
-  player.walk_to(edit game, player.whereabouts(game, :crate))
-  Game { ..game, day: :sunday, minute: 20 * 60 }
-}
-
-test "the goal goes back if she gives the crate another label" {
-  var game = player.after_weeks(2)
-  for address in [plan.Address.attic, :depot] { player.relabel(edit game, :crate, address) }
-  expect game.goal() is :relabel_crate
-}
-
-test "the goal goes back if she wakes to find the crate gone from the attic" {
-  var game = ready_to_mend()
-  game.minute = calendar.dawn
-  player.relabel(edit game, :crate, :dump)
-  player.move(edit game, :hatbox, plan.Gate.garden.spot)
-  player.move(edit game, :brick, plan.bedside)
-  player.move(edit game, :gnome, plan.Gate.attic.spot)
-  player.pin(edit game, Spot(11, 6), :this_way(:north))
-  player.pin(edit game, Spot(11, 2), :this_way(:west))
-  game.sleep()
-  expect not player.is_at(game, :crate, :attic)
-  expect game.goal() is :relabel_crate
-}
-
-// A new label for the crate, and whether she then sleeps.
-type Relabelings = List<(plan.Address, Bool)> where it.size <= 4
-
-test "wherever she finds the crate, the goal is the step that it needs next" (
-  is_delivered: Bool,
-  relabelings: Relabelings,
-) {
-  set_time_limit(120s)
-  var game = player.after_weeks(if is_delivered { player.weeks_in_solution } else { 2 })
-  for (address, sleeps) in relabelings {
-    player.relabel(edit game, :crate, address)
-    if sleeps { game.sleep() }
-    player.walk_to(edit game, player.whereabouts(game, :crate))
-
-    var trial = copy game
-    expect game.goal()
-      == if trial.mend() {
-        Goal.fit_flywheel
-      } else if address is :attic {
-        :deliver_crate
-      } else {
-        :relabel_crate
-      }
-  }
-}
-
 test "fitting the flywheel takes a minute, and moves her on to the next goal" {
-  var game = ready_to_mend()
+  var game = ready_to_mend(20 * 60)
   expect game.mend() and game.minute == 20 * 60 + 1 and game.goal() is :move_piano
   expect not game.mend() and game.minute == 20 * 60 + 1
 }
 
 test "a flywheel that's fitted in Sunday's last minute is in time for Monday" {
-  var app = App { game: Game { ..ready_to_mend(), minute: calendar.midnight - 1 } }
+  var app = App { game: ready_to_mend(calendar.midnight - 1) }
   app.press(:char('e'))
   expect (app.game.day, app.game.minute) == (:monday, calendar.dawn)
   expect app.mode == :reading(story.first_monday)
@@ -349,7 +279,7 @@ fn in_the_doorway() -> Game {
   player.move(edit game, :hatbox, Spot(1, 7))
   player.move(edit game, :brick, plan.Gate.front.spot)
   game.play(:pick_up(plan.Gate.front.spot, :brick))
-  game.is_mended = true
+  game = mended(game)
   game.sleep()
   player.wait_until(edit game, 13 * 60 + 59)
   game
@@ -429,7 +359,7 @@ test "whatever she keeps doing on a Monday, everyone is home by midnight with em
   player.move(edit game, :hatbox, Spot(1, 7))
   for meddling in meddlings { player.meddle(edit game, meddling) }
   player.meddle(edit game, :prop(:brick, post))
-  game.is_mended = true
+  game = mended(game)
   game.sleep()
 
   game.tease(:wait(delay))
@@ -442,7 +372,7 @@ test "whatever she keeps doing on a Monday, everyone is home by midnight with em
 
 test "an arrow doesn't take a worker through a gate that he has seen swing shut, until next Monday" {
   (gate, doorstep) = (plan.Gate.front.spot, Spot(3, 6))
-  var game = Game { ..Game.new(), is_mended: true }
+  var game = mended(Game.new())
   player.pin(edit game, doorstep, :this_way(:north))
   player.pin(edit game, Spot(2, 6), :prune)
   player.move(edit game, :gnome, gate)
@@ -476,7 +406,7 @@ fn minutes_in_two_seconds(edit seat: Sitting) -> Int {
 }
 
 test "a Monday that she watches waits while she reads or chooses" {
-  var game = Game { ..Game.new(), is_mended: true }
+  var game = mended(Game.new())
   player.pin(edit game, Spot(34, 6), :leave_open)
   var seat = Sitting(App { game })
   _ = seat.press("z1")
@@ -511,7 +441,7 @@ test "a game that's read back in the middle of a Monday goes on just as it would
   set_time_limit(120s)
   var game = player.after_weeks(progress)
   for meddling in meddlings { player.meddle(edit game, meddling) }
-  game.is_mended = true
+  game = mended(game)
   game.sleep()
   player.wait_until(edit game, calendar.dawn + minutes)
 

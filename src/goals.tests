@@ -1,14 +1,88 @@
+// The to-do line and its hints.
 import ./app { App }
-import ./game { Game }
+import ./calendar
+import ./game { Game, mended, ready_to_mend }
 import ./people { Role }
 import ./player { Meddling }
-import ./sitting
+import ./sitting { screen_after, whole_caption }
 
 const to_the_dump = "Get the claim ticket back from the dump, at the far end of the street."
 const find_the_crate = "Find out where the crate has gone."
 
 fn to_do(game: Game) -> Text {
-  sitting.whole_caption(App { game }).cut_text("To do: ").1 else panic("there's no to-do line")
+  whole_caption(App { game }).cut_text("To do: ").1 else panic("there's no to-do line")
+}
+
+test "the goal moves on when she sees the crate, and not when it's moved" {
+  var game = player.after_weeks(2)
+  expect player.is_at(game, :crate, :number_six) and game.goal() is :redeem_ticket
+  player.walk_to(edit game, Spot(34, 7))
+  expect game.goal() is :relabel_crate
+  player.relabel(edit game, :crate, :attic)
+  expect game.goal() is :deliver_crate
+}
+
+test "the goal goes back if she gives the crate another label" {
+  var game = player.after_weeks(2)
+  for address in [plan.Address.attic, :depot] { player.relabel(edit game, :crate, address) }
+  expect game.goal() is :relabel_crate
+}
+
+test "the goal goes back if she wakes to find the crate gone from the attic" {
+  var game = ready_to_mend(calendar.dawn)
+  player.relabel(edit game, :crate, :dump)
+  player.move(edit game, :hatbox, plan.Gate.garden.spot)
+  player.move(edit game, :brick, plan.bedside)
+  player.move(edit game, :gnome, plan.Gate.attic.spot)
+  player.pin(edit game, Spot(11, 6), :this_way(:north))
+  player.pin(edit game, Spot(11, 2), :this_way(:west))
+  game.sleep()
+  expect not player.is_at(game, :crate, :attic)
+  expect game.goal() is :relabel_crate
+}
+
+// A new label for the crate, and whether she then sleeps.
+type Relabelings = List<(plan.Address, Bool)> where it.size <= 4
+
+test "wherever she finds the crate, the goal is the step that it needs next" (
+  is_delivered: Bool,
+  relabelings: Relabelings,
+) {
+  set_time_limit(120s)
+  var game = player.after_weeks(if is_delivered { player.weeks_in_solution } else { 2 })
+  for (address, sleeps) in relabelings {
+    player.relabel(edit game, :crate, address)
+    if sleeps { game.sleep() }
+    player.walk_to(edit game, player.whereabouts(game, :crate))
+
+    var trial = copy game
+    expect game.goal()
+      == if trial.mend() {
+        Goal.fit_flywheel
+      } else if address is :attic {
+        :deliver_crate
+      } else {
+        :relabel_crate
+      }
+  }
+}
+
+test "arrows can bring the movers to the piano, and the concert is on for as long as it stays" {
+  var game = mended(Game.new())
+  player.relabel(edit game, :piano, :bandstand)
+  player.pin(edit game, Spot(8, 7), :this_way(:south))
+  player.pin(edit game, Spot(8, 12), :this_way(:west))
+  player.pin(edit game, Spot(5, 12), :this_way(:south))
+  player.pin(edit game, Spot(5, 15), :this_way(:west))
+  game.sleep()
+  game.sleep()
+  player.walk_to(edit game, plan.Address.bandstand.spot)
+  expect game.goal() is :rest
+
+  player.relabel(edit game, :piano, each(plan.Address.all))
+  game.sleep()
+  player.walk_to(edit game, plan.Address.bandstand.spot)
+  expect game.goal() == if player.is_at(game, :piano, :bandstand) { Goal.rest } else { :move_piano }
 }
 
 // The arrow leads the clerk through the wedged gate to the ticket.
@@ -120,4 +194,26 @@ test "whatever she does, she's sent for the ticket only until she knows that it'
       expect answer.contains("No. 6") and answer.contains("bank steps")
     }
   }
+}
+
+test "h gives one hint at a time" {
+  expect screen_after("h").contains("Hint 1 of 2") and screen_after("hh").contains("Hint 2 of 2")
+  expect screen_after("hhh").contains("To do: Get the claim ticket")
+}
+
+test "whatever the last hint offers for the attic door is still there when the movers come" {
+  hint = Goal.deliver_crate.hints().last() else panic("it has hints")
+  props = [Kind.brick, :boot, :gnome].filter(kind => hint.lower_ascii().contains(kind.title))
+  expect not props.is_empty()
+
+  prop = each(props)
+  var game = player.after_weeks(2)
+  for kind in [Kind.crate, :hatbox] { player.relabel(edit game, kind, :attic) }
+  player.move(edit game, :hatbox, plan.Gate.garden.spot)
+  player.move(edit game, prop, plan.Gate.attic.spot)
+  player.pin(edit game, plan.Gate.garden.spot, :this_way(:north))
+  player.pin(edit game, Spot(11, 2), :this_way(:west))
+  player.pin(edit game, Spot(8, 2), :prune)
+  game.sleep()
+  expect player.is_at(game, :crate, :attic)
 }

@@ -234,11 +234,6 @@ test "with the flywheel fitted, she wakes on a Monday that goes by on its own" {
   expect screen.contains("@T")
 }
 
-test "h gives one hint at a time" {
-  expect screen_after("h").contains("Hint 1 of 2") and screen_after("hh").contains("Hint 2 of 2")
-  expect screen_after("hhh").contains("To do: Get the claim ticket")
-}
-
 test "every slip at a busy note can be read on an ordinary terminal" {
   screen = screen_after("{to_dump}n1z1 {to_dump}")
   expect screen.contains("Mind the rats.") and screen.count("carries those.") == 2

@@ -1,5 +1,4 @@
 import ./game { Game }
-import ./goals
 import ./plan { Address, Gate }
 import ./player { is_at, move, pin, relabel, remarks_at, whereabouts }
 
@@ -97,21 +96,4 @@ test "the ticket reaches the clerk on his bench, but is swept from the bank's do
   game.sleep()
   expect is_at(game, :crate, :number_six) == is_redeemed
   expect is_at(game, :ticket, :dump) != is_redeemed
-}
-
-test "whatever the last hint offers for the attic door is still there when the movers come" {
-  hint = goals.Goal.deliver_crate.hints().last() else panic("it has hints")
-  props = [Kind.brick, :boot, :gnome].filter(kind => hint.lower_ascii().contains(kind.title))
-  expect not props.is_empty()
-
-  prop = each(props)
-  var game = player.after_weeks(2)
-  for kind in [Kind.crate, :hatbox] { relabel(edit game, kind, :attic) }
-  move(edit game, :hatbox, Gate.garden.spot)
-  move(edit game, prop, Gate.attic.spot)
-  pin(edit game, Gate.garden.spot, :this_way(:north))
-  pin(edit game, Spot(11, 2), :this_way(:west))
-  pin(edit game, Spot(8, 2), :prune)
-  game.sleep()
-  expect is_at(game, :crate, :attic)
 }
