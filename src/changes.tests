@@ -1,12 +1,15 @@
+// What Tab and `x` say of a marked square (rule 8). Reworded slips are in slips.tests.
 import ./app { App }
 import ./changes_model
 import ./game { Game }
+import ./grid
 import ./plan { Address }
 import ./player
 import ./sight
-import ./sitting { Sitting, to_dump, under_map }
+import ./sitting { Sitting, screen_after, to_dump, to_street, under_map }
 import ./things { Kind }
 import ./tile { Note }
+import ./words
 
 test "on the second Tuesday, the dump gate has lost one slip and gained another" {
   var seat = Sitting(App.new())
@@ -61,6 +64,34 @@ test "a relabeled box is gone with its old label, and new with its new one" {
   var seat = Sitting(App { game })
   expect under_map(seat.press("x"))
     == "Gone: the piano (to DEPOT) New: the piano (to BANDSTAND) Now in sight."
+}
+
+test "Tab goes through the changes, and says what's gone and what's new" {
+  tuesday = "{to_street}z1 {to_street}"
+  screens = [1, 2, 3, 4, 5].map(presses => screen_after(tuesday + "\t".repeat(presses)))
+  expect screens.any(screen => screen.contains("Gone: the trunk (to No. 6)\nNew: a slip (movers"))
+  expect screens.any(screen => screen.contains("Gone: the brick\nNew: a slip (collector"))
+}
+
+test "every square is described as her map has it, or compared with Sunday's if it's marked" {
+  set_time_limit(120s)
+  var app = App { game: player.well_traveled() }
+  chart = copy app.game.chart
+  for spot in grid.all_spots {
+    is_in_sight = sight.can_see(app.game.here(), spot)
+    expected = match (chart.on_sunday(spot), chart.last_seen(spot)) {
+      (some(before), some(tile)) if before != tile =>
+        changes_model.comparison(spot, before, tile, is_in_sight)
+      (_, some(tile)) =>
+        "{if is_in_sight { "Now" } else { "Last seen" }}: {words.square(spot, tile)}"
+      (_, none) => "You haven't seen this part of town."
+    }
+
+    app.mode = :looking(spot)
+    screen = Sitting(app).text_after("")
+    caption = screen.lines()[grid.rows + 1..23].filter(line => not line.is_blank())
+    expect (spot, caption.map(line => line.trim()).join(" ")) == (spot, expected)
+  }
 }
 
 // She meddles in few places, so that changes pile up. The last is on nobody's round.

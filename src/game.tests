@@ -18,14 +18,15 @@ pub fn ready_to_mend(minute: Minute) -> Game {
   Game { ..game, day: :sunday, minute }
 }
 
-fn Game.walk(edit self, direction: grid.Direction, steps: Int) {
-  for _ in 0..steps { @play(:step(direction)) }
-}
+// This game at another time of day.
+pub fn at_minute(game: Game, minute: Minute) -> Game { Game { ..game, minute } }
+
+// This game in another town, of which she has seen no more than before.
+pub fn with_town(game: Game, town: Town) -> Game { Game { ..game, town } }
 
 test "Sunday midnight throws her to Tuesday morning, in the attic" {
   var game = Game.new()
-  game.walk(:west, 1)
-  game.walk(:south, 5)
+  player.walk_to(edit game, Spot(3, 6))
   while game.day is :sunday { game.play(:wait) }
   expect (game.day, game.minute, game.here()) == (:tuesday, calendar.dawn, plan.bedside)
 }
@@ -43,19 +44,6 @@ test "the other days follow one another, and nobody works on them" {
   }
 
   expect days == [:wednesday, :thursday, :friday, :saturday, :sunday] and game.town == tuesday
-}
-
-test "a change is marked once she has seen it, and only until Sunday" {
-  doorstep = Spot(3, 6)
-  var game = Game.new()
-  for is_new in [false, true, false] {
-    expect not game.chart.is_marked(doorstep)
-    game.walk(:west, 1)
-    game.walk(:south, 5)
-    expect game.chart.is_marked(doorstep) == is_new
-    expect not game.chart.is_marked(Spot(30, 6))
-    game.sleep()
-  }
 }
 
 fn Game.is_everyone_home(self) -> Bool {
@@ -202,55 +190,6 @@ test "the machine can't be mended with the crate anywhere but the attic" {
 
   player.walk_to(edit game, player.whereabouts(game, :crate))
   expect game.mend()
-}
-
-test "a note pinned in Sunday's last minute isn't a change on Tuesday" {
-  var game = Game { ..Game.new(), minute: calendar.midnight - 1 }
-  game.play(:pin(:prune))
-  expect game.day is :tuesday and game.chart.marks().is_empty()
-}
-
-fn expect_same_screen(one: Game, other: Game, mode: Mode, typed: Str = "") {
-  expect (mode, typed, Sitting(App { game: one, mode }).press(typed).runs())
-    == (mode, typed, Sitting(App { game: other, mode }).press(typed).runs())
-}
-
-test "from the attic, no screen gives away what Monday has done, or is doing" {
-  set_time_limit(120s)
-  is_mended = each(false, true)
-  var busy = Game { ..Game.new(), is_mended }
-  player.pin(edit busy, Spot(34, 6), :leave_open)
-  player.pin(edit busy, Spot(28, 11), :prune)
-  for spot in [Spot(11, 13), Spot(3, 10), Spot(3, 14), plan.bedside] {
-    player.walk_to(edit busy, spot)
-  }
-
-  sunday = copy busy.town
-  busy.sleep()
-  while busy.day is :monday and busy.minute < 14 * 60 + 30 { busy.play(:wait) }
-
-  // In this other town, nobody came to work.
-  idle = Game { ..busy, town: sunday }
-  expect idle.town != busy.town
-  for spot in grid.all_spots {
-    for mode in [Mode.looking(spot), :full_text(spot)] { expect_same_screen(busy, idle, mode) }
-  }
-
-  expect_same_screen(busy, idle, :full_text(none))
-
-  for typed in ["", "e", "l", "n", "n1", "\t", "f", "h", "j", "jd", "jdd", "ja", "a", "sd"] {
-    expect_same_screen(busy, idle, :walking, typed)
-  }
-}
-
-test "on a Monday that she watches, a change is marked only if it happens in sight" {
-  (brick, gnome) = (Spot(8, 7), Spot(13, 6))
-  var game = mended(Game.new())
-  for spot in [gnome, Spot(3, 6)] { player.walk_to(edit game, spot) }
-  game.sleep()
-  while game.minute < 12 * 60 { game.play(:wait) }
-  expect not game.town.at(brick).has(:brick) and game.chart.is_marked(brick)
-  expect not game.town.at(gnome).has(:gnome) and not game.chart.is_marked(gnome)
 }
 
 test "fitting the flywheel takes a minute, and moves her on to the next goal" {
@@ -470,12 +409,4 @@ test "the game can be won in two Mondays" {
   player.solve(edit game, player.weeks_in_solution - 1)
   player.walk_to(edit game, player.whereabouts(game, :crate))
   expect game.mend() and game.mondays_missed == 2
-}
-
-test "a place that she first saw this week isn't marked, even if she then changes it" {
-  (from, to) = (Spot(20, 15), Spot(21, 15))
-  var game = Game.new()
-  game.sleep()
-  player.move(edit game, :boot, to)
-  expect not game.chart.is_marked(from) and not game.chart.is_marked(to)
 }

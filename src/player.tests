@@ -158,3 +158,13 @@ pub fn prepare_week(edit game: Game, week: Int) {
     }
   }
 }
+
+// A Tuesday whose map has squares of every sort: in sight and out of it, changed and unchanged, out
+// of date, new this week, and never seen.
+pub fn well_traveled() -> Game {
+  var game = Game.new()
+  walk_to(edit game, Spot(3, 10))
+  solve_week(edit game, 0)
+  for spot in [Spot(34, 2), Spot(33, 11), Spot(24, 14)] { walk_to(edit game, spot) }
+  game
+}

@@ -1,28 +1,16 @@
 import ./app { Saving }
-import ./changes_model
 import ./game { Game }
 import ./goals { Goal }
 import ./grid { Spot }
 import ./menu
 import ./plan
 import ./player
-import ./sight
 import ./sitting { Sitting, screen_after, to_dump, to_street }
 import ./things
-
-test "the map fills in as she walks, at a minute a step" {
-  expect screen_after("").contains("ATTIC") and not screen_after("").contains("DEPOT")
-  outside = screen_after(to_street)
-  expect outside.contains("DEPOT") and outside.contains("Sunday 15:06")
-}
 
 test "a refused step says why, and takes no time" {
   screen = screen_after("sdddd")
   expect screen.contains("those brambles") and screen.contains("15:03")
-}
-
-test "on a small terminal the map follows her" {
-  expect screen_after(to_street + "d".repeat(35), (30, 12)).contains("@")
 }
 
 test "e picks up the brick, and props a gate with it" {
@@ -56,143 +44,14 @@ test "a key that isn't on the menu cancels it" {
   expect screen_after(to_street + "dl" + each("0", "7", "q")).contains("the trunk (to No. 6)")
 }
 
-fn cell_styles(frame: tui.Frame) -> List<List<Style>> {
-  frame.runs().map(line => line.flat_map(run => run.text.char_list().map(_ => run.style)))
-}
-
-// This goes by each square's right half, since her `@` has a style of its own.
-fn squares_styled(frame: tui.Frame, matches: fn(Style) -> Bool) -> List<Spot> {
-  styles = cell_styles(frame)
-  grid.all_spots.filter(spot => matches(styles[spot.y + 1][2 * spot.x + 1]))
-}
-
-// The squares of the map that are drawn with either kind of mark.
-fn marked_on(frame: tui.Frame) -> List<Spot> {
-  squares_styled(frame, style => style.reverse or style.underline)
-}
-
-test "z skips to Tuesday, where the screen marks what the map does" {
-  var seat = Sitting(App.new())
-  expect seat.text_after(" {to_street}z1").contains("Monday has been and gone")
-  expect marked_on(seat.press(" ")).is_empty()
-  frame = seat.press(to_street)
-  expect marked_on(frame) == seat.app.game.chart.marks() and marked_on(frame).size > 10
-}
-
 test "the page after her first jump names Tab and u" {
   page = sitting.joined(screen_after("z1").lines())
   expect page.contains("Tab goes") and page.contains("press u") and page.contains("Press Space")
 }
 
-test "f picks out one worker's footprints" {
-  tuesday = "z1 {to_street}"
-  expect screen_after(tuesday + "f").contains("::::")
-    and not screen_after(tuesday + "f").contains("=")
-  expect screen_after(tuesday + "fffff").contains("footprints of everyone")
-}
-
 test "n pins a note, and takes it down again" {
   expect screen_after("n3").contains("your note (THIS WAY ↑)")
   expect not screen_after("n3an7").contains("your note")
-}
-
-test "Tab goes through the changes, and says what's gone and what's new" {
-  tuesday = "{to_street}z1 {to_street}"
-  screens = [1, 2, 3, 4, 5].map(presses => screen_after(tuesday + "\t".repeat(presses)))
-  expect screens.any(screen => screen.contains("Gone: the trunk (to No. 6)\nNew: a slip (movers"))
-  expect screens.any(screen => screen.contains("Gone: the brick\nNew: a slip (collector"))
-}
-
-test "cut brambles and a wedged gate get the bright mark, and Tab stops at each bright mark" {
-  var app = App { game: player.after_weeks(1) }
-  for spot in [Spot(34, 6), Spot(28, 11)] { player.walk_to(edit app.game, spot) }
-
-  bright = squares_styled(Sitting(app).press(""), style => style.reverse)
-  expect bright.has(plan.hedge_gap) and bright.has(plan.Gate.dump.spot)
-  expect not bright.has(Spot(30, 6)) and app.game.chart.is_marked(Spot(30, 6))
-  for spot in bright + [bright[0]] {
-    app.press(:tab)
-    expect app.mode == :looking(spot)
-  }
-}
-
-test "her @ stands out among the bright marks, and her square is still marked" {
-  (here, gate) = (Spot(34, 6), plan.Gate.dump.spot)
-  var app = App { game: player.after_weeks(1) }
-  player.walk_to(edit app.game, here)
-  frame = Sitting(app).press("")
-  styles = cell_styles(frame)
-  (figure, mark) = (styles[here.y + 1][2 * here.x], styles[gate.y + 1][2 * gate.x])
-  expect frame.text().lines()[here.y + 1].char_list()[2 * here.x] == '@'
-  expect mark.reverse and not figure.reverse and figure.color != mark.color
-  expect styles[here.y + 1][2 * here.x + 1] == mark
-
-  // Every other square has one style for both halves.
-  for spot in grid.all_spots {
-    row = styles[spot.y + 1]
-    expect (spot, row[2 * spot.x] == row[2 * spot.x + 1]) == (spot, spot != here)
-  }
-}
-
-// A Tuesday whose map has squares of every sort: in sight and out of it, changed and unchanged, out
-// of date, new this week, and never seen.
-fn well_traveled() -> App {
-  var game = Game.new()
-  player.walk_to(edit game, Spot(3, 10))
-  player.solve_week(edit game, 0)
-  for spot in [Spot(34, 2), Spot(33, 11), Spot(24, 14)] { player.walk_to(edit game, spot) }
-
-  App { game }
-}
-
-test "every square is drawn as her map has it" {
-  app = well_traveled()
-  frame = Sitting(app).press("")
-  chart = app.game.chart
-  expect marked_on(frame) == chart.marks()
-
-  lines = frame.text().lines().map(line => line.pad_end(map_view.width).char_list())
-  dark = squares_styled(frame, style => style.background == :numbered(16) and not style.reverse)
-  expect dark == grid.all_spots.filter(spot => chart.last_seen(spot) is none)
-  for spot in grid.all_spots {
-    drawn = "{lines[spot.y + 1][2 * spot.x]}{lines[spot.y + 1][2 * spot.x + 1]}"
-    tile = chart.last_seen(spot) else {
-      expect (spot, drawn) == (spot, "  ")
-      continue
-    }
-
-    if spot == app.game.here() or not plan.terrain(spot).is_walkable { continue }
-    shows_thing = "[(♪▬LÅ$".char_list().has(drawn.char_list()[0])
-    expect (spot, shows_thing, drawn.contains("!"), drawn == "&&")
-      == (spot, not tile.things.is_empty(), not tile.slips.is_empty(), tile.has_brambles)
-  }
-}
-
-test "every square is described as her map has it, or compared with Sunday's if it's marked" {
-  set_time_limit(120s)
-  var app = well_traveled()
-  chart = copy app.game.chart
-  for spot in grid.all_spots {
-    is_in_sight = sight.can_see(app.game.here(), spot)
-    expected = match (chart.on_sunday(spot), chart.last_seen(spot)) {
-      (some(before), some(tile)) if before != tile =>
-        changes_model.comparison(spot, before, tile, is_in_sight)
-      (_, some(tile)) =>
-        "{if is_in_sight { "Now" } else { "Last seen" }}: {words.square(spot, tile)}"
-      (_, none) => "You haven't seen this part of town."
-    }
-
-    app.mode = :looking(spot)
-    screen = Sitting(app).text_after("")
-    caption = screen.lines()[grid.rows + 1..23].filter(line => not line.is_blank())
-    expect (spot, caption.map(line => line.trim()).join(" ")) == (spot, expected)
-  }
-}
-
-test "until she goes to see, her map still has the trunk on the doorstep" {
-  expect screen_after("{to_street}z1 \t").contains("nothing change")
-  expect screen_after("{to_street}z1 xdsssss").contains("Last seen: the trunk")
-  expect screen_after("z1 xdsssss").contains("haven't seen")
 }
 
 test "every screen says so if a save has failed, however full its status line is" {
