@@ -2,6 +2,8 @@
 import ./calendar { Minute }
 import ./game { Game }
 import ./grid { Spot }
+import ./movement { Body }
+import ./people { Role }
 import ./plan { Address }
 import ./route
 import ./slips { Remark }
@@ -27,6 +29,10 @@ pub fn is_at(game: Game, kind: Kind, address: Address) -> Bool {
 
 pub fn remarks_at(game: Game, spot: Spot) -> List<Remark> {
   game.town.at(spot).slips.map(slip => slip.remark)
+}
+
+pub fn is_everyone_home(game: Game) -> Bool {
+  Role.all.all(role => game.town.body(:worker(role)) == Body { spot: plan.entrance(role) })
 }
 
 pub fn move(edit game: Game, kind: Kind, to: Spot) {
@@ -105,6 +111,27 @@ fn try_to_move(edit game: Game, kind: Kind, spot: Spot) {
   game.play(:put_down(game.here()))
 }
 
+pub type OwnGate = plan.Gate where it.key_holder is :lodger
+pub type Pause = Int where 1 <= it <= 12
+
+// What she might do to a worker while she's there to do it.
+pub type Tease = use_prop | wait(Pause) | go_to(OwnGate) | pin(Note) | relabel(Address)
+pub type Teases = List<Tease> where it.size <= 6
+
+pub fn tease(edit game: Game, trick: Tease) {
+  match trick {
+    :use_prop => use_prop(edit game, :brick)
+    :wait(minutes) => for _ in 0..minutes { game.play(:wait) }
+    :go_to(gate) => walk_to(edit game, gate.spot)
+    :pin(note) => game.play(:pin(note))
+    :relabel(address) => for (spot, near) in game.at_hand() {
+      for thing in near.things {
+        game.play(:relabel(spot, thing.kind, address)) catch :not_there {}
+      }
+    }
+  }
+}
+
 fn take_down_notes(edit game: Game) {
   for spot in grid.all_spots {
     if game.town.at(spot).note is none { continue }
@@ -114,6 +141,9 @@ fn take_down_notes(edit game: Game) {
 }
 
 pub const weeks_in_solution = 4
+
+// How many weeks of the solution she has played, short of all of them.
+pub type WeeksIntoSolution = Int where 0 <= it < weeks_in_solution
 
 // A new game, once she has played the first `weeks` weeks of the solution.
 pub fn after_weeks(weeks: Int) -> Game {

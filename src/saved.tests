@@ -1,4 +1,8 @@
 // The save of a new game in which she has done nothing but sleep.
+import ./calendar
+import ./game { mended }
+import ./player { Meddling, Teases }
+
 pub fn after_sleeping(weeks: Int) -> Saved {
   var game = Game.new(), history = History.new()
   for _ in 0..weeks {
@@ -32,3 +36,31 @@ test "a save with one byte changed is refused" (place: u32, byte: u8) {
 
 expect decode("hello") is none
 expect decode(seal("hello")) is none
+
+type MinutesWatched = Int where 0 <= it <= 12 * 60
+type Meddlings = List<Meddling> where it.size <= 4
+
+test "a game that's read back in the middle of a Monday goes on just as it would have" (
+  progress: player.WeeksIntoSolution,
+  meddlings: Meddlings,
+  minutes: MinutesWatched,
+  teases: Teases,
+) {
+  set_time_limit(120s)
+  var game = player.after_weeks(progress)
+  for meddling in meddlings { player.meddle(edit game, meddling) }
+  game = mended(game)
+  game.sleep()
+  player.wait_until(edit game, calendar.dawn + minutes)
+
+  var resumed = bytes.try_decode<Game>(bytes.encode(game)) else panic("it doesn't read back")
+  for tease in teases {
+    player.tease(edit game, tease)
+    player.tease(edit resumed, tease)
+  }
+
+  expect resumed == game
+  game.sleep()
+  resumed.sleep()
+  expect resumed == game
+}

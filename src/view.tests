@@ -1,5 +1,5 @@
 import ./app { Saving }
-import ./game { Game }
+import ./game { Game, mended }
 import ./goals { Goal }
 import ./grid { Spot }
 import ./menu
@@ -91,6 +91,42 @@ test "with the flywheel fitted, she wakes on a Monday that goes by on its own" {
   }
 
   expect screen.contains("@T")
+}
+
+// Lets two seconds go by, and returns how far the town's clock moved.
+fn minutes_in_two_seconds(edit seat: Sitting) -> Int {
+  start = seat.app.game.minute
+  for _ in 0..40 {
+    seat.session.advance(50ms)
+    _ = seat.press("")
+  }
+
+  seat.app.game.minute - start
+}
+
+test "a Monday that she watches waits while she reads or chooses" {
+  var game = mended(Game.new())
+  player.pin(edit game, Spot(34, 6), :leave_open)
+  var seat = Sitting(App { game })
+  _ = seat.press("z1")
+  player.wait_until(edit seat.app.game, 15 * 60)
+
+  for (key, sign) in [
+    ("", "You've won"),
+    ("j", "Journal"),
+    ("?", "Help"),
+    ("h", "Hint 1"),
+    ("n", "Pin which note"),
+    ("x", "Tab next change"),
+    (" ", "In full"),
+    ("u", "return to Sunday"),
+    ("q", "Leave town?"),
+  ] {
+    expect seat.text_after(key).contains(sign)
+    expect (sign, minutes_in_two_seconds(edit seat)) == (sign, 0)
+    expect seat.text_after("\r").contains("arrows walk")
+    expect (sign, minutes_in_two_seconds(edit seat)) == (sign, 13)
+  }
 }
 
 test "every slip at a busy note can be read on an ordinary terminal" {
