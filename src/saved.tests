@@ -1,7 +1,11 @@
+// The format of a save, and going on from one (rule 10). The file is in save_file.tests, and when
+// it's written is in autosave.tests.
 // The save of a new game in which she has done nothing but sleep.
+import ./app { App }
 import ./calendar
 import ./game { mended }
 import ./player { Meddling, Teases }
+import ./sitting { Sitting, after_typing, under_map, with_crate_delivered }
 
 pub fn after_sleeping(weeks: Int) -> Saved {
   var game = Game.new(), history = History.new()
@@ -63,4 +67,33 @@ test "a game that's read back in the middle of a Monday goes on just as it would
   game.sleep()
   resumed.sleep()
   expect resumed == game
+}
+
+fn Sitting.restart(self) -> Sitting { Sitting(App.resume(@app.to_keep())) }
+
+test "a kept game opens on a page where no time passes, and Space goes on" {
+  var (seat, _) = with_crate_delivered()
+  _ = seat.press("e z1 sssff")
+  var next = seat.restart()
+  page = next.text_after("")
+  expect page.contains("It's Monday 06:03, with 4 Mondays missed.")
+  next.session.advance(5s)
+  expect next.text_after("sezuyq\t") == page
+
+  _ = next.press(" ")
+  expect next.app.game == seat.app.game and next.app.mode is :walking
+  expect next.app.following is none
+}
+
+test "n and then y starts a new game, and n and any other key keeps the old one" {
+  var seat = after_typing("asz1 ")
+  var next = seat.restart()
+  page = next.text_after("")
+  expect under_map(next.press("n")).starts_with("Start a new game?")
+  expect next.text_after(each("x", " ", "n", "\r")) == page and next.app == seat.restart().app
+
+  screen = sitting.joined(next.text_after("ny").lines())
+  expect screen.contains("cracked flywheel") and screen.contains("Sunday 15:00")
+  expect next.app.game == Game.new()
+  expect next.text_after(" u").contains("no Monday to take back")
 }

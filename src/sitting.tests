@@ -2,7 +2,9 @@
 import extra/term_ui as ui
 import extra/tui
 import ./app { App }
-import ./grid
+import ./game { Game }
+import ./grid { Direction }
+import ./player
 import ./view
 
 // The keys that take her from the bedside, down the ladder and out of the front door.
@@ -10,6 +12,13 @@ pub const to_street = "asssss"
 
 // The keys that take her from the bedside to the street outside the dump gate.
 pub const to_dump = to_street + "d".repeat(31)
+
+pub table letter_for(direction: Direction) -> Char {
+  :north => 'w'
+  :south => 's'
+  :west  => 'a'
+  :east  => 'd'
+}
 
 pub data Sitting { app: App, session: ui.Session }
 
@@ -33,6 +42,16 @@ pub fn after_typing(keys: Str, size: (Int, Int) = (80, 24)) -> Sitting {
 
 pub fn screen_after(keys: Str, size: (Int, Int) = (80, 24)) -> Text {
   after_typing(keys, size).text_after("")
+}
+
+// The Tuesday after the crate arrives, and the game as it was before she slept.
+pub fn with_crate_delivered() -> (Sitting, Game) {
+  last_week = player.weeks_in_solution - 1
+  var game = player.after_weeks(last_week)
+  player.prepare_week(edit game, last_week)
+  var seat = Sitting(App { game })
+  _ = seat.press("z1 a")
+  (seat, game)
 }
 
 // The text under the map, on a terminal that's far too tall to cut any off.

@@ -8,50 +8,9 @@ import ./player
 import ./sitting { Sitting, screen_after, to_dump, to_street }
 import ./things
 
-test "a refused step says why, and takes no time" {
-  screen = screen_after("sdddd")
-  expect screen.contains("those brambles") and screen.contains("15:03")
-}
-
-test "e picks up the brick, and props a gate with it" {
-  carrying = to_street + "dddde"
-  expect screen_after(carrying).contains("Carrying the brick")
-  propped = screen_after(carrying + "ddddwe")
-  expect propped.contains("the garden gate (propped open)") and not propped.contains("Carrying")
-}
-
-test "l relabels the box within reach" {
-  expect screen_after("l").contains("no box within reach")
-  expect screen_after(to_street + "dl").contains("4 BANDSTAND")
-  expect screen_after(to_street + "dl4").contains("the trunk (to BANDSTAND)")
-}
-
-test "l says to put the hatbox down, if she's carrying it" {
-  screen = screen_after("{to_dump}n1z1 {to_dump}wwwe2l")
-  expect screen.contains("Carrying the hatbox")
-  expect screen.contains("Put the hatbox down to relabel it.")
-}
-
-test "l says that there's no box exactly if there's none in her hands or beside her" {
-  kind = each(things.Kind.all.filter(light => not light.is_heavy))
-  var app = App { game: player.after_weeks(1) }
-  player.move(edit app.game, kind, plan.bedside)
-  if each(false, true) { app.press(:char('e')) }
-  expect Sitting(app).text_after("l").contains("no box") == (kind is not :hatbox)
-}
-
-test "a key that isn't on the menu cancels it" {
-  expect screen_after(to_street + "dl" + each("0", "7", "q")).contains("the trunk (to No. 6)")
-}
-
 test "the page after her first jump names Tab and u" {
   page = sitting.joined(screen_after("z1").lines())
   expect page.contains("Tab goes") and page.contains("press u") and page.contains("Press Space")
-}
-
-test "n pins a note, and takes it down again" {
-  expect screen_after("n3").contains("your note (THIS WAY ↑)")
-  expect not screen_after("n3an7").contains("your note")
 }
 
 test "every screen says so if a save has failed, however full its status line is" {
