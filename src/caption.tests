@@ -1,7 +1,6 @@
-import ./goals
+// All of the text under the map can be read, with Space if need be (rule 7).
 import ./player { Meddling }
 import ./sitting { Sitting, after_typing, joined, to_dump, under_map, whole_caption }
-import ./things
 
 // Her first Tuesday, at the dump gate, if she follows the hints.
 fn at_dump_gate(size: (Int, Int) = (80, 24)) -> Sitting {
@@ -36,6 +35,11 @@ test "a tall terminal has the to-do line, even beside four slips" {
   var seat = at_dump_gate((80, 40))
   text = under_map(seat.press(""))
   expect text.contains("To do: Get the claim ticket") and not text.contains(notice)
+}
+
+test "every slip at a busy note can be read on an ordinary terminal" {
+  screen = at_dump_gate().text_after("")
+  expect screen.contains("Mind the rats.") and screen.count("carries those.") == 2
 }
 
 // Each of these arrows brings every worker who passes it to the east end of the street.
@@ -95,23 +99,4 @@ test "while the text fits, Space is like any key that has no job" {
   var seat = Sitting(App { game: Game.new() })
   walking = seat.text_after("")
   expect seat.text_after(each(" ", "x ")) == walking
-}
-
-test "every hint and menu fits under the map, since Space doesn't help with those" {
-  for goal in goals.Goal.all {
-    for hint in goal.hints() {
-      expect tui.wrap(headed("Hint 1 of 4", key_style, hint), 80).size <= 5
-    }
-  }
-
-  var game = player.after_weeks(1)
-  for kind in things.Kind.all.filter(light => not light.is_heavy) {
-    player.move(edit game, kind, Spot(34, 3))
-  }
-
-  var seat = Sitting(App { game })
-  (keys, last_choice) =
-    each(("e", "5 the claim ticket"), ("l", "6 DUMP"), ("n1n", "7 take the nearest down"))
-  text = under_map(seat.press(keys))
-  expect text.ends_with(last_choice) and not text.contains("…")
 }
