@@ -27,6 +27,24 @@ test "a refused step says why, and takes no time" {
   expect screen.contains("those brambles") and screen.contains("15:03")
 }
 
+test "the trunk is too heavy and the road is no way out, and trying takes no time" {
+  var seat = after_typing("{to_street}d")
+  screen = seat.text_after("e")
+  expect screen.contains("It's far too heavy for you. That's what movers are for.")
+  expect seat.is_walking_at(Spot(4, 6), "Sunday 15:07")
+
+  at_edge = seat.text_after("aaaaa")
+  expect at_edge.contains("The road leaves town here. You'd only be thrown back on Sunday.")
+  expect seat.is_walking_at(Spot(0, 6), "Sunday 15:11")
+}
+
+test "she can't leave the brick on the ladder, and trying takes no time" {
+  var seat = after_typing("{to_street}sdddddeaaaaawwww")
+  screen = seat.text_after("e")
+  expect screen.contains("You can't leave it here.") and screen.contains("Carrying the brick")
+  expect seat.is_walking_at(Spot(3, 3), "Sunday 15:22")
+}
+
 test "e picks up the brick, and props a gate with it" {
   carrying = to_street + "dddde"
   expect screen_after(carrying).contains("Carrying the brick")

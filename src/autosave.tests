@@ -316,6 +316,21 @@ test "a save that's put in the place of a running game's is left alone" {
   })
 }
 
+test "Ctrl-C leaves a replaced save alone, and says that the game isn't saved" {
+  older = older_save()
+  on_machine(() => {
+    first = launch("--save g")
+    first.press(" a", [])
+    wait(2s)
+    move_in(older, "g")
+    first.process.type_text("\x03")
+    expect first.process.wait_for_exit(1s) == 130
+    expect first.process.stderr().contains("not saved")
+    expect first.process.stderr().contains("something else changed the file")
+    expect read_file_bytes("g") == older
+  })
+}
+
 test "with the lock file removed, the first copy doesn't save over what a second one played" {
   on_machine(() => {
     first = launch("--save g")

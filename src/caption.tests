@@ -95,6 +95,16 @@ test "a long text scrolls, by the row or by the page" {
   expect seat.read_panel() == whole_caption(App { game })
 }
 
+test "w, a, s and d leave the full text open, and Enter closes it without starting a walk" {
+  here = Spot(34, 6)
+  var seat = at_dump_gate((40, 12))
+  looking = seat.text_after("x")
+  expect seat.text_after(" ").contains("In full")
+  for key in ["w", "a", "s", "d"] { expect seat.text_after(key).contains("In full") }
+  expect seat.text_after("\r") == looking and looking.contains("Tuesday 06:37")
+  expect seat.app.mode == :looking(here) and seat.app.game.here() == here
+}
+
 test "while the text fits, Space is like any key that has no job" {
   var seat = Sitting(App { game: Game.new() })
   walking = seat.text_after("")

@@ -22,6 +22,14 @@ test "with no Monday left, u says so and takes no time" {
   expect seat.app.mode is :walking
 }
 
+test "the worker that f picked out opens the journal, and is still picked out after u" {
+  var seat = sitting.after_typing("z1 {sitting.to_street}sffff")
+  expect seat.app.game.here() == Spot(3, 7)
+  expect seat.text_after("j").contains("Van out") and seat.app.mode == :journal(:movers)
+  expect seat.text_after(" uy").contains("Sunday 15:00")
+  expect seat.text_after("f").contains("The map shows the footprints of everyone.")
+}
+
 test "she goes back to before her action in Sunday's last minute" {
   brick = Spot(8, 7)
   var seat = Sitting(App { game: Game.new() })

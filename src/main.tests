@@ -38,3 +38,8 @@ test "it says so if there's no terminal" {
   expect main() == 1 and Log.lines.any(line => line.contains("can't use the terminal"))
   expect not Fs.files.has("game")
 }
+
+test "with no HOME and no --save, it says to name a file" with Env = FakeEnv { arguments: [] } {
+  expect main() == 1
+  expect Log.lines == ["monday: HOME isn't set to a folder, so name a file with --save"]
+}

@@ -6,6 +6,7 @@ import ./calendar
 import ./game { mended }
 import ./player { Meddling, Teases }
 import ./sitting { Sitting, after_typing, under_map, with_crate_delivered }
+import ./grid
 
 pub fn after_sleeping(weeks: Int) -> Saved {
   var game = Game.new(), history = History.new()
@@ -96,4 +97,17 @@ test "n and then y starts a new game, and n and any other key keeps the old one"
   expect screen.contains("cracked flywheel") and screen.contains("Sunday 15:00")
   expect next.app.game == Game.new()
   expect next.text_after(" u").contains("no Monday to take back")
+}
+
+// An earlier build wrote this, after Space, `a` and two sleeps. Don't make it again with a later
+// one.
+const earlier_save: [u8] = embed "samples/two_mondays.save"
+
+test "an earlier build's save opens, and both of its Mondays can be taken back" {
+  var seat = Sitting(App.resume(decode(earlier_save) else panic("it was refused")))
+  expect seat.text_after("").contains("It's Tuesday 06:00, with 2 Mondays missed.")
+  expect seat.text_after(" uy").contains("1 Monday missed")
+  expect seat.is_walking_at(grid.Spot(4, 1), "Tuesday 06:00")
+  _ = seat.press("uy")
+  expect seat.is_walking_at(grid.Spot(3, 1), "Sunday 15:01")
 }

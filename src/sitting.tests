@@ -3,7 +3,7 @@ import extra/term_ui as ui
 import extra/tui
 import ./app { App }
 import ./game { Game }
-import ./grid { Direction }
+import ./grid { Direction, Spot }
 import ./player
 import ./view
 
@@ -32,6 +32,10 @@ pub fn Sitting.press(edit self, keys: Str) -> tui.Frame {
 }
 
 pub fn Sitting.text_after(edit self, keys: Str) -> Text { @press(keys).text() }
+
+pub fn Sitting.is_walking_at(self, spot: Spot, day_and_time: Str) -> Bool {
+  @app.mode is :walking and @app.game.here() == spot and @app.game.day_and_time() == day_and_time
+}
 
 // A new game, once the opening page is closed and these keys are typed.
 pub fn after_typing(keys: Str, size: (Int, Int) = (80, 24)) -> Sitting {

@@ -115,10 +115,6 @@ fn Sitting.enter_on(edit self, spot: Spot) -> Text {
   @text_after("\r")
 }
 
-fn Sitting.is_walking_at(self, spot: Spot, day_and_time: Str) -> Bool {
-  @app.mode is :walking and @app.game.here() == spot and @app.game.day_and_time() == day_and_time
-}
-
 test "Enter walks her home from the dump" {
   var seat = after_typing(to_dump)
   expect seat.text_after("xAAAAAAW").contains("15:37") and seat.app.mode == :looking(Spot(4, 1))
@@ -235,6 +231,17 @@ test "she sets out for a gate that she last saw propped, though Monday has shut 
   // Now that her map has it locked, the way is through the gap in the hedge.
   _ = seat.enter_on(in_the_yard)
   expect seat.app.game.here() == in_the_yard
+}
+
+test "she takes none of the steps that were left after a refused one, and Enter then goes round" {
+  goal = Spot(37, 10)
+  var seat = Sitting(App { game: player.after_weeks(1) })
+  prop_number_six(edit seat.app.game)
+  _ = seat.press("z1 ")
+  expect seat.enter_on(goal).contains("You have no key to the gate of No. 6.")
+  expect seat.is_walking_at(Spot(34, 7), "Tuesday 06:38")
+  _ = seat.enter_on(goal)
+  expect seat.is_walking_at(goal, "Tuesday 07:08")
 }
 
 test "Enter doesn't give away that Monday has opened a gate" {

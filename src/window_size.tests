@@ -85,6 +85,22 @@ test "in a small window the help has every word that it has at 80 by 24" {
   expect help_at(each(smallest, (60, 20))) == whole
 }
 
+test "Page Down scrolls the help, until the window is large enough for all of it" {
+  var seat = sitting.after_typing("?", smallest)
+  expect sitting.joined(seat.text_after("\x1b[6~").lines()[1..2]) == "down. Put it in"
+
+  seat.session.resize((80, 24))
+  screen = seat.text_after("")
+  expect sitting.joined(screen.lines()).contains(help_at((80, 24)))
+  expect screen.lines()[23].trim() == "any key goes back"
+  _ = seat.press("\x1b[B")
+  expect seat.is_walking_at(Spot(4, 1), "Sunday 15:00")
+}
+
+test "s closes the help, even where the down arrow would scroll it" {
+  expect sitting.after_typing("?s", smallest).is_walking_at(Spot(4, 1), "Sunday 15:00")
+}
+
 // Every width up to where the margins begin, at heights from the least to where the map is whole.
 fn window_sizes() -> List<(Int, Int)> {
   List
