@@ -1,36 +1,36 @@
-// Breaks text into rows, so that the screen can tell how much room it needs before drawing it.
+// Breaks text into lines, so that the screen can tell how much room it needs before drawing it.
 import extra/term_ui as ui
 import extra/tui { Run }
 import ./styles { Paragraph }
 
-pub type Row = List<Run>
+pub type Line = List<Run>
 
-pub fn wrap(paragraphs: [Paragraph], columns: Size) -> List<Row> {
+pub fn wrap(paragraphs: [Paragraph], columns: Size) -> List<Line> {
   trimmed(paragraphs.flat_map(paragraph => tui.wrap(paragraph, columns)))
 }
 
-// Puts as many items on each row as fit, and breaks none. The spaces that an item ends with keep it
-// from the next, and may pass the edge.
-pub fn pack(items: [Row], columns: Size) -> List<Row> {
-  var rows = List<Row>()
+// Puts as many items on each line as fit, and breaks none. The spaces that an item ends with keep
+// it from the next, and may pass the edge.
+pub fn pack(items: [Line], columns: Size) -> List<Line> {
+  var lines = List<Line>()
   for item in items {
     var shown = copy item
     tui.trim_row_end(edit shown)
-    if rows.last() is some(row) and tui.row_width(row) + tui.row_width(shown) <= columns {
-      rows[rows.size - 1] += item
+    if lines.last() is some(line) and tui.row_width(line) + tui.row_width(shown) <= columns {
+      lines[lines.size - 1] += item
     } else {
-      rows.push(item)
+      lines.push(item)
     }
   }
 
-  trimmed(rows)
+  trimmed(lines)
 }
 
-fn trimmed(take rows: List<Row>) -> List<Row> {
-  for edit row in rows { tui.trim_row_end(edit row) }
-  rows
+fn trimmed(take lines: List<Line>) -> List<Line> {
+  for edit line in lines { tui.trim_row_end(edit line) }
+  lines
 }
 
-pub fn draw(rows: [Row]) {
-  for row in rows { ui.styled_text(row, wraps: false) }
+pub fn draw(lines: [Line]) {
+  for line in lines { ui.styled_text(line, wraps: false) }
 }

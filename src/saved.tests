@@ -6,7 +6,7 @@ import ./calendar
 import ./game { mended }
 import ./player { Meddling, Teases }
 import ./sitting { Sitting, after_typing, under_map, with_crate_delivered }
-import ./grid
+import ./grid { Spot }
 
 pub fn after_sleeping(weeks: Int) -> Saved {
   var game = Game.new(), history = History.new()
@@ -107,7 +107,7 @@ test "an earlier build's save opens, and both of its Mondays can be taken back" 
   var seat = Sitting(App.resume(decode(earlier_save) else panic("it was refused")))
   expect seat.text_after("").contains("It's Tuesday 06:00, with 2 Mondays missed.")
   expect seat.text_after(" uy").contains("1 Monday missed")
-  expect seat.is_walking_at(grid.Spot(4, 1), "Tuesday 06:00")
+  expect seat.is_walking_at(Spot(4, 1), "Tuesday 06:00")
   _ = seat.press("uy")
-  expect seat.is_walking_at(grid.Spot(3, 1), "Sunday 15:01")
+  expect seat.is_walking_at(Spot(3, 1), "Sunday 15:01")
 }

@@ -2,10 +2,11 @@
 import extra/term_ui as ui
 import extra/tui { Run, Style }
 import ./app { App, Mode }
-import ./book_view
 import ./caption { Caption }
 import ./grid
-import ./layout { Row }
+import ./help_view
+import ./journal_view
+import ./layout { Line }
 import ./map_view
 import ./menu { Menu }
 import ./story { Page }
@@ -30,8 +31,8 @@ pub fn show(edit app: App) {
     margin = max(columns - map_view.width, 0) / 2
     ui.column(height: :fill, padding: (margin, 0), () => {
       match app.mode {
-        :journal(role) => book_view.journal_page(app.game.journal, role)
-        :help => is_help_scrolling = not book_view.help()
+        :journal(role) => journal_view.draw(app.game.journal, role)
+        :help => is_help_scrolling = not help_view.draw()
         :full_text(_) => {
           status_line(app)
           Caption(app).draw_in_full()
@@ -131,7 +132,7 @@ fn offer_full_text(edit app: App) {
 }
 
 // There are no rows if neither is open.
-fn hint_or_menu(app: App, columns: Size) -> List<Row> {
+fn hint_or_menu(app: App, columns: Size) -> List<Line> {
   match app.mode {
     :hint(index) => {
       hints = app.game.goal().hints()
@@ -143,8 +144,8 @@ fn hint_or_menu(app: App, columns: Size) -> List<Row> {
 }
 
 // The choices go three to a row, where each fits in a third of it.
-fn menu_rows(offered: Menu, columns: Size) -> List<Row> {
-  var items = List<Row>()
+fn menu_rows(offered: Menu, columns: Size) -> List<Line> {
+  var items = List<Line>()
   for index, choice in offered.choices {
     number = Run { text: "{index + 1} ", style: key_style }
     width = max(columns * 33 / 100 - number.text.size, 0)

@@ -1,46 +1,8 @@
-// The screens that take the map's place: the journal and the help.
+// The help, in place of the map.
 import extra/term_ui as ui
-import extra/tui { Run, Style }
-import ./calendar
-import ./layout { Row }
-import ./map_view
-import ./journal { Entry, Journal }
-import ./people { Role }
-import ./plan
-import ./styles { faint, key_style, plain, role_style, strong }
-
-pub fn journal_page(book: Journal, open_at: Role) {
-  ui.panel("Journal", height: :fill, gap: 1, padding: (1, 0), () => {
-    ui.row(
-      gap: 2,
-      () => for role in Role.all {
-        ui.label(" {role.name} {map_view.footprint(role).repeat(3)} ", style: Style {
-          ..role_style(role),
-          reverse: role == open_at,
-        })
-      },
-    )
-    ui.scroll(open_at.name, () => timetable(book.page(open_at)))
-  })
-}
-
-fn timetable(entries: [Entry]) {
-  if entries.is_empty() {
-    ui.text("Nothing yet. Follow the footprints, and walk up to any slip (!) to copy it here.")
-  }
-
-  for index, entry in entries {
-    if index == 0 or entries[index - 1].monday != entry.monday {
-      ui.label("Monday {entry.monday}", style: strong)
-    }
-
-    ui.row(() => {
-      place = plan.district(entry.spot.x, entry.spot.y)
-      ui.label(" {calendar.clock_face(entry.slip.minute)} {place}", style: faint, width: :fixed(19))
-      ui.text(entry.slip.wording(), width: :fill)
-    })
-  }
-}
+import extra/tui { Run }
+import ./layout { Line }
+import ./styles { key_style, plain }
 
 const keys: List<(Text, Text)> = [
   ("arrows", "walk, at a minute a step (or w a s d)"),
@@ -75,37 +37,37 @@ const marks = "Yellow: changed since Sunday. Underlined: only the footprints hav
 const advice = "A worker notices only what's on or beside his own square. Gates lock behind you unless they're propped, but always open from inside."
 
 // Draws the help, and returns whether it fits without scrolling.
-pub fn help() -> Bool {
+pub fn draw() -> Bool {
   var fits = true
   ui.panel("Help", height: :fill, padding: (1, 0), () => ui.with_size((columns, rows) => {
-    whole = help_rows(columns)
+    whole = lines_at(columns)
     fits = whole.size <= rows
     if fits { return layout.draw(whole) }
 
     // The scroll bar takes some of the width, and the text keeps a column clear of it.
     ui.scroll("help", () => ui.with_size(height: :fit, (room, _) => {
-      layout.draw(help_rows(max(room - 1, 0)))
+      layout.draw(lines_at(max(room - 1, 0)))
     }))
   }))
 
   fits
 }
 
-fn help_rows(columns: Size) -> List<Row> {
-  var rows = List<Row>()
+fn lines_at(columns: Size) -> List<Line> {
+  var lines = List<Line>()
   for (key, meaning) in keys {
-    for index, row in layout.wrap([plain(meaning)], max(columns - key_width, 0)) {
+    for index, line in layout.wrap([plain(meaning)], max(columns - key_width, 0)) {
       heading = if index == 0 { key[..] } else { "" }
-      rows.push([Run { text: heading.pad_end(key_width), style: key_style }] + row)
+      lines.push([Run { text: heading.pad_end(key_width), style: key_style }] + line)
     }
   }
 
-  rows.push([])
-  for line in legend {
-    rows += layout.pack(line.map(piece => plain(piece)), columns)
+  lines.push([])
+  for pieces in legend {
+    lines += layout.pack(pieces.map(piece => plain(piece)), columns)
   }
 
-  rows += layout.wrap([plain(marks)], columns)
-  rows.push([])
-  rows + layout.wrap([plain(advice)], columns)
+  lines += layout.wrap([plain(marks)], columns)
+  lines.push([])
+  lines + layout.wrap([plain(advice)], columns)
 }
