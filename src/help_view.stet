@@ -36,21 +36,24 @@ const marks = "Yellow: changed since Sunday. Underlined: only the footprints hav
 
 const advice = "A worker notices only what's on or beside his own square. Gates lock behind you unless they're propped, but always open from inside."
 
-// Draws the help, and returns whether it fits without scrolling.
-pub fn draw() -> Bool {
-  var fits = true
-  ui.panel("Help", height: :fill, padding: (1, 0), () => ui.with_size((columns, rows) => {
-    whole = lines_at(columns)
-    fits = whole.size <= rows
-    if fits { return layout.draw(whole) }
+// What the panel's border and padding take.
+const edge_columns = 4
+const edge_rows = 2
+
+// Whether all of the help shows in this much room, without scrolling.
+pub fn fits(columns: Size, rows: Size) -> Bool {
+  lines_at(max(columns - edge_columns, 0)).size <= rows - edge_rows
+}
+
+pub fn draw(scrolls: Bool) {
+  ui.panel("Help", height: :fill, padding: (1, 0), () => ui.with_size((columns, _) => {
+    if not scrolls { return layout.draw(lines_at(columns)) }
 
     // The scroll bar takes some of the width, and the text keeps a column clear of it.
     ui.scroll("help", () => ui.with_size(height: :fit, (room, _) => {
       layout.draw(lines_at(max(room - 1, 0)))
     }))
   }))
-
-  fits
 }
 
 fn lines_at(columns: Size) -> List<Line> {
