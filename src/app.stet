@@ -240,7 +240,7 @@ fn App.press_while_looking(edit self, cursor: Spot, key: Key) {
 }
 
 fn App.look_at_next_mark(edit self, cursor: Spot?) {
-  marks = @game.chart.notable_marks()
+  marks = @game.chart.bright_marks()
   later = marks.first_where(spot => cursor is some(current) and spot.index() > current.index())
   if (later else marks.first()) is some(next) {
     @mode = :looking(next)

@@ -1,5 +1,5 @@
 // How a square on her map differs from the same square on Sunday's.
-import ./chart { is_seen_to_differ, look_alike }
+import ./chart { is_seen_to_differ, are_same_but_for_wording }
 import ./details { Detail, is_on }
 import ./grid { Spot }
 import ./slips { Slip }
@@ -40,12 +40,12 @@ pub fn between(spot: Spot, before: Tile, now: Tile) -> Changes {
 
   (had, has) = (details.on(spot, before), details.on(spot, now))
   kept = has.filter(detail => had.has(detail))
-  reworded = now.slips.filter(slip => {
-    before.slips.any(was => was.looks_like(slip) and was.is_told_from(slip))
-  })
+  reworded = now.slips.filter(slip => before.slips.any(was => slip.is_rewording_of(was)))
 
   // If no detail differs, then only a slip's wording can.
-  prove if had == has { look_alike(before, now) } by { details.are_complete(spot, before, now) }
+  prove if had == has { are_same_but_for_wording(before, now) } by {
+    details.are_complete(spot, before, now)
+  }
 
   Changes {
     gone: had.filter(detail => not has.has(detail)),

@@ -133,8 +133,8 @@ test "a marked square gives every difference on her map, at least one, and no ot
 
   var seat = Sitting(App { game }, (80, 60))
   chart = game.chart
-  quiet = chart.marks().filter(spot => not chart.differs_beyond_footprints(spot))
-  for spot in chart.notable_marks() + quiet.last_items(3) {
+  quiet = chart.marks().filter(spot => not chart.has_bright_mark(spot))
+  for spot in chart.bright_marks() + quiet.last_items(3) {
     (some(before), some(now)) =
       (chart.on_sunday(spot), chart.last_seen(spot)) else panic("it's marked")
     seat.app.mode = :looking(spot)

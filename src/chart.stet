@@ -31,11 +31,11 @@ pub fn Chart.on_sunday(self, spot: Spot) -> Tile? { @sunday[spot.index()] }
 
 // Whether two sightings of a square show a difference.
 pub spec fn is_seen_to_differ(before: Tile, now: Tile) -> Bool {
-  Tile { ..before, slips: now.slips } != now or slips_differ(before.slips, now.slips)
+  Tile { ..before, slips: now.slips } != now or have_slips_changed_spec(before.slips, now.slips)
 }
 
-// A slip's wording counts only if she read it both times.
-spec fn slips_differ(before: [Slip], now: [Slip]) -> Bool {
+// What `have_slips_changed` has to return. A slip's wording counts only if she read it both times.
+spec fn have_slips_changed_spec(before: [Slip], now: [Slip]) -> Bool {
   before.size != now.size or any index in 0..now.size {
     (was, slip) = (before[index], now[index])
     was.author != slip.author
@@ -51,16 +51,17 @@ pub fn Chart.is_marked(self, spot: Spot) -> Bool {
       and is_seen_to_differ(before, now))
 
   (some(before), some(now)) = (@on_sunday(spot), @last_seen(spot)) else return false
-  before.footprints != now.footprints or @differs_beyond_footprints(spot)
+  before.footprints != now.footprints or @has_bright_mark(spot)
 }
 
-pub fn Chart.differs_beyond_footprints(self, spot: Spot) -> Bool {
+// A mark is bright if more than footprints have changed, and is otherwise quiet.
+pub fn Chart.has_bright_mark(self, spot: Spot) -> Bool {
   claim result
     == (@on_sunday(spot) is some(before)
       and @last_seen(spot) is some(now)
       and (before.things != now.things
         or before.note != now.note
-        or slips_differ(before.slips, now.slips)
+        or have_slips_changed_spec(before.slips, now.slips)
         or before.has_brambles != now.has_brambles
         or before.is_wedged != now.is_wedged))
 
@@ -71,15 +72,16 @@ pub fn Chart.differs_beyond_footprints(self, spot: Spot) -> Bool {
 
   (some(before), some(now)) = (@on_sunday(spot), @last_seen(spot)) else return false
   Tile { ..before, footprints: now.footprints, slips: now.slips } != now
-    or are_told_apart(before.slips, now.slips)
+    or have_slips_changed(before.slips, now.slips)
 }
 
-fn are_told_apart(before: [Slip], now: [Slip]) -> Bool {
-  claim result == slips_differ(before, now)
+fn have_slips_changed(before: [Slip], now: [Slip]) -> Bool {
+  claim result == have_slips_changed_spec(before, now)
 
   if before.size != now.size { return true }
   for index, slip in now {
-    if slip.is_told_from(before[index]) { return true }
+    was = before[index]
+    if not slip.has_same_heading(was) or slip.is_rewording_of(was) { return true }
   }
 
   false
@@ -92,17 +94,16 @@ pub fn Chart.marks(self) -> List<Spot> {
   grid.all_spots.filter(spot => @is_marked(spot))
 }
 
-// The marks that are worth a closer look.
-pub fn Chart.notable_marks(self) -> List<Spot> {
-  claim every spot: Spot { result.has(spot) == @differs_beyond_footprints(spot) }
+pub fn Chart.bright_marks(self) -> List<Spot> {
+  claim every spot: Spot { result.has(spot) == @has_bright_mark(spot) }
 
-  @marks().filter(spot => @differs_beyond_footprints(spot))
+  @marks().filter(spot => @has_bright_mark(spot))
 }
 
 // How a square looks from too far away to read, in the week of `monday`. The wordings come from her
 // journal, since a slip that's already on her map may be an earlier Monday's with the same heading.
 pub fn from_afar(tile: Tile, spot: Spot, journal: Journal, monday: Int) -> Tile {
-  claim look_alike(result, tile)
+  claim are_same_but_for_wording(result, tile)
 
   // Reading one Monday's slip never counts as reading another's, and one that she read stays read.
   claim every slip in result.slips {
@@ -143,7 +144,7 @@ pub fn Chart.survey(edit self, town: Town, journal: Journal, monday: Int) {
     if sight.can_see(town.body(:lodger).spot, spot) {
       @last_seen(spot) == after_look((old self).last_seen(spot), town, spot, journal, monday)
         and @last_seen(spot) is some(now)
-        and look_alike(now, town.at(spot))
+        and are_same_but_for_wording(now, town.at(spot))
         and @is_marked(spot)
           == (@on_sunday(spot) is some(before) and is_seen_to_differ(before, now))
     }
@@ -179,7 +180,7 @@ pub fn Chart.close_week(edit self) {
 }
 
 // Whether two squares differ in nothing but what their slips say.
-pub spec fn look_alike(one: Tile, other: Tile) -> Bool {
+pub spec fn are_same_but_for_wording(one: Tile, other: Tile) -> Bool {
   Tile { ..one, slips: other.slips } == other
     and one.slips.size == other.slips.size
     and every index in 0..one.slips.size {
@@ -203,7 +204,7 @@ pub fn shows_only_what_she_can_tell(
   proved require if viewpoint.reaches(spot) {
     here.at(spot) == there.at(spot)
   } else {
-    look_alike(here.at(spot), there.at(spot)) or not sight.can_see(viewpoint, spot)
+    are_same_but_for_wording(here.at(spot), there.at(spot)) or not sight.can_see(viewpoint, spot)
   }
 
   claim result

@@ -1,5 +1,5 @@
 // What she can tell about a square without reading its slips, one item at a time.
-import ./chart { look_alike }
+import ./chart { are_same_but_for_wording }
 import ./grid { Spot }
 import ./people { Role }
 import ./plan { Gate }
@@ -62,7 +62,7 @@ pub fn on(spot: Spot, tile: Tile) -> List<Detail> {
 // The details leave out nothing but what the slips say.
 pub proof fn are_complete(spot: Spot, one: Tile, other: Tile) {
   require on(spot, one) == on(spot, other)
-  claim look_alike(one, other)
+  claim are_same_but_for_wording(one, other)
 
   prove is_on(:brambles, spot, one) == is_on(:brambles, spot, other)
   prove is_on(:wedge, spot, one) == is_on(:wedge, spot, other)

@@ -38,7 +38,7 @@ pub fn Journal.has_any(self, matches: fn(Slip) -> Bool) -> Bool {
 // A slip that `monday` left on `spot`, as she knows it from its heading alone.
 pub fn Journal.recall(self, monday: Int, spot: Spot, slip: Slip) -> Slip {
   entry = @entries.first_where(known => {
-    known.monday == monday and known.spot == spot and known.slip.looks_like(slip)
+    known.monday == monday and known.spot == spot and known.slip.has_same_heading(slip)
   })
 
   entry?.slip else slip.unread()

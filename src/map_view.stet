@@ -152,7 +152,7 @@ fn square(spot: Spot, on_top: Glyph?, is_in_sight: Bool) -> (Text, Style) {
 }
 
 fn marked(style: Style, chart: Chart, spot: Spot) -> Style {
-  claim if chart.differs_beyond_footprints(spot) {
+  claim if chart.has_bright_mark(spot) {
     result == bright_mark
   } else if chart.is_marked(spot) {
     result.underline and result.reverse == style.reverse
@@ -161,7 +161,7 @@ fn marked(style: Style, chart: Chart, spot: Spot) -> Style {
   }
 
   if not chart.is_marked(spot) { return style }
-  if chart.differs_beyond_footprints(spot) { return bright_mark }
+  if chart.has_bright_mark(spot) { return bright_mark }
   Style { ..style, background: :numbered(quiet_mark), underline: true }
 }
 
@@ -209,7 +209,7 @@ pub fn draw(edit frame: Frame, chart: Chart, overlay: Overlay) {
       frame.cursor = (column, row)
     } else {
       frame.put(column, row, text, marked(style, chart, spot))
-      if spot == here and chart.differs_beyond_footprints(spot) {
+      if spot == here and chart.has_bright_mark(spot) {
         frame.put(column, row, "@", lodger_on_mark)
       }
     }

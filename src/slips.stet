@@ -21,16 +21,18 @@ pub data Slip { author: Role, minute: Minute, remark: Remark }
 pub fn Slip.heading(self) -> Text { "{@author.name}, {calendar.clock_face(@minute)}" }
 
 // From a distance, the heading is all that she can make out.
-pub fn Slip.looks_like(self, other: Slip) -> Bool {
+pub fn Slip.has_same_heading(self, other: Slip) -> Bool {
   @author == other.author and @minute == other.minute
 }
 
 pub fn Slip.unread(self) -> Slip { Slip { ..self, remark: :unread } }
 
-// Whether she can tell that two slips on her map aren't the same.
-pub fn Slip.is_told_from(self, other: Slip) -> Bool {
-  not @looks_like(other)
-    or (@remark is not :unread and other.remark is not :unread and @remark != other.remark)
+// Whether two slips on her maps have the same heading, and she has read different words on them.
+pub fn Slip.is_rewording_of(self, other: Slip) -> Bool {
+  @has_same_heading(other)
+    and @remark is not :unread
+    and other.remark is not :unread
+    and @remark != other.remark
 }
 
 pub fn Slip.wording(self) -> Text { wording(@author, @remark) }

@@ -53,7 +53,7 @@ test "a slip that's worded differently from last week's is marked once she has r
 
   for spot in [by_depot, street] {
     player.walk_to(edit game, spot)
-    expect game.chart.notable_marks().has(depot)
+    expect game.chart.bright_marks().has(depot)
   }
 }
 
