@@ -14,10 +14,6 @@ pub Journal is Bytes
 
 pub fn Journal.new() -> Journal { Journal {} }
 
-spec fn Journal.has(self, spot: Spot, slip: Slip) -> Bool {
-  any entry in @entries { entry.spot == spot and entry.slip == slip }
-}
-
 pub spec fn Journal.lists(self, monday: Int, spot: Spot, slip: Slip) -> Bool {
   @entries.has(Entry { monday, spot, slip })
 }
@@ -45,14 +41,8 @@ pub fn Journal.recall(self, monday: Int, spot: Spot, slip: Slip) -> Slip {
 }
 
 pub fn Journal.read_slips(edit self, chart: Chart, here: Spot, monday: Int) {
-  // She copies out every slip within reach, loses none that she had, and adds no others.
-  claim every spot: Spot, slip: Slip {
-    @has(spot, slip)
-      == ((old self).has(spot, slip)
-        or (here.reaches(spot) and chart.last_seen(spot) is some(tile) and tile.slips.has(slip)))
-  }
-
-  // They go under this Monday, and nothing else does.
+  // She copies out every slip within reach under this Monday, loses none that she had, and adds no
+  // others.
   claim every week: Int, spot: Spot, slip: Slip {
     if here.reaches(spot) and chart.last_seen(spot) is some(tile) and tile.slips.has(slip) {
       @lists(week, spot, slip) == (week == monday)
@@ -77,14 +67,6 @@ pub fn Journal.read_slips(edit self, chart: Chart, here: Spot, monday: Int) {
       }
     }
 
-    invariant every spot: Spot, slip: Slip {
-      @has(spot, slip)
-        == ((old self).has(spot, slip)
-          or (nearby[..done].has(spot)
-            and chart.last_seen(spot) is some(tile)
-            and tile.slips.has(slip)))
-    }
-
     tile = chart.last_seen(near) else panic("she sees all that she can reach")
     @copy_out(tile.slips, near, monday)
   }
@@ -92,10 +74,6 @@ pub fn Journal.read_slips(edit self, chart: Chart, here: Spot, monday: Int) {
 
 // A slip that turns up week after week is kept only once.
 fn Journal.copy_out(edit self, slips: [Slip], place: Spot, monday: Int) {
-  claim every spot: Spot, slip: Slip {
-    @has(spot, slip) == ((old self).has(spot, slip) or (spot == place and slips.has(slip)))
-  }
-
   claim every week: Int, spot: Spot, slip: Slip {
     if spot == place and slips.has(slip) {
       @lists(week, spot, slip) == (week == monday)
