@@ -318,7 +318,7 @@ fn Game.look_around(edit self) {
   }
 
   @chart.survey(@town, @journal, @mondays)
-  @journal.read_slips(@chart, @here(), @mondays)
+  @journal.read_slips(@at_hand(), @mondays)
 
   // What she has just read is within reach, so it makes no difference to how the rest looks.
   prove every spot: Spot {

@@ -1,9 +1,9 @@
 // Where the lodger copies out each slip that she reads, and so pieces the routines together.
 import bytes { Bytes }
-import ./chart { Chart }
 import ./grid { Spot }
 import ./people { Role }
 import ./slips { Slip }
+import ./tile { Tile }
 
 // `monday` counts from the first one of the game.
 pub data Entry { monday: Int, spot: Spot, slip: Slip }
@@ -40,11 +40,11 @@ pub fn Journal.recall(self, monday: Int, spot: Spot, slip: Slip) -> Slip {
   entry?.slip else slip.unread()
 }
 
-pub fn Journal.read_slips(edit self, chart: Chart, here: Spot, monday: Int) {
-  // She copies out every slip within reach under this Monday, loses none that she had, and adds no
-  // others.
+// `at_hand` has the squares within her reach.
+pub fn Journal.read_slips(edit self, at_hand: [(Spot, Tile)], monday: Int) {
+  // She copies out every slip there under this Monday, loses none that she had, and adds no others.
   claim every week: Int, spot: Spot, slip: Slip {
-    if here.reaches(spot) and chart.last_seen(spot) is some(tile) and tile.slips.has(slip) {
+    if lies_on(at_hand, spot, slip) {
       @lists(week, spot, slip) == (week == monday)
     } else {
       @lists(week, spot, slip) == (old self).lists(week, spot, slip)
@@ -52,24 +52,26 @@ pub fn Journal.read_slips(edit self, chart: Chart, here: Spot, monday: Int) {
   }
 
   claim every week: Int, spot: Spot, slip: Slip {
-    if not here.reaches(spot) {
+    if every (place, _) in at_hand { place != spot } {
       @recall(week, spot, slip) == (old self).recall(week, spot, slip)
     }
   }
 
-  nearby = here.within_reach()
-  for done, near in nearby {
+  for done, (place, tile) in at_hand {
     invariant every week: Int, spot: Spot, slip: Slip {
-      if nearby[..done].has(spot) and chart.last_seen(spot) is some(tile) and tile.slips.has(slip) {
+      if lies_on(at_hand[..done], spot, slip) {
         @lists(week, spot, slip) == (week == monday)
       } else {
         @lists(week, spot, slip) == (old self).lists(week, spot, slip)
       }
     }
 
-    tile = chart.last_seen(near) else panic("she sees all that she can reach")
-    @copy_out(tile.slips, near, monday)
+    @copy_out(tile.slips, place, monday)
   }
+}
+
+spec fn lies_on(squares: [(Spot, Tile)], spot: Spot, slip: Slip) -> Bool {
+  any (place, tile) in squares { place == spot and tile.slips.has(slip) }
 }
 
 // A slip that turns up week after week is kept only once.
