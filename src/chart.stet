@@ -1,7 +1,7 @@
 // The lodger's map: each square as she last saw it, and as the map had it on Sunday night.
 import bytes { Bytes }
 import ./grid { Spot }
-import ./journal { Journal }
+import ./journal { Recollection }
 import ./sight
 import ./slips { Slip }
 import ./tile { Tile }
@@ -100,49 +100,43 @@ pub fn Chart.bright_marks(self) -> List<Spot> {
   @marks().filter(spot => @has_bright_mark(spot))
 }
 
-// How a square looks from too far away to read, in the week of `monday`. The wordings come from her
-// journal, since a slip that's already on her map may be an earlier Monday's with the same heading.
-pub fn from_afar(tile: Tile, spot: Spot, journal: Journal, monday: Int) -> Tile {
+// How a square looks from too far away to read. The wordings come from what she has read this week,
+// since a slip that's already on her map may be an earlier Monday's with the same heading.
+pub fn from_afar(tile: Tile, spot: Spot, this_week: Recollection) -> Tile {
   claim are_same_but_for_wording(result, tile)
 
   // Reading one Monday's slip never counts as reading another's, and one that she read stays read.
   claim every slip in result.slips {
-    if journal.has_heading(monday, spot, slip) {
-      journal.lists(monday, spot, slip)
+    if this_week.has_heading(spot, slip) {
+      this_week.has(spot, slip)
     } else {
       slip.remark is :unread
     }
   }
 
-  Tile { ..tile, slips: tile.slips.map(slip => journal.recall(monday, spot, slip)) }
+  Tile { ..tile, slips: tile.slips.map(slip => this_week.recall(spot, slip)) }
 }
 
 // What a map that has `known` for a square should have, once she has looked round `town`.
-pub spec fn after_look(
-  known: Tile?,
-  town: Town,
-  spot: Spot,
-  journal: Journal,
-  monday: Int,
-) -> Tile? {
+pub spec fn after_look(known: Tile?, town: Town, spot: Spot, this_week: Recollection) -> Tile? {
   here = town.body(:lodger).spot
   if here.reaches(spot) {
     town.at(spot)
   } else if sight.can_see(here, spot) {
-    from_afar(town.at(spot), spot, journal, monday)
+    from_afar(town.at(spot), spot, this_week)
   } else {
     known
   }
 }
 
 // Copies down what she can see from where she stands.
-pub fn Chart.survey(edit self, town: Town, journal: Journal, monday: Int) {
+pub fn Chart.survey(edit self, town: Town, this_week: Recollection) {
   claim every spot: Spot { @on_sunday(spot) == (old self).on_sunday(spot) }
 
   // A square in sight is marked exactly if it differs from Sunday's map.
   claim every spot: Spot {
     if sight.can_see(town.body(:lodger).spot, spot) {
-      @last_seen(spot) == after_look((old self).last_seen(spot), town, spot, journal, monday)
+      @last_seen(spot) == after_look((old self).last_seen(spot), town, spot, this_week)
         and @last_seen(spot) is some(now)
         and are_same_but_for_wording(now, town.at(spot))
         and @is_marked(spot)
@@ -164,7 +158,7 @@ pub fn Chart.survey(edit self, town: Town, journal: Journal, monday: Int) {
     if here.reaches(spot) {
       @latest[index] = town.at(spot)
     } else if sight.can_see(here, spot) {
-      @latest[index] = from_afar(town.at(spot), spot, journal, monday)
+      @latest[index] = from_afar(town.at(spot), spot, this_week)
     }
   }
 }
@@ -193,8 +187,7 @@ pub spec fn are_same_but_for_wording(one: Tile, other: Tile) -> Bool {
 // claim can't edit, so this surveys copies.
 pub fn shows_only_what_she_can_tell(
   chart: Chart,
-  journal: Journal,
-  monday: Int,
+  this_week: Recollection,
   here: Town,
   there: Town,
   spot: Spot,
@@ -210,8 +203,8 @@ pub fn shows_only_what_she_can_tell(
   claim result
 
   var map_here = copy chart, map_there = copy chart
-  map_here.survey(here, journal, monday)
-  map_there.survey(there, journal, monday)
+  map_here.survey(here, this_week)
+  map_there.survey(there, this_week)
   proof_only(
     map_here.last_seen(spot) == map_there.last_seen(spot)
       and map_here.is_marked(spot) == map_there.is_marked(spot)
@@ -220,7 +213,7 @@ pub fn shows_only_what_she_can_tell(
 
 test "the map starts blank, and a first look marks nothing" {
   var chart = Chart.new()
-  chart.survey(Town.new(), Journal.new(), 0)
+  chart.survey(Town.new(), journal.Journal.new().recollection(0))
   expect chart.last_seen(Spot(2, 2)) is not none and chart.last_seen(Spot(20, 6)) is none
   expect chart.marks().is_empty()
 }

@@ -5,7 +5,7 @@ import ./chart { Chart, after_look, from_afar, is_seen_to_differ }
 import ./crew { Crew, after_minute, at_midnight }
 import ./goals { Goal, Progress }
 import ./grid { Spot }
-import ./journal { Journal }
+import ./journal { Journal, Recollection }
 import ./movement { Body }
 import ./people { Role }
 import ./plan { Address }
@@ -133,13 +133,16 @@ spec fn Game.has_monday_after(self, sunday: Town) -> Bool {
     }
 }
 
+// What she has read of the slips that now lie in town.
+spec fn Game.this_week(self) -> Recollection { @journal.recollection(@mondays) }
+
 spec fn is_in_sight(town: Town, spot: Spot) -> Bool { sight.can_see(town.body(:lodger).spot, spot) }
 
 // Whether the map has a square in sight as it looks from here, and marked exactly if it differs
 // from Sunday's map. A square that's out of sight has to be as it was `before`, and `was_marked`.
 spec fn Game.has_charted(self, spot: Spot, before: Tile?, was_marked: Bool) -> Bool {
   if is_in_sight(@town, spot) {
-    @chart.last_seen(spot) == after_look(before, @town, spot, @journal, @mondays)
+    @chart.last_seen(spot) == after_look(before, @town, spot, @this_week())
       and @chart.last_seen(spot) is some(now)
       and @chart.is_marked(spot)
         == (@chart.on_sunday(spot) is some(then) and is_seen_to_differ(then, now))
@@ -185,7 +188,7 @@ pub fn Game.play(edit self, action: Action) {
   claim if succeeds and (old self).is_awake() and not (old self).is_week_ending() {
     acted = after_action(old @town, action)
     every spot: Spot {
-      first_look = after_look((old @chart).last_seen(spot), acted, spot, old @journal, old @mondays)
+      first_look = after_look((old @chart).last_seen(spot), acted, spot, (old self).this_week())
       @chart.on_sunday(spot) == (old @chart).on_sunday(spot)
         and @has_charted(spot, first_look, (old @chart).is_marked(spot))
     }
@@ -195,7 +198,7 @@ pub fn Game.play(edit self, action: Action) {
   claim if succeeds and (old self).is_week_ending() {
     acted = after_action(old @town, action)
     every spot: Spot {
-      on_sunday = after_look((old @chart).last_seen(spot), acted, spot, old @journal, old @mondays)
+      on_sunday = after_look((old @chart).last_seen(spot), acted, spot, (old self).this_week())
       @chart.on_sunday(spot) == on_sunday and @has_charted(spot, on_sunday, false)
     }
   }
@@ -303,28 +306,28 @@ fn Game.skip_monday(edit self) {
 fn Game.look_around(edit self) {
   claim every spot: Spot {
     known = (old @chart).last_seen(spot)
-    @chart.last_seen(spot) == after_look(known, @town, spot, old @journal, @mondays)
-      and @chart.last_seen(spot) == after_look(known, @town, spot, @journal, @mondays)
+    @chart.last_seen(spot) == after_look(known, @town, spot, (old self).this_week())
+      and @chart.last_seen(spot) == after_look(known, @town, spot, @this_week())
   }
 
   // The journal has a slip under this Monday only once she has been within reach of that very slip.
-  claim every week: Int, spot: Spot, slip: Slip {
-    @journal.lists(week, spot, slip)
+  claim every any_monday: Int, spot: Spot, slip: Slip {
+    @journal.lists(any_monday, spot, slip)
       == if @here().reaches(spot) and @town.at(spot).slips.has(slip) {
-        week == @mondays
+        any_monday == @mondays
       } else {
-        (old @journal).lists(week, spot, slip)
+        (old @journal).lists(any_monday, spot, slip)
       }
   }
 
-  @chart.survey(@town, @journal, @mondays)
+  @chart.survey(@town, @journal.recollection(@mondays))
   @journal.read_slips(@at_hand(), @mondays)
 
   // What she has just read is within reach, so it makes no difference to how the rest looks.
   prove every spot: Spot {
     if not @here().reaches(spot) {
-      from_afar(@town.at(spot), spot, @journal, @mondays)
-        == from_afar(@town.at(spot), spot, old @journal, @mondays)
+      from_afar(@town.at(spot), spot, @this_week())
+        == from_afar(@town.at(spot), spot, (old self).this_week())
     }
   }
 

@@ -18,23 +18,34 @@ pub spec fn Journal.lists(self, monday: Int, spot: Spot, slip: Slip) -> Bool {
   @entries.has(Entry { monday, spot, slip })
 }
 
-pub spec fn Journal.has_heading(self, monday: Int, spot: Spot, slip: Slip) -> Bool {
-  any entry in @entries {
-    entry.monday == monday
+pub fn Journal.has_any(self, matches: fn(Slip) -> Bool) -> Bool {
+  @entries.any(entry => matches(entry.slip))
+}
+
+// What she remembers reading of the slips that one Monday left.
+pub type Recollection { journal: read Journal, monday: Int }
+
+pub fn Journal.recollection(self, monday: Int) -> Recollection {
+  Recollection { journal: self, monday }
+}
+
+pub spec fn Recollection.has(self, spot: Spot, slip: Slip) -> Bool {
+  @journal.lists(@monday, spot, slip)
+}
+
+pub spec fn Recollection.has_heading(self, spot: Spot, slip: Slip) -> Bool {
+  any entry in @journal.entries {
+    entry.monday == @monday
       and entry.spot == spot
       and entry.slip.author == slip.author
       and entry.slip.minute == slip.minute
   }
 }
 
-pub fn Journal.has_any(self, matches: fn(Slip) -> Bool) -> Bool {
-  @entries.any(entry => matches(entry.slip))
-}
-
-// A slip that `monday` left on `spot`, as she knows it from its heading alone.
-pub fn Journal.recall(self, monday: Int, spot: Spot, slip: Slip) -> Slip {
-  entry = @entries.first_where(known => {
-    known.monday == monday and known.spot == spot and known.slip.has_same_heading(slip)
+// A slip on `spot`, as she knows it from its heading alone.
+pub fn Recollection.recall(self, spot: Spot, slip: Slip) -> Slip {
+  entry = @journal.entries.first_where(known => {
+    known.monday == @monday and known.spot == spot and known.slip.has_same_heading(slip)
   })
 
   entry?.slip else slip.unread()
@@ -43,26 +54,27 @@ pub fn Journal.recall(self, monday: Int, spot: Spot, slip: Slip) -> Slip {
 // `at_hand` has the squares within her reach.
 pub fn Journal.read_slips(edit self, at_hand: [(Spot, Tile)], monday: Int) {
   // She copies out every slip there under this Monday, loses none that she had, and adds no others.
-  claim every week: Int, spot: Spot, slip: Slip {
+  claim every any_monday: Int, spot: Spot, slip: Slip {
     if lies_on(at_hand, spot, slip) {
-      @lists(week, spot, slip) == (week == monday)
+      @lists(any_monday, spot, slip) == (any_monday == monday)
     } else {
-      @lists(week, spot, slip) == (old self).lists(week, spot, slip)
+      @lists(any_monday, spot, slip) == (old self).lists(any_monday, spot, slip)
     }
   }
 
-  claim every week: Int, spot: Spot, slip: Slip {
+  claim every any_monday: Int, spot: Spot, slip: Slip {
     if every (place, _) in at_hand { place != spot } {
-      @recall(week, spot, slip) == (old self).recall(week, spot, slip)
+      @recollection(any_monday).recall(spot, slip)
+        == (old self).recollection(any_monday).recall(spot, slip)
     }
   }
 
   for done, (place, tile) in at_hand {
-    invariant every week: Int, spot: Spot, slip: Slip {
+    invariant every any_monday: Int, spot: Spot, slip: Slip {
       if lies_on(at_hand[..done], spot, slip) {
-        @lists(week, spot, slip) == (week == monday)
+        @lists(any_monday, spot, slip) == (any_monday == monday)
       } else {
-        @lists(week, spot, slip) == (old self).lists(week, spot, slip)
+        @lists(any_monday, spot, slip) == (old self).lists(any_monday, spot, slip)
       }
     }
 
@@ -76,17 +88,18 @@ spec fn lies_on(squares: [(Spot, Tile)], spot: Spot, slip: Slip) -> Bool {
 
 // A slip that turns up week after week is kept only once.
 fn Journal.copy_out(edit self, slips: [Slip], place: Spot, monday: Int) {
-  claim every week: Int, spot: Spot, slip: Slip {
+  claim every any_monday: Int, spot: Spot, slip: Slip {
     if spot == place and slips.has(slip) {
-      @lists(week, spot, slip) == (week == monday)
+      @lists(any_monday, spot, slip) == (any_monday == monday)
     } else {
-      @lists(week, spot, slip) == (old self).lists(week, spot, slip)
+      @lists(any_monday, spot, slip) == (old self).lists(any_monday, spot, slip)
     }
   }
 
-  claim every week: Int, spot: Spot, slip: Slip {
+  claim every any_monday: Int, spot: Spot, slip: Slip {
     if spot != place {
-      @recall(week, spot, slip) == (old self).recall(week, spot, slip)
+      @recollection(any_monday).recall(spot, slip)
+        == (old self).recollection(any_monday).recall(spot, slip)
     }
   }
 
