@@ -80,7 +80,7 @@ pub fn App.press(edit self, key: Key) {
 
   // No other key undoes a Monday, and each Monday that begins leaves one more to take back.
   claim if key is not :char('y') {
-    0 <= @game.mondays - old @game.mondays == @history.size() - (old @history).size()
+    0 <= @game.monday - old @game.monday == @history.size() - (old @history).size()
   }
 
   // Whatever changes the game leaves it due to be saved.
@@ -100,8 +100,8 @@ pub fn App.press(edit self, key: Key) {
 // its last step, and not before the whole walk.
 fn App.walk_to(edit self, goal: Spot) {
   claim @has_walked_to(goal, old self)
-  claim @game.mondays <= old @game.mondays + 1
-  claim 0 <= @game.mondays - old @game.mondays == @history.size() - (old @history).size()
+  claim @game.monday <= old @game.monday + 1
+  claim 0 <= @game.monday - old @game.monday == @history.size() - (old @history).size()
   claim if @saving is :done { old @saving is :done and @game == old @game }
 
   steps = way.find(@game.chart, @game.body(), goal) else {
@@ -114,12 +114,12 @@ fn App.walk_to(edit self, goal: Spot) {
   spec start = self
   for taken, direction in steps {
     invariant identical(self, after_arrows(start, steps[..taken]))
-    invariant @game.mondays == start.game.mondays and @history.size() == start.history.size()
+    invariant @game.monday == start.game.monday and @history.size() == start.history.size()
     invariant if @saving is :done { start.saving is :done and @game == start.game }
 
-    (from, week) = (@game.here(), @game.mondays)
+    (from, monday) = (@game.here(), @game.monday)
     @respond(arrow_for(direction))
-    if @game.here() == from or @game.mondays != week { return }
+    if @game.here() == from or @game.monday != monday { return }
   }
 }
 
@@ -161,7 +161,7 @@ fn App.respond(edit self, key: Key) {
     :gone => {}
   }
 
-  if @game.mondays > before.mondays { @begin_week(before) }
+  if @game.monday > before.monday { @begin_week(before) }
   if @game != before { @note_change() }
 }
 
@@ -201,7 +201,7 @@ pub fn App.tick(edit self) {
 
 // Whether at most one Monday has begun, and the record of the game has been left to `press`.
 spec fn App.has_only_played_since(self, earlier: App) -> Bool {
-  0 <= @game.mondays - earlier.game.mondays <= 1
+  0 <= @game.monday - earlier.game.monday <= 1
     and @history.size() == earlier.history.size()
     and @saving == earlier.saving
 }
@@ -340,7 +340,7 @@ spec fn App.has_walked_to(self, goal: Spot, before: App) -> Bool {
   any taken in 0..=steps.size {
     identical(self, after_arrows(start, steps[..taken]))
       and (taken == steps.size
-        or @game.mondays > before.game.mondays
+        or @game.monday > before.game.monday
         or (taken > 0 and @game.here() == after_arrows(start, steps[..taken - 1]).game.here()))
   }
 }

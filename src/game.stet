@@ -23,13 +23,17 @@ pub type Game {
   pub readonly minute: Minute = 15 * 60,
   pub readonly mondays_missed: Int = 0,
   pub readonly is_mended: Bool = false,
-  // How many have begun, whether she missed them or watched them.
-  pub readonly mondays: Int = 0,
+  // The number of the latest Monday to begin, whether she missed it or watched it, or 0 before the
+  // first.
+  pub readonly monday: Int = 0,
   progress: Progress = Progress.new(),
   crew: Crew = Crew.new(),
 }
 
-pub Game is Bytes { is_saved = true }
+pub Game is Bytes {
+  is_saved = true
+  monday as "mondays"  // This is its name in every save.
+}
 
 // Nothing is left out, down to what each worker has in mind.
 claim every game: Game { bytes.try_decode<Game>(bytes.encode(game)) == game }
@@ -134,7 +138,7 @@ spec fn Game.has_monday_after(self, sunday: Town) -> Bool {
 }
 
 // What she has read of the slips that now lie in town.
-spec fn Game.this_week(self) -> Recollection { @journal.recollection(@mondays) }
+spec fn Game.this_week(self) -> Recollection { @journal.recollection(@monday) }
 
 spec fn is_in_sight(town: Town, spot: Spot) -> Bool { sight.can_see(town.body(:lodger).spot, spot) }
 
@@ -161,7 +165,7 @@ pub fn Game.play(edit self, action: Action) {
   claim succeeds == is_allowed(old @town, :lodger, action)
   claim if fails { identical(self, old self) }
   claim @is_mended == old @is_mended
-  claim @mondays == old @mondays + if succeeds and (old self).is_week_ending() { 1 } else { 0 }
+  claim @monday == old @monday + if succeeds and (old self).is_week_ending() { 1 } else { 0 }
 
   // An action takes one minute, in which she does that one thing. The workers get the same minute
   // if it's a Monday, and otherwise nothing else happens.
@@ -237,7 +241,7 @@ pub fn Game.play(edit self, action: Action) {
 pub fn Game.sleep(edit self) {
   claim @day == if @is_mended { Day.monday } else { :tuesday }
   claim @is_mended == old @is_mended and @has_monday_after((old self).town_tonight())
-  claim @mondays == old @mondays + 1
+  claim @monday == old @monday + 1
 
   // She wakes with the map as she left it, and no marks but for what she can see from where she is.
   claim every spot: Spot {
@@ -258,7 +262,7 @@ pub fn Game.sleep(edit self) {
 fn Game.pass_minute(edit self) {
   claim @is_mended == old @is_mended
   claim @day == if old @minute == calendar.midnight - 1 { (old @day).next() } else { old @day }
-  claim @mondays == old @mondays + if (old self).is_week_ending() { 1 } else { 0 }
+  claim @monday == old @monday + if (old self).is_week_ending() { 1 } else { 0 }
   claim identical(@chart, old @chart) or (old @day is :sunday and @day is :monday)
   claim if old @day is :monday { identical(@town_tonight(), (old self).town_tonight()) }
 
@@ -276,14 +280,14 @@ fn Game.begin_monday(edit self) {
   @chart.close_week()
   @town.wash_away_traces()
   @crew = Crew.new()
-  @mondays += 1
+  @monday += 1
   (@day, @minute) = (:monday, calendar.dawn)
 }
 
 fn Game.finish_monday(edit self) {
   claim @day == if old @day is :monday { Day.tuesday } else { old @day }
   claim identical(@chart, old @chart) and @is_mended == old @is_mended
-  claim @mondays == old @mondays
+  claim @monday == old @monday
   claim identical(@town, (old self).town_tonight())
   claim if old @day is :monday { @minute == calendar.dawn }
 
@@ -314,14 +318,14 @@ fn Game.look_around(edit self) {
   claim every any_monday: Int, spot: Spot, slip: Slip {
     @journal.lists(any_monday, spot, slip)
       == if @here().reaches(spot) and @town.at(spot).slips.has(slip) {
-        any_monday == @mondays
+        any_monday == @monday
       } else {
         (old @journal).lists(any_monday, spot, slip)
       }
   }
 
-  @chart.survey(@town, @journal.recollection(@mondays))
-  @journal.read_slips(@at_hand(), @mondays)
+  @chart.survey(@town, @journal.recollection(@monday))
+  @journal.read_slips(@at_hand(), @monday)
 
   // What she has just read is within reach, so it makes no difference to how the rest looks.
   prove every spot: Spot {

@@ -119,8 +119,8 @@ type Witness {
 fn Witness.watch(edit self, game: Game) {
   for spot in grid.all_spots.filter(square => sight.can_see(game.here(), square)) {
     slips = game.town.at(spot).slips
-    @latest[spot] = Glimpse { monday: game.mondays, slips }
-    if game.here().reaches(spot) { @read.extend(slips.map(slip => (game.mondays, spot, slip))) }
+    @latest[spot] = Glimpse { monday: game.monday, slips }
+    if game.here().reaches(spot) { @read.extend(slips.map(slip => (game.monday, spot, slip))) }
   }
 }
 
