@@ -27,7 +27,7 @@ pub fn open(path: Path) -> Saved? fails Problem {
   _ = load(path)
   lock(path)
   (kept, contents) = try load(path)
-  OwnSave.set(contents)
+  OwnSave.confirm(contents)
   kept
 }
 
@@ -43,25 +43,42 @@ pub fn write(path: Path, kept: Saved) fails Problem {
 
   claim never uses files except [files.read, lock, Snapshot.replace_if_unchanged]
 
-  found = read_contents(path) catch e {
-    is_replaced =
-      e is :not_a_game or (e is :unreadable(cause) and cause.reason is :is_folder | :not_file)
-    fail if is_replaced { Problem.changed } else { e }
-  }
-
-  if found is some(contents) {
-    if not OwnSave.matches(contents) { fail Problem.changed }
-    OwnSave.set(contents)
-  }
-
+  found = read_own_save(path)
   lock(path)
-  encoded = kept.encode()
+  replace_save(path, found, kept.encode())
+}
+
+// Returns what's in the file, or none if there's no file. Fails if it isn't this copy's own save.
+fn read_own_save(path: Path) -> List<u8>? fails Problem {
+  contents = try (read_contents(path) catch e { fail while_playing(e) })
+  if not OwnSave.matches(contents) { fail Problem.changed }
+
+  // This may be what a failed write left. It has to be confirmed before the next attempt takes its
+  // place in the record, or after a second failure it would look like someone else's.
+  OwnSave.confirm(contents)
+  contents
+}
+
+// Once the game is running, anything but a game in its place means that someone changed the file.
+fn while_playing(problem: Problem) -> Problem {
+  match problem {
+    :not_a_game => :changed
+    :unreadable(cause) if cause.reason is :is_folder | :not_file => :changed
+    else => problem
+  }
+}
+
+// What any program gives a new file, less the umask. Without a mode, a new save would be private.
+const usual_permissions = 0o666
+
+// Writes `encoded`, so long as the file still has what was `found` there.
+fn replace_save(path: Path, take found: List<u8>?, take encoded: List<u8>) fails Problem {
   OwnSave.attempt(encoded)
-  Snapshot { bytes: found }.replace_if_unchanged(path, encoded, mode: 0o666) catch e {
+  Snapshot { bytes: found }.replace_if_unchanged(path, encoded, mode: usual_permissions) catch e {
     fail if e.reason is :changed { Problem.changed } else { Problem.unwritable(e) }
   }
 
-  OwnSave.set(encoded)
+  OwnSave.confirm(encoded)
 }
 
 // Whether the file can be read, and has just this game.
@@ -90,7 +107,7 @@ fn read_contents(path: Path) -> List<u8>? fails Problem {
 }
 
 // What this copy last read from the file or wrote there.
-pub shared port OwnSave = SaveRecord { matches, set, attempt }
+pub shared port OwnSave = SaveRecord { matches, confirm, attempt }
 
 default OwnSave = SaveRecord {}
 
@@ -99,7 +116,8 @@ pub type SaveRecord { known: List<u8>? = none, attempted: List<u8>? = none }
 
 fn SaveRecord.matches(self, contents: [u8]) -> Bool { @known == contents or @attempted == contents }
 
-fn SaveRecord.set(edit self, take contents: List<u8>) { self = SaveRecord { known: contents } }
+// The file is known to hold `contents`, so nothing earlier counts any more.
+fn SaveRecord.confirm(edit self, take contents: List<u8>) { self = SaveRecord { known: contents } }
 
 fn SaveRecord.attempt(edit self, take contents: List<u8>) { @attempted = contents }
 
