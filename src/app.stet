@@ -125,48 +125,15 @@ fn App.walk_to(edit self, goal: Spot) {
 
 // Any key but the Enter that starts a walk. None of these takes more than one action.
 fn App.respond(edit self, key: Key) {
-  // The message is part of the full text, and is still there when she comes back from that.
-  if @mode is not :full_text(_) { @message.clear() }
   before = copy @game
-  match @mode {
-    :resuming => match key {
-      :char(' ') => @mode = :walking
-      :char('n') => @mode = :starting_over
-      else => {}
-    }
-    :starting_over => if key is :char('y') {
-      self = App { ..App.new(), saving: @saving }
-    } else {
-      @mode = :resuming
-    }
-    :walking => @press_while_walking(key)
-    :looking(cursor) => @press_while_looking(cursor, key)
-    :full_text(cursor) => if direction_of(key) is none {
-      @mode = if cursor is some(spot) { :looking(spot) } else { :walking }
-    }
-    :choosing(offered) => @press_in_menu(offered, key)
-    :reading(_) => if key is :enter | :escape | :char(' ') { @mode = :walking }
-    :journal(role) => @mode = turn_page(role, key)
-    :hint(index) => @mode = if key is :char('h') and index + 1 < @game.goal().hints().size {
-      :hint(index + 1)
-    } else {
-      :walking
-    }
-    :help => @mode = :walking
-    :going_back(_) => {
-      if key is :char('y') { @game = @history.pop() else panic("it was offered") }
-      @mode = :walking
-    }
-    :leaving => @mode = if key is :char('y') { :gone } else { :walking }
-    :gone => {}
-  }
-
-  if @game.monday > before.monday { @begin_week(before) }
-  if @game != before { @note_change() }
+  @press_in_mode(key)
+  @record_since(before)
 }
 
-fn App.note_change(edit self) {
-  if @saving is :done { @saving = :due }
+// Keeps the history and the need to save in step with the game, which was `before` a key ago.
+fn App.record_since(edit self, before: Game) {
+  if @game.monday > before.monday { @begin_week(before) }
+  if @game != before { @note_change() }
 }
 
 // `before` is the game as it was before the key that ended last week.
@@ -177,6 +144,10 @@ fn App.begin_week(edit self, before: Game) {
   }
 
   if @game.day is :monday and before.day is not :monday { @mode = :reading(story.first_monday) }
+}
+
+fn App.note_change(edit self) {
+  if @saving is :done { @saving = :due }
 }
 
 // The square that she's looking at, if she isn't walking.
@@ -199,11 +170,36 @@ pub fn App.tick(edit self) {
   @note_change()
 }
 
-// Whether at most one Monday has begun, and the record of the game has been left to `press`.
-spec fn App.has_only_played_since(self, earlier: App) -> Bool {
-  0 <= @game.monday - earlier.game.monday <= 1
-    and @history.size() == earlier.history.size()
-    and @saving == earlier.saving
+fn App.press_in_mode(edit self, key: Key) {
+  // The message is part of the full text, and is still there when she comes back from that.
+  if @mode is not :full_text(_) { @message.clear() }
+  match @mode {
+    :resuming => @press_while_resuming(key)
+    :starting_over => @press_while_starting_over(key)
+    :walking => @press_while_walking(key)
+    :looking(cursor) => @press_while_looking(cursor, key)
+    :full_text(cursor) => @press_in_full_text(cursor, key)
+    :choosing(offered) => @press_in_menu(offered, key)
+    :reading(_) => @press_while_reading(key)
+    :journal(role) => @press_in_journal(role, key)
+    :hint(index) => @press_in_hint(index, key)
+    :help => @mode = :walking
+    :going_back(_) => @press_while_going_back(key)
+    :leaving => @press_while_leaving(key)
+    :gone => {}
+  }
+}
+
+fn App.press_while_resuming(edit self, key: Key) {
+  match key {
+    :char(' ') => @mode = :walking
+    :char('n') => @mode = :starting_over
+    else => {}
+  }
+}
+
+fn App.press_while_starting_over(edit self, key: Key) {
+  if key is :char('y') { self = App { ..App.new(), saving: @saving } } else { @mode = :resuming }
 }
 
 fn App.press_while_walking(edit self, key: Key) {
@@ -239,14 +235,9 @@ fn App.press_while_looking(edit self, cursor: Spot, key: Key) {
   }
 }
 
-fn App.look_at_next_mark(edit self, cursor: Spot?) {
-  marks = @game.chart.bright_marks()
-  later = marks.first_where(spot => cursor is some(current) and spot.index() > current.index())
-  if (later else marks.first()) is some(next) {
-    @mode = :looking(next)
-  } else {
-    @message = "Footprints aside, you've seen nothing change since Sunday."
-  }
+fn App.press_in_full_text(edit self, cursor: Spot?, key: Key) {
+  if direction_of(key) is not none { return }
+  @mode = if cursor is some(spot) { :looking(spot) } else { :walking }
 }
 
 fn App.press_in_menu(edit self, offered: Menu, key: Key) {
@@ -258,9 +249,40 @@ fn App.press_in_menu(edit self, offered: Menu, key: Key) {
   if offered.choices.get(Int(number) - 1) is some(choice) { @apply(choice.effect) }
 }
 
-fn turn_page(role: Role, key: Key) -> Mode {
-  direction = direction_of(key) else return :walking
-  :journal(Role.all[(Int(role) + direction.dx).floor_mod(Role.all.size)])
+fn App.press_while_reading(edit self, key: Key) {
+  if key is :enter | :escape | :char(' ') { @mode = :walking }
+}
+
+fn App.press_in_journal(edit self, role: Role, key: Key) {
+  @mode = if direction_of(key) is some(direction) {
+    :journal(Role.all[(Int(role) + direction.dx).floor_mod(Role.all.size)])
+  } else {
+    :walking
+  }
+}
+
+fn App.press_in_hint(edit self, index: Size, key: Key) {
+  wants_next = key is :char('h') and index + 1 < @game.goal().hints().size
+  @mode = if wants_next { :hint(index + 1) } else { :walking }
+}
+
+fn App.press_while_going_back(edit self, key: Key) {
+  if key is :char('y') { @game = @history.pop() else panic("it was offered") }
+  @mode = :walking
+}
+
+fn App.press_while_leaving(edit self, key: Key) {
+  @mode = if key is :char('y') { :gone } else { :walking }
+}
+
+fn App.look_at_next_mark(edit self, cursor: Spot?) {
+  marks = @game.chart.bright_marks()
+  later = marks.first_where(spot => cursor is some(current) and spot.index() > current.index())
+  if (later else marks.first()) is some(next) {
+    @mode = :looking(next)
+  } else {
+    @message = "Footprints aside, you've seen nothing change since Sunday."
+  }
 }
 
 fn App.use_hands(edit self) {
@@ -319,6 +341,14 @@ fn App.attempt(edit self, action: Action) {
 }
 
 // The rest is only for the claims.
+
+// Whether at most one Monday has begun, and the history and the need to save have been left to
+// `record_since`.
+spec fn App.has_only_played_since(self, earlier: App) -> Bool {
+  0 <= @game.monday - earlier.game.monday <= 1
+    and @history.size() == earlier.history.size()
+    and @saving == earlier.saving
+}
 
 fn after_key(app: App, key: Key) -> App {
   var next = copy app
