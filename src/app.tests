@@ -2,7 +2,7 @@
 import ./grid
 import ./plan
 import ./player
-import ./sitting { Sitting, after_typing, screen_after, to_dump, to_street, under_map }
+import ./sitting { Sitting, after_typing, screen_after, to_dump, to_street }
 import ./things
 
 test "a capital moves the look as five of its small letter do, and takes no time" {

@@ -1,5 +1,5 @@
 // How the week goes by, that Monday is the same unwatched (rule 5), and mending the machine.
-import ./app { App, Mode }
+import ./app { App }
 import ./plan
 import ./player { Meddling }
 import ./story
