@@ -10,6 +10,18 @@ test "the page after her first jump names Tab and u" {
   expect page.contains("Tab goes") and page.contains("press u") and page.contains("Press Space")
 }
 
+test "README.md's first Monday ends as it says" {
+  lines = screen_after("{to_dump}n1z1 {to_dump}").lines()
+  expect sitting.joined(lines[..1]) == "Tuesday 06:37 1 Monday missed"
+  expect lines[grid.rows + 1..23] == [
+    "collector, 06:07: Wedged it open for you. Mind the rats.",
+    "collector, 06:15: Want something back from the dump? Leave a note by the gate.",
+    "clerk, 10:05: No wedges here. Only the trash collector carries those.",
+    "movers, 14:55: No wedges here. Only the trash collector carries those.",
+    "… Space shows the rest",
+  ]
+}
+
 test "every screen says so if a save has failed, however full its status line is" {
   var game = player.after_weeks(1)
   player.relabel(edit game, :hatbox, :attic)
