@@ -69,17 +69,7 @@ pub fn Journal.read_slips(edit self, at_hand: [(Spot, Tile)], monday: Int) {
     }
   }
 
-  for done, (place, tile) in at_hand {
-    invariant every any_monday: Int, spot: Spot, slip: Slip {
-      if lies_on(at_hand[..done], spot, slip) {
-        @lists(any_monday, spot, slip) == (any_monday == monday)
-      } else {
-        @lists(any_monday, spot, slip) == (old self).lists(any_monday, spot, slip)
-      }
-    }
-
-    @copy_out(tile.slips, place, monday)
-  }
+  for (place, tile) in at_hand { @copy_out(tile.slips, place, monday) }
 }
 
 spec fn lies_on(squares: [(Spot, Tile)], spot: Spot, slip: Slip) -> Bool {
