@@ -41,20 +41,20 @@ const edge_columns = 4
 const edge_rows = 2
 
 // Whether all of the help shows in this much room, without scrolling.
-pub fn fits(columns: Size, rows: Size) -> Bool {
-  lines_at(max(columns - edge_columns, 0)).size <= rows - edge_rows
-}
+pub fn fits(columns: Size, rows: Size) -> Bool { lines_in_panel(columns).size <= rows - edge_rows }
 
-pub fn draw(scrolls: Bool) {
-  ui.panel("Help", height: :fill, padding: (1, 0), () => ui.with_size((columns, _) => {
-    if not scrolls { return layout.draw(lines_at(columns)) }
+pub fn draw(columns: Size, scrolls: Bool) {
+  ui.panel("Help", height: :fill, padding: (1, 0), () => {
+    if not scrolls { return layout.draw(lines_in_panel(columns)) }
 
     // The scroll bar takes some of the width, and the text keeps a column clear of it.
-    ui.scroll("help", () => ui.with_size(height: :fit, (room, _) => {
+    layout.in_room_left(() => ui.scroll("help", () => ui.with_size(height: :fit, (room, _) => {
       layout.draw(lines_at(max(room - 1, 0)))
-    }))
-  }))
+    })))
+  })
 }
+
+fn lines_in_panel(columns: Size) -> List<Line> { lines_at(max(columns - edge_columns, 0)) }
 
 fn lines_at(columns: Size) -> List<Line> {
   var lines = List<Line>()

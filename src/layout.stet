@@ -34,3 +34,6 @@ fn trimmed(take lines: List<Line>) -> List<Line> {
 pub fn draw(lines: [Line]) {
   for line in lines { ui.styled_text(line, wraps: false) }
 }
+
+// Unlike a column, this asks for no room of its own, so it never crowds out a border or a line.
+pub fn in_room_left(children: fn()) { ui.with_size((_, _) => children()) }

@@ -85,7 +85,7 @@ fn body(edit app: App, room: Room, scrolls: Bool) {
       Caption(app).draw_in_full()
     }
     :journal(role) => journal_view.draw(app.game.journal, role)
-    :help => help_view.draw(scrolls)
+    :help => help_view.draw(room.columns, scrolls)
   }
 }
 
@@ -107,12 +107,12 @@ fn offer_full_text(edit app: App) {
 // Space can't show the rest of a hint or a menu, so the map gives way to their lines.
 fn map_with_lines(app: App, room: Room, lines: [Line]) {
   status_and_map(app, room, max(lines.size, text_rows))
-  ui.with_size((_, _) => layout.draw(lines))
+  layout.in_room_left(() => layout.draw(lines))
 }
 
 fn map_with_message(app: App, room: Room, message: Str, style: Style = strong) {
   status_and_map(app, room, text_rows)
-  ui.with_size((_, _) => ui.text(message, style: style))
+  layout.in_room_left(() => ui.text(message, style: style))
 }
 
 fn map_with_quit_prompt(app: App, room: Room) {
